@@ -1,0 +1,12 @@
+// The rows that the server saves. A form shows the message that follows each `where`.
+import ../share/credits { Allowance }
+
+pub type Title = Text
+  where not it.is_blank() and it.char_count() <= 80, "Enter from 1 to 80 characters."
+
+pub type Description = Text where it.char_count() <= 500, "Keep this to 500 characters."
+
+// What a manager chooses for a poll. It has one allowance, so that's the same for everyone.
+pub data Terms { question: Title, description: Description = "", allowance: Allowance = 100 }
+
+pub data Poll { terms: Terms }
