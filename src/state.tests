@@ -11,14 +11,14 @@ fn sample_state() -> State {
 // Returns whether the rules let this person make this edit to the sample. Only Mo is a manager.
 fn is_allowed(user_id: Str, make_edit: fn(edit State)) -> Bool {
   before = sample_state()
-  role = if user_id == "mo" { Role.staff } else { Role.member }
+  role = if user_id == "mo" { Role.manager } else { Role.employee }
   var after = copy before, tx = saved_state.fake_tx(user_id, Moment.epoch(), role.rank())
   make_edit(edit after)
   saved_state.run_rules(before, after, edit tx)
   tx.broken_rule is none
 }
 
-test "only staff can set someone else's name" {
+test "only a manager can set someone else's name" {
   expect is_allowed("ann", db => db.names.put("ann", "Ann"))
   expect not is_allowed("bo", db => db.names.put("ann", "Ann"))
   expect is_allowed("mo", db => db.names.put("ann", "Ann"))

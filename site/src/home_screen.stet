@@ -6,11 +6,11 @@ import ./layout { Shell }
 
 view HomeScreen() at "/" in Shell {
   live all_polls = await Server.polls.list()
-  live is_staff = await Server.account.is_staff()
+  live is_manager = await Server.account.is_manager()
 
   <header>
     <h1>"Polls"</h1>
-    if @is_staff {
+    if @is_manager {
       <a class="button primary" href="/new-poll"><Icon name={icons.plus}/>"New poll"</a>
     }
   </header>

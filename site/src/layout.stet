@@ -23,7 +23,7 @@ pub view Lobby(children: view()) in Layout { <main class="flow narrow">children(
 // Goes around the screens that need an account.
 pub view Shell(children: view()) in Layout {
   live name = await Server.account.my_name()
-  live is_staff = await Server.account.is_staff()
+  live is_manager = await Server.account.is_manager()
   live section = router.segments().first() else "polls"
 
   task live { await Server.follow_changes() }
@@ -35,7 +35,7 @@ pub view Shell(children: view()) in Layout {
         <a href="/" aria-current={if @section == "polls" { "page" }}>
           <Icon name={icons.vote}/>"Polls"
         </a>
-        if @is_staff {
+        if @is_manager {
           <a href="/people" aria-current={if @section == "people" { "page" }}>
             <Icon name={icons.users}/>"People"
           </a>
