@@ -6,6 +6,12 @@
 
 h1, h2, h3, p { overflow-wrap: anywhere }
 .form-card { max-width: 36rem }
+.description { max-width: 65ch; white-space: pre-line; color: var(--muted-foreground) }
+
+/* A line of short facts, such as a poll's stage, allowance and deadline. */
+.facts { display: flex; flex-wrap: wrap; gap: 0.4rem 1.25rem; padding: 0; list-style: none }
+.facts > li { display: flex; align-items: center; gap: 0.4rem; color: var(--muted-foreground) }
+header + .facts { margin-top: 0.75rem }
 
 .sign-in { width: 100%; max-width: 24rem; margin-inline: auto }
 .signed-out { visibility: hidden }

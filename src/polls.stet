@@ -1,18 +1,47 @@
-// Starting a poll, and listing them.
+// Starting, listing, editing and deleting polls.
+import calls { Edit, Seen }
 import server/backend { Staff, Tx, User }
 import ./access
 import ./rows { Poll, Terms }
 import ./state { State }
 
-pub data PollSummary { key id: Text, terms: Terms }
+// What a manager goes by in deciding about a poll. Their screen may be out of date, so the page
+// passes this back, and the mutation refuses if any of it has changed since.
+pub data Outline { id: Text, terms: Terms }
+
+pub fn Outline.new(id: Str, poll: Poll) -> Outline { Outline { id, terms: poll.terms } }
+
+// A poll, with the rest of what's shown for it.
+pub data Summary { poll: Outline, may_manage: Bool }
+
+fn summary(user: User, id: Str, poll: Poll) -> Summary {
+  Summary { poll: Outline(id, poll), may_manage: access.is_manager(user) }
+}
 
 // Gives the newest first.
-export query list(user: User, db: State) -> List<PollSummary> {
-  access.polls(db, user).map(((id, poll)) => PollSummary { id, terms: poll.terms })
+export query list(user: User, db: State) -> List<Summary> {
+  access.polls(db, user).map(((id, poll)) => summary(user, id, poll))
+}
+
+export query one(user: User, db: State, id: Text) -> Summary {
+  summary(user, id, access.poll(db, user, id))
 }
 
 export mutation create(_: Staff, edit db: State, edit tx: Tx, terms: Terms) -> Text {
   id = tx.new_id()
   db.polls.insert(id, Poll { terms })
   id
+}
+
+export mutation update(manager: Staff, edit db: State, id: Text, change: Edit<Terms>) -> Terms {
+  var poll = access.poll_to_manage(db, manager, id)
+  poll.terms = change.over(poll.terms)
+  db.polls.put(id, poll)
+  poll.terms
+}
+
+export mutation delete(manager: Staff, edit db: State, seen: Seen<Outline>) {
+  id = seen.value.id
+  seen.check_unchanged(Outline(id, access.poll_to_manage(db, manager, id)))
+  db.polls.remove(id)
 }

@@ -1,33 +1,70 @@
 import test_tabs { css }
 import server/scenarios { anonymous }
-import ./account { joined, signed_in }
+import ./account { joined }
 import ./main { play }
+import ./office { manager, new_poll, outline, shows }
 
 with scenarios
 
 test "a manager starts a poll, and everyone sees it" with test_tabs {
   play(() => {
-    (manager, ann) = (signed_in("admin").open_tab("/"), joined("ann").open_tab("/"))
+    (mo, ann) = (manager().open_tab("/"), joined("ann").open_tab("/"))
     expect ann.is_visible("There are no polls yet.")
-    manager.click("New poll")
-    manager.type("Question", "What next?")
-    manager.type("Credits for each person", "0")
-    manager.click("Start collecting ideas")
-    expect manager.is_visible("Choose from 1 to 1,000 credits.")
+    mo.click("New poll")
+    mo.type("Question", "What next?")
+    mo.type("Credits for each person", "0")
+    mo.click("Start collecting ideas")
+    expect mo.is_visible("Choose from 1 to 1,000 credits.")
 
-    manager.type("Credits for each person", "35")
-    expect manager.is_visible("That buys at most 5 votes on one idea.")
-    manager.click("Start collecting ideas")
+    mo.type("Credits for each person", "35")
+    expect mo.is_visible("That buys at most 5 votes on one idea.")
+    mo.click("Start collecting ideas")
     expect scenarios.becomes_true(5s, () => ann.texts(css("li h3")) == ["What next?"])
   })
 }
 
-test "an employee can't start a poll, and a stranger can't see any" with test_tabs {
+test "a manager edits a poll, and then deletes it" with test_tabs {
+  play(() => {
+    mo = manager()
+    id = new_poll(mo)
+    (tab, ann) = (mo.open_tab("/polls/{id}"), joined("ann").open_tab("/polls/{id}"))
+    tab.click("Manage")
+    tab.click("Edit poll")
+    tab.type("Credits for each person", "49")
+    tab.click("Save")
+    expect shows(ann, "49 credits each")
+
+    tab.click("Manage")
+    tab.click("Delete poll")
+    tab.click("Delete")
+    expect tab.address() == "/" and shows(ann, "It may have been deleted.")
+  })
+}
+
+test "a poll isn't edited or deleted from a screen that's out of date" {
+  play(() => {
+    mo = manager()
+    seen = outline(mo, new_poll(mo))
+    _ = mo.send(Server.polls.update(seen.id, Edit.of(seen.terms, Terms { question: "First" })))
+    late = Edit.of(seen.terms, Terms { question: "Second" })
+    expect mo.send(Server.polls.update(seen.id, late)) fails e and e.code == "changed_elsewhere"
+    expect mo.send(Server.polls.delete(Seen.of(seen))) fails e and e.code == "changed_elsewhere"
+    expect outline(mo, seen.id).terms.question == "First"
+  })
+}
+
+test "an employee can't start, edit or delete a poll, and a stranger can't see one" with test_tabs {
   play(() => {
     ann = joined("ann")
+    poll = outline(ann, new_poll(manager()))
     expect not ann.open_tab("/").is_visible("New poll")
-    expect ann.send(Server.polls.create(Terms { question: "Mine" })) fails e
-      and e.kind is :forbidden
+    expect not ann.open_tab("/polls/{poll.id}").is_visible("Manage")
+
+    change = Edit.of(poll.terms, Terms { question: "Mine" })
+    expect ann.send(Server.polls.create(poll.terms)) fails e and e.kind is :forbidden
+    expect ann.send(Server.polls.update(poll.id, change)) fails e and e.kind is :forbidden
+    expect ann.send(Server.polls.delete(Seen.of(poll))) fails e and e.kind is :forbidden
     expect anonymous().send(Server.polls.list()) fails e and e.kind is :signed_out
+    expect anonymous().send(Server.polls.one(poll.id)) fails e and e.kind is :signed_out
   })
 }

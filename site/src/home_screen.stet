@@ -16,6 +16,8 @@ view HomeScreen() at "/" in Shell {
   </header>
   if @all_polls.is_empty() { <p class="empty">"There are no polls yet."</p> }
   <ul class="list">
-    for poll in @all_polls { <li><h3>{poll.terms.question}</h3></li> }
+    for summary in @all_polls key summary.poll.id {
+      <li><h3><a href="/polls/{summary.poll.id}">{summary.poll.terms.question}</a></h3></li>
+    }
   </ul>
 }

@@ -18,8 +18,8 @@ view NewPollScreen() at "/new-poll" in Shell {
     edits={edit @draft}
     key={1}
     on.submit={
-      _ = await Server.polls.create(form)
-      router.push("/")
+      id = await Server.polls.create(form)
+      router.push("/polls/{id}")
     }
   >
     <TermsFields terms={edit @draft}/>
