@@ -3,7 +3,7 @@
 import calls
 import server/backend { Staff, User }
 import ./roles { Role }
-import ./rows { Poll }
+import ./rows { Idea, Poll }
 import ./state { State }
 
 pub fn is_manager(user: User) -> Bool { user.role >= Role.manager.rank() }
@@ -20,4 +20,26 @@ pub fn poll_to_manage(db: State, _manager: Staff, id: Str) -> Poll { find_poll(d
 
 fn find_poll(db: State, id: Str) -> Poll {
   db.polls.get(id) else fail calls.not_found("There's no such poll. It may have been deleted.")
+}
+
+// ## Ideas
+// Everyone may see every idea, but only its author or a manager may change it.
+
+pub fn ideas(db: State, user: User, poll_id: Str) -> List<(Text, Idea)> {
+  _ = poll(db, user, poll_id)
+  db.ideas_in(poll_id)
+}
+
+pub fn may_change_idea(user: User, idea: Idea) -> Bool {
+  idea.author_id == user.id or is_manager(user)
+}
+
+pub fn idea_to_change(db: State, user: User, poll_id: Str, id: Str) -> Idea {
+  _ = poll(db, user, poll_id)
+  idea = db.ideas.get((poll_id, id)) else fail calls.not_found("That idea has been removed.")
+  if not may_change_idea(user, idea) {
+    fail calls.forbidden("Only its author or a manager can change an idea.")
+  }
+
+  idea
 }

@@ -1,9 +1,13 @@
+import calls { Edit }
 import server/access_test { Customer }
-import server/scenarios { anonymous }
+import server/scenarios { TestClient, anonymous }
 import server/two_worlds
 import ./account { joined, signed_in }
 import ./main { play }
+import ./office { new_poll, suggest }
 import ./people { invited }
+import ./rows { Wording }
+import ./ideas
 
 // This fails if a user can see or change what's another's, or use what's only for staff. It finds
 // each export by itself. What the whole office is meant to share is listed here.
@@ -13,6 +17,7 @@ test "each route keeps users apart" with scenarios {
     :shared("/_calls/account/join"),
     :shared("/_calls/reset/*"),
     :shared("/_calls/polls/list /_calls/polls/one"),
+    :shared("/_calls/ideas/list /_calls/ideas/add"),
   ])
 }
 
@@ -44,6 +49,7 @@ fn set_up_users(name: Str) -> Customer {
   expect signed_out.post("/_calls/sign_out", "").status() == 204
   ((clerk, _), (leaver, leaver_id)) =
     (invited("clerk-{name}", :manager), invited("left-{name}", :manager))
+  add_an_idea(user, name, new_poll(admin))
   Customer {
     people: [user],
     staff: [copy admin, copy clerk],  // They may see every user's data.
@@ -51,4 +57,10 @@ fn set_up_users(name: Str) -> Customer {
     refused: [(signed_out, "/_calls/account/my_name"), (clerk, only_for_admins)],
     leavers: [(leaver, admin.new_call(Server.people.set_disabled(leaver_id, true)))],
   }
+}
+
+fn add_an_idea(user: TestClient, name: Str, poll_id: Str) {
+  id = suggest(user, poll_id, name)
+  change = Edit.of(Wording { title: name }, Wording { title: "An idea of {name}" })
+  _ = user.send(Server.ideas.update(poll_id, id, change))
 }

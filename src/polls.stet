@@ -44,4 +44,5 @@ export mutation delete(manager: Staff, edit db: State, seen: Seen<Outline>) {
   id = seen.value.id
   seen.check_unchanged(Outline(id, access.poll_to_manage(db, manager, id)))
   db.polls.remove(id)
+  _ = db.ideas.remove_range(:under(id))
 }

@@ -10,3 +10,6 @@ pub type Description = Text where it.char_count() <= 500, "Keep this to 500 char
 pub data Terms { question: Title, description: Description = "", allowance: Allowance = 100 }
 
 pub data Poll { terms: Terms }
+
+pub data Wording { title: Title, description: Description = "" }
+pub data Idea { wording: Wording, author_id: Text }

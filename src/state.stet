@@ -4,7 +4,7 @@ import server/members
 import server/saved_state
 import server/store
 import ./roles { Role }
-import ./rows { Poll }
+import ./rows { Idea, Poll }
 
 // A form shows the message that follows each `where`.
 pub type UserName = Text
@@ -13,10 +13,16 @@ pub type UserName = Text
 pub type State {
   // By user id. Show these to others, and not email addresses.
   pub names: store.Table<Text, UserName> = store.Table(),
-  pub polls: store.Table<Text, Poll> = store.Table(),  // by id
+  pub polls: store.Table<Text, Poll> = store.Table(),          // by id
+  pub ideas: store.Table<(Text, Text), Idea> = store.Table(),  // by poll id and id
 }
 
 pub State is store.Tables
+
+// Gives a poll's ideas in the order that they were suggested, each with its id.
+pub fn State.ideas_in(self, poll_id: Str) -> List<(Text, Idea)> {
+  @ideas.all().under(poll_id).to_list().map(((key, idea)) => (key.1, idea))
+}
 
 pub const database = saved_state.Database<State>.new()
 
@@ -40,7 +46,7 @@ pub State is saved_state.Stored {
   // nothing is saved.
   fn rules(before: State, after: State, edit tx: saved_state.Tx) {
     // A new table won't compile until it's listed here. Give it a rule, or write `name: _`.
-    State { names, polls } = after
+    State { names, polls, ideas } = after
 
     only_own_name = names.all_changes(before.names, (member_id, _, _) => member_id == tx.user_id)
     tx.guard_rule(
@@ -52,5 +58,15 @@ pub State is saved_state.Stored {
     only_managers = polls.all_changes(before.polls, (_, _, _) => is_manager)
     kept_only_managers = tx.keeps_rule("only a manager runs a poll", only_managers)
     proved require kept_only_managers
+
+    only_authors =
+      ideas.all_old_rows(before.ideas, idea => is_manager or idea.author_id == tx.user_id)
+    kept_only_authors =
+      tx.keeps_rule("only its author or a manager can change an idea", only_authors)
+    proved require kept_only_authors
+
+    in_own_name = ideas.all_new_values(before.ideas, idea => idea.author_id, id => id == tx.user_id)
+    kept_in_own_name = tx.keeps_rule("nobody suggests an idea in someone else's name", in_own_name)
+    proved require kept_in_own_name
   }
 }
