@@ -13,6 +13,16 @@ h1, h2, h3, p { overflow-wrap: anywhere }
 .facts > li { display: flex; align-items: center; gap: 0.4rem; color: var(--muted-foreground) }
 header + .facts { margin-top: 0.75rem }
 
+.cards { display: grid; gap: 0.75rem; padding: 0; list-style: none }
+
+/* The aside comes first on a phone, and stays in view beside the rest on a wider screen. */
+.with-sidebar { display: grid; gap: 1.5rem 2rem; grid-template-columns: minmax(0, 1fr) }
+
+@media (width >= 56rem) {
+  .with-sidebar { grid-template-columns: minmax(0, 1fr) 19rem; align-items: start }
+  .with-sidebar > aside { grid-area: 1 / 2; position: sticky; top: 4.5rem }
+}
+
 .sign-in { width: 100%; max-width: 24rem; margin-inline: auto }
 .signed-out { visibility: hidden }
 .sign-in-again { width: 26rem; border: 0; background: none; box-shadow: none }

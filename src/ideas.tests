@@ -1,8 +1,9 @@
 import tasks
+import test_tabs { css }
 import server/scenarios
 import ./account { joined }
 import ./main { play }
-import ./office { manager, new_poll, suggest, suggestions }
+import ./office { manager, new_poll, shows, suggest, suggestions }
 
 with scenarios
 
@@ -66,5 +67,58 @@ test "of three people who race for a poll's last place, one gets it" {
 
     expect replies.count(reply => reply.contains("This poll is full")) == 2
     expect suggestions(mo, poll_id).size == 40
+  })
+}
+
+// ## Through the page
+
+test "a poll lists its own ideas, oldest first, as people suggest them" with test_tabs {
+  play(() => {
+    mo = manager()
+    poll_id = new_poll(mo)
+    _ = suggest(mo, new_poll(mo), "Another poll's")
+    tab = joined("ann").open_tab("/polls/{poll_id}")
+    expect tab.is_visible("0 ideas so far")
+    tab.type("Idea", "Quiet room")
+    tab.type("Details (optional)", "No calls.")
+    tab.click("Add idea")
+    expect tab.value("Idea") == ""
+
+    _ = suggest(mo, poll_id, "Dog day")
+    expect shows(tab, "2 ideas so far") and tab.is_visible("No calls.")
+    expect tab.texts(css(".idea h3")) == ["Quiet room", "Dog day"]
+    expect tab.texts(css(".idea small")) == ["Suggested by ann", "Suggested by mo"]
+    expect not tab.is_visible("Edit Dog day") and not tab.is_visible("Remove Dog day")
+
+    tab.type("Idea", "dog day")
+    tab.click("Add idea")
+    expect tab.is_visible("That idea has already been suggested.")
+      and tab.value("Idea") == "dog day"
+  })
+}
+
+test "an employee edits their idea, and then removes it" with test_tabs {
+  play(() => {
+    (ann, poll_id) = (joined("ann"), new_poll(manager()))
+    _ = suggest(ann, poll_id, "Dog day")
+    tab = ann.open_tab("/polls/{poll_id}")
+    tab.click("Edit Dog day")
+    tab.type(css("dialog input"), "Cat day")
+    tab.click("Save")
+    tab.click("Remove Cat day")
+    tab.click("Remove")
+    expect tab.is_visible("0 ideas so far")
+  })
+}
+
+test "an idea is added once, whatever the network does" with test_tabs {
+  play(() => {
+    mo = manager()
+    tab = mo.open_tab("/polls/{new_poll(mo)}")
+    tab.type("Idea", "Dog day")
+    tab.set_network(each(:lost_request(1), :lost_reply(1), :repeat(5s)))
+    tab.click("Add idea")
+    scenarios.wait(45s)
+    expect tab.texts(css(".idea h3")) == ["Dog day"] and tab.value("Idea") == ""
   })
 }

@@ -1,0 +1,2 @@
+.idea { display: flex; align-items: start; gap: 0.25rem }
+.idea > div { flex: 1; min-width: 0; display: grid; gap: 0.25rem }
