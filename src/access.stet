@@ -22,6 +22,21 @@ fn find_poll(db: State, id: Str) -> Poll {
   db.polls.get(id) else fail calls.not_found("There's no such poll. It may have been deleted.")
 }
 
+pub fn check_collecting(poll: Poll) {
+  if poll.stage is not :collecting {
+    fail calls.invalid("Voting has opened, so the poll and its ideas can't be changed.")
+  }
+}
+
+// Returns the deadline, if voting is open.
+pub fn check_voting(poll: Poll, now: Moment) -> Moment {
+  match poll.stage {
+    :voting(deadline) if now < deadline => deadline
+    :collecting => fail calls.invalid("Voting hasn't opened yet.")
+    else => fail calls.invalid("Voting has already closed.")
+  }
+}
+
 // ## Ideas
 // Everyone may see every idea, but only its author or a manager may change it.
 
@@ -35,7 +50,7 @@ pub fn may_change_idea(user: User, idea: Idea) -> Bool {
 }
 
 pub fn idea_to_change(db: State, user: User, poll_id: Str, id: Str) -> Idea {
-  _ = poll(db, user, poll_id)
+  check_collecting(poll(db, user, poll_id))
   idea = db.ideas.get((poll_id, id)) else fail calls.not_found("That idea has been removed.")
   if not may_change_idea(user, idea) {
     fail calls.forbidden("Only its author or a manager can change an idea.")

@@ -28,7 +28,7 @@ export mutation add(
   poll_id: Text,
   wording: Wording,
 ) -> Text {
-  _ = access.poll(db, user, poll_id)
+  access.check_collecting(access.poll(db, user, poll_id))
   if db.ideas.count_under(poll_id) >= max_ideas {
     fail calls.invalid("This poll is full, with {max_ideas} ideas. A manager can remove some.")
   }

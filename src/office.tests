@@ -1,10 +1,13 @@
 // What the scenes share.
+import calls { Seen }
 import test_tabs { BrowserTab, css }
+import time
 import server/scenarios { TestClient, becomes_true }
 import ./ideas { Suggestion }
 import ./people { invited }
 import ./polls { Outline }
 import ./rows { Terms, Wording }
+import ./voting { Proposal }
 
 // Mo is a manager, but not an admin.
 pub fn manager() -> TestClient { invited("mo", :manager).0 }
@@ -23,6 +26,34 @@ pub fn suggest(person: TestClient, poll_id: Str, title: Str) -> Text {
 
 pub fn suggestions(person: TestClient, poll_id: Str) -> List<Suggestion> {
   person.send(Server.ideas.list(poll_id)).map(listed => listed.idea)
+}
+
+// A scene starts just after 09:00 on this day.
+pub fn today_at(hour: Int) -> Moment {
+  time.parse("2027-03-01T{hour.zero_pad(2)}:00:00Z") else panic("that's an hour")
+}
+
+pub fn proposal(person: TestClient, poll_id: Str) -> Seen<Proposal> {
+  Seen.of(Proposal { poll: outline(person, poll_id), ideas: suggestions(person, poll_id) })
+}
+
+pub data OpenPoll { id: Text, idea_ids: List<Text> }
+
+// Starts a poll in which people can vote until noon.
+pub fn open_poll(
+  mo: TestClient,
+  allowance: Int = 30,
+  titles: [Str] = ["Quiet room", "Dog day", "Plants"],
+  question: Str = "What next?",
+) -> OpenPoll {
+  id = new_poll(mo, allowance, question)
+  idea_ids = titles.map(title => suggest(mo, id, title))
+  mo.send(Server.voting.open(proposal(mo, id), today_at(12)))
+  OpenPoll { id, idea_ids }
+}
+
+pub fn OpenPoll.close(self, mo: TestClient) {
+  mo.send(Server.voting.close_early(Seen.of(outline(mo, @id))))
 }
 
 // Waits a little, since someone else's change may be on its way.

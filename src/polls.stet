@@ -5,11 +5,22 @@ import ./access
 import ./rows { Poll, Terms }
 import ./state { State }
 
+// A poll's stage, without a closed one's totals.
+pub type Status = collecting | voting(deadline: Moment) | closed(closed_at: Moment)
+
 // What a manager goes by in deciding about a poll. Their screen may be out of date, so the page
 // passes this back, and the mutation refuses if any of it has changed since.
-pub data Outline { id: Text, terms: Terms }
+pub data Outline { id: Text, terms: Terms, status: Status }
 
-pub fn Outline.new(id: Str, poll: Poll) -> Outline { Outline { id, terms: poll.terms } }
+pub fn Outline.new(id: Str, poll: Poll) -> Outline {
+  status: Status = match poll.stage {
+    :collecting => :collecting
+    :voting(deadline) => :voting(deadline)
+    :closed(outcome) => :closed(outcome.closed_at)
+  }
+
+  Outline { id, terms: poll.terms, status }
+}
 
 // A poll, with the rest of what's shown for it.
 pub data Summary { poll: Outline, may_manage: Bool }
@@ -35,6 +46,7 @@ export mutation create(_: Staff, edit db: State, edit tx: Tx, terms: Terms) -> T
 
 export mutation update(manager: Staff, edit db: State, id: Text, change: Edit<Terms>) -> Terms {
   var poll = access.poll_to_manage(db, manager, id)
+  access.check_collecting(poll)
   poll.terms = change.over(poll.terms)
   db.polls.put(id, poll)
   poll.terms
@@ -42,7 +54,12 @@ export mutation update(manager: Staff, edit db: State, id: Text, change: Edit<Te
 
 export mutation delete(manager: Staff, edit db: State, seen: Seen<Outline>) {
   id = seen.value.id
-  seen.check_unchanged(Outline(id, access.poll_to_manage(db, manager, id)))
+  poll = access.poll_to_manage(db, manager, id)
+  if poll.stage is :closed(_) {
+    fail calls.invalid("This poll has closed, so its results stay.")
+  }
+
+  seen.check_unchanged(Outline(id, poll))
   db.polls.remove(id)
   _ = db.ideas.remove_range(:under(id))
 }

@@ -9,7 +9,10 @@ pub type Description = Text where it.char_count() <= 500, "Keep this to 500 char
 // What a manager chooses for a poll. It has one allowance, so that's the same for everyone.
 pub data Terms { question: Title, description: Description = "", allowance: Allowance = 100 }
 
-pub data Poll { terms: Terms }
+pub type Stage = collecting | voting(deadline: Moment) | closed(Outcome)
+pub data Poll { terms: Terms, stage: Stage = :collecting }
+
+pub data Outcome { closed_at: Moment }
 
 pub data Wording { title: Title, description: Description = "" }
 pub data Idea { wording: Wording, author_id: Text }

@@ -10,11 +10,23 @@ import ./rows { Idea, Poll }
 pub type UserName = Text
   where not it.is_blank() and it.char_count() <= 100, "Enter a name of up to 100 characters."
 
+pub data PollIndexes { deadline: store.Due }
+
+pub PollIndexes is store.Indexes<Text, Poll> {
+  fn add_keys(edit self, _id: Text, poll: Poll) {
+    if poll.stage is :voting(deadline) { @deadline.add(deadline) }
+  }
+}
+
 pub type State {
   // By user id. Show these to others, and not email addresses.
   pub names: store.Table<Text, UserName> = store.Table(),
-  pub polls: store.Table<Text, Poll> = store.Table(),          // by id
-  pub ideas: store.Table<(Text, Text), Idea> = store.Table(),  // by poll id and id
+
+  // By poll id.
+  pub polls: store.Table<Text, Poll, store.InMemory, PollIndexes> = store.Table(),
+
+  // By poll id and idea id.
+  pub ideas: store.Table<(Text, Text), Idea> = store.Table(),
 }
 
 pub State is store.Tables
@@ -55,9 +67,33 @@ pub State is saved_state.Stored {
     )
 
     is_manager = tx.role >= Role.manager.rank()
-    only_managers = polls.all_changes(before.polls, (_, _, _) => is_manager)
+    only_managers = polls.all_changes(before.polls, (_, old_poll, new_poll) => {
+      is_due = old_poll?.stage is some(:voting(deadline)) and deadline <= tx.now
+      is_manager or (is_due and new_poll?.stage is some(:closed(_)))
+    })
+
     kept_only_managers = tx.keeps_rule("only a manager runs a poll", only_managers)
     proved require kept_only_managers
+
+    terms_are_fixed = polls.all_changes(before.polls, (_, old_poll, new_poll) => {
+      was = old_poll else return true
+      poll = new_poll else return true
+      was.stage is :collecting or (poll.terms == was.terms and poll.stage is not :collecting)
+    })
+
+    kept_terms = tx.keeps_rule("once voting opens, a poll's terms are fixed", terms_are_fixed)
+    proved require kept_terms
+
+    close_is_final = polls.all_old_rows(before.polls, poll => poll.stage is not :closed(_))
+    kept_close = tx.keeps_rule("a closed poll is final", close_is_final)
+    proved require kept_close
+
+    ideas_are_fixed = ideas.all_changes(before.ideas, (key, _, new_idea) => {
+      if polls.get(key.0) is some(poll) { poll.stage is :collecting } else { new_idea is none }
+    })
+
+    kept_ideas = tx.keeps_rule("once voting opens, a poll's ideas are fixed", ideas_are_fixed)
+    proved require kept_ideas
 
     only_authors =
       ideas.all_old_rows(before.ideas, idea => is_manager or idea.author_id == tx.user_id)

@@ -1,23 +1,35 @@
 // These tests break each rule on purpose. The mutations never do, so nothing else would notice if
 // a rule were weakened or removed.
-import ./rows { Terms, Wording }
+import ./rows { Outcome, Stage, Terms, Wording }
 
+const start = Moment.epoch()
+const deadline = start + 1h
+
+// There's a poll at each stage, and each has an idea of Ann's.
 fn sample_state() -> State {
   var sample = State {}
-  sample.polls.insert("new", Poll { terms: Terms { question: "What next?", allowance: 10 } })
-  sample.ideas.insert(("new", "dogs"), idea_by("ann"))
+  sample.polls.insert("new", poll_at(:collecting))
+  sample.polls.insert("open", poll_at(:voting(deadline)))
+  sample.polls.insert("over", closed_poll())
+  for id in ["new", "open", "over"] { sample.ideas.insert((id, "dogs"), idea_by("ann")) }
   sample
 }
+
+fn poll_at(stage: Stage, allowance: Int = 10) -> Poll {
+  Poll { terms: Terms { question: "What next?", allowance }, stage }
+}
+
+fn closed_poll(closed_at: Moment = start) -> Poll { poll_at(:closed(Outcome { closed_at })) }
 
 fn idea_by(author_id: Str, title: Str = "Dog day") -> Idea {
   Idea { wording: Wording { title }, author_id }
 }
 
 // Returns whether the rules let this person make this edit to the sample. Only Mo is a manager.
-fn is_allowed(user_id: Str, make_edit: fn(edit State)) -> Bool {
+fn is_allowed(user_id: Str, now: Moment = start, make_edit: fn(edit State)) -> Bool {
   before = sample_state()
   role = if user_id == "mo" { Role.manager } else { Role.employee }
-  var after = copy before, tx = saved_state.fake_tx(user_id, Moment.epoch(), role.rank())
+  var after = copy before, tx = saved_state.fake_tx(user_id, now, role.rank())
   make_edit(edit after)
   saved_state.run_rules(before, after, edit tx)
   tx.broken_rule is none
@@ -34,6 +46,33 @@ test "only a manager runs a poll" {
   user_id = each("mo", "ann", "")
   expect is_allowed(user_id, db => db.polls.put(each("new", "another"), poll)) == (user_id == "mo")
   expect is_allowed(user_id, db => db.polls.remove("new")) == (user_id == "mo")
+}
+
+test "a poll closes by itself, but only at its deadline" {
+  expect is_allowed("", deadline, db => db.polls.put("open", closed_poll()))
+  expect not is_allowed("", deadline - 1ms, db => db.polls.put("open", closed_poll()))
+  expect not is_allowed("", deadline, db => db.polls.put("new", closed_poll()))
+  expect not is_allowed("", deadline, db => db.polls.put("open", poll_at(:voting(deadline + 1h))))
+}
+
+test "once voting opens, a poll's terms are fixed" {
+  expect is_allowed("mo", db => db.polls.put("new", poll_at(:collecting, 5)))
+  expect is_allowed("mo", db => db.polls.put("open", poll_at(:voting(deadline + 1h))))
+  expect not is_allowed("mo", db => db.polls.put("open", poll_at(:voting(deadline), 5)))
+  expect not is_allowed("mo", db => db.polls.put("open", poll_at(:collecting)))
+}
+
+test "a closed poll is final" {
+  expect not is_allowed("mo", db => db.polls.put("over", poll_at(:voting(deadline))))
+  expect not is_allowed("mo", db => db.polls.put("over", closed_poll(deadline)))
+  expect not is_allowed("mo", db => db.polls.remove("over"))
+}
+
+test "once voting opens, a poll's ideas are fixed" {
+  poll_id = each("open", "over")
+  expect not is_allowed("mo", db => db.ideas.put((poll_id, each("dogs", "cats")), idea_by("mo")))
+  expect not is_allowed("mo", db => db.ideas.remove((poll_id, "dogs")))
+  expect not is_allowed("mo", db => db.ideas.put(("no poll", "cats"), idea_by("mo")))
 }
 
 test "only its author or a manager can change an idea" {

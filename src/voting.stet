@@ -1,0 +1,79 @@
+// Opening and closing a poll's voting.
+import calls { Edit, Seen }
+import server/backend { Now, Staff, Tx }
+import server/jobs
+import ./access
+import ./ideas { Suggestion }
+import ./polls { Outline }
+import ./rows { Outcome, Poll }
+import ./state { database, State }
+
+// What a manager is about to put to the vote. If someone has added or edited an idea since they
+// looked, voting isn't opened.
+pub data Proposal { poll: Outline, ideas: List<Suggestion> }
+
+export mutation open(
+  manager: Staff,
+  edit db: State,
+  now: Now,
+  seen: Seen<Proposal>,
+  deadline: Moment,
+) {
+  id = seen.value.poll.id
+  poll = access.poll_to_manage(db, manager, id)
+  access.check_collecting(poll)
+  suggestions =
+    db.ideas_in(id).map(((idea_id, idea)) => Suggestion { id: idea_id, wording: idea.wording })
+  seen.check_unchanged(
+    Proposal { poll: Outline(id, poll), ideas: suggestions },
+    message: "The poll or its ideas have just changed. Look them over, and try again.",
+  )
+
+  if suggestions.size < 2 { fail calls.invalid("A poll needs at least two ideas.") }
+  check_deadline(deadline, now)
+  db.polls.put(id, Poll { ..poll, stage: :voting(deadline) })
+}
+
+export mutation move_deadline(
+  manager: Staff,
+  edit db: State,
+  now: Now,
+  id: Text,
+  change: Edit<Moment>,
+) -> Moment {
+  poll = access.poll_to_manage(db, manager, id)
+  deadline = change.over(access.check_voting(poll, now))
+  check_deadline(deadline, now)
+  db.polls.put(id, Poll { ..poll, stage: :voting(deadline) })
+  deadline
+}
+
+fn check_deadline(deadline: Moment, now: Moment) {
+  if deadline <= now { fail calls.invalid("That time has already passed.") }
+  if deadline - now > 24h * 366 { fail calls.invalid("Choose a time within the next year.") }
+}
+
+export mutation close_early(manager: Staff, edit db: State, now: Now, seen: Seen<Outline>) {
+  id = seen.value.id
+  poll = access.poll_to_manage(db, manager, id)
+  _ = access.check_voting(poll, now)
+  seen.check_unchanged(Outline(id, poll))
+  close(edit db, id, now)
+}
+
+// Runs until the server stops. It may be late, as after an outage, so a ballot is tested against
+// the deadline itself.
+pub fn close_at_deadlines() {
+  jobs.when_due(database, db => db.polls.times(it => it.deadline), close_if_due)
+}
+
+fn close_if_due(edit db: State, edit tx: Tx, id: Str) {
+  if db.polls.get(id)?.stage is some(:voting(deadline)) and deadline <= tx.now {
+    close(edit db, id, deadline)
+  }
+}
+
+// The close is saved, and not worked out from the time, so a clock that's set back can't reopen it.
+fn close(edit db: State, id: Str, closed_at: Moment) {
+  _ = db.polls.update(id, poll => { poll.stage = :closed(Outcome { closed_at }) })
+}

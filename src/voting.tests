@@ -1,0 +1,109 @@
+import server/scenarios { kill, move_clock, start, wait }
+import ./account { joined }
+import ./main { play }
+import ./office { manager, new_poll, open_poll, outline, proposal, suggest, suggestions, today_at }
+import ./rows { Terms, Wording }
+
+with scenarios
+
+test "voting needs two ideas, and a deadline that's ahead but within a year" {
+  play(() => {
+    mo = manager()
+    id = new_poll(mo)
+    _ = suggest(mo, id, "Dog day")
+    expect mo.send(Server.voting.open(proposal(mo, id), today_at(12))) fails e
+      and e.message == "A poll needs at least two ideas."
+
+    _ = suggest(mo, id, "Plants")
+    expect mo.send(Server.voting.open(proposal(mo, id), today_at(9))) fails e
+      and e.message == "That time has already passed."
+    expect mo.send(Server.voting.open(proposal(mo, id), today_at(12) + 24h * 366)) fails e
+      and e.message == "Choose a time within the next year."
+    expect mo.send(Server.voting.close_early(Seen.of(outline(mo, id)))) fails e
+      and e.message == "Voting hasn't opened yet."
+  })
+}
+
+test "an idea that the manager hasn't seen isn't put to the vote" {
+  play(() => {
+    mo = manager()
+    id = new_poll(mo)
+    for title in ["Dog day", "Plants"] { _ = suggest(mo, id, title) }
+    seen = proposal(mo, id)
+    _ = suggest(joined("ann"), id, "A new manager")
+    expect mo.send(Server.voting.open(seen, today_at(12))) fails e
+      and e.message.contains("have just changed")
+  })
+}
+
+test "once voting opens, not even a manager can change the terms or the ideas" {
+  play(() => {
+    mo = manager()
+    id = open_poll(mo).id
+    (terms, idea) = (outline(mo, id).terms, copy suggestions(mo, id)[0])
+    replies = [
+      mo.post_call(Server.polls.update(id, Edit.of(terms, Terms { ..terms, allowance: 5 }))),
+      mo.post_call(Server.ideas.add(id, Wording { title: "Late" })),
+      mo.post_call(Server.ideas.update(id, idea.id, Edit.of(idea.wording, Wording { title: "X" }))),
+      mo.post_call(Server.ideas.remove(id, Seen.of(idea))),
+    ]
+
+    expect replies.all(reply => reply.contains("Voting has opened"))
+  })
+}
+
+test "a poll closes at its deadline, which a manager can move" {
+  play(() => {
+    mo = manager()
+    id = open_poll(mo).id
+    expect mo.send(Server.voting.move_deadline(id, Edit.of(today_at(12), today_at(8)))) fails e
+      and e.message == "That time has already passed."
+    _ = mo.send(Server.voting.move_deadline(id, Edit.of(today_at(12), today_at(14))))
+    wait(4h)
+    expect outline(mo, id).status == :voting(today_at(14))
+    wait(1h)
+    expect outline(mo, id).status == :closed(today_at(14))
+  })
+}
+
+test "a deadline that passes while the server is down still closes the poll" {
+  play(() => {
+    mo = manager()
+    id = open_poll(mo).id
+    kill()
+    wait(5h)
+    start([])
+    wait(5s)
+    expect outline(mo, id).status == :closed(today_at(12))
+  })
+}
+
+test "a closed poll can't be reopened or deleted, even if the clock is set back" {
+  play(() => {
+    mo = manager()
+    poll = open_poll(mo)
+    poll.close(mo)
+    move_clock(-10m)
+    closed = outline(mo, poll.id)
+    expect closed.status is :closed(_)
+    expect mo.send(Server.voting.open(proposal(mo, poll.id), today_at(14))) fails _
+    expect mo.send(
+      Server.voting.move_deadline(poll.id, Edit.of(today_at(12), today_at(14)))
+    ) fails e and e.message == "Voting has already closed."
+    expect poll.close(mo) fails e and e.message == "Voting has already closed."
+    expect mo.send(Server.polls.delete(Seen.of(closed))) fails e
+      and e.message.contains("its results stay")
+  })
+}
+
+test "an employee can't open voting, move its deadline or close it" {
+  play(() => {
+    (mo, ann) = (manager(), joined("ann"))
+    poll = open_poll(mo)
+    opening = Server.voting.open(proposal(ann, new_poll(mo)), today_at(12))
+    moving = Server.voting.move_deadline(poll.id, Edit.of(today_at(12), today_at(14)))
+    expect ann.send(opening) fails e and e.kind is :forbidden
+    expect ann.send(moving) fails e and e.kind is :forbidden
+    expect poll.close(ann) fails e and e.kind is :forbidden
+  })
+}
