@@ -2,8 +2,9 @@
 // test the user themselves. An export that takes `Staff` is only for managers and admins.
 import calls
 import server/backend { Staff, User }
+import server/private_rows
 import ./roles { Role }
-import ./rows { Idea, Poll }
+import ./rows { Ballot, Idea, Poll }
 import ./state { State }
 
 pub fn is_manager(user: User) -> Bool { user.role >= Role.manager.rank() }
@@ -58,3 +59,15 @@ pub fn idea_to_change(db: State, user: User, poll_id: Str, id: Str) -> Idea {
 
   idea
 }
+
+// ## Ballots
+// Only its owner may see a ballot. Everyone may see how many there are, but not whose.
+
+pub fn own_ballot(db: State, user: User, poll_id: Str) -> Ballot? {
+  claim if result is not none { db.ballots.row((poll_id, user.id))?.owner == user.id }
+
+  stored = try db.ballots.get((poll_id, user.id))
+  stored.read(private_rows.read_as(user.id))
+}
+
+pub fn ballot_count(db: State, _user: User, poll_id: Str) -> Int { db.ballots.count_under(poll_id) }

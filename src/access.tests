@@ -1,13 +1,14 @@
-import calls { Edit }
+import calls { Edit, Seen }
 import server/access_test { Customer }
 import server/scenarios { TestClient, anonymous }
 import server/two_worlds
 import ./account { joined, signed_in }
 import ./main { play }
-import ./office { new_poll, suggest }
+import ./office { OpenPoll, manager, new_poll, open_poll, suggest, suggestions, today_at }
 import ./people { invited }
 import ./rows { Wording }
 import ./ideas
+import ./voting
 
 // This fails if a user can see or change what's another's, or use what's only for staff. It finds
 // each export by itself. What the whole office is meant to share is listed here.
@@ -18,6 +19,8 @@ test "each route keeps users apart" with scenarios {
     :shared("/_calls/reset/*"),
     :shared("/_calls/polls/list /_calls/polls/one"),
     :shared("/_calls/ideas/list /_calls/ideas/add"),
+    :shared_input("/_calls/ballots/save", "poll_id"),
+    :shared_input("/_calls/ballots/save", "votes"),
   ])
 }
 
@@ -33,7 +36,36 @@ test "only managers can tell what someone's email address is" with scenarios {
       () => admin.post_call(Server.people.invite("Ann", "ann@example.com", :employee)),
       () => admin.post_call(Server.people.invite("Ann", "amy@example.com", :employee)),
     )
+    poll = open_poll(admin)
+    bo.send(poll.ballot([1]))
+    expect keep_deadline(bo, poll) fails _
+    expect poll.close(bo) fails _
   })
+}
+
+test "before the close, nobody can tell what another's ballot says, not even an admin"
+    with scenarios {
+  set_time_limit(5m)
+  two_worlds.run(
+    play,
+    worlds => {
+      (admin, mo, ann, bo) = (signed_in("admin"), manager(), joined("ann"), joined("bo"))
+      poll = open_poll(mo)
+      _ = worlds.secretly_either(
+        owner: ann,
+        outsiders: [admin, mo, bo, anonymous()],
+        () => ann.post_call(poll.ballot([5, -2, 1])),
+        () => ann.post_call(poll.ballot([0, 1, 0])),
+      )
+      for outsider in [admin, mo, bo] { outsider.send(poll.ballot([1, 1, 1])) }
+      for outsider in [admin, mo] { keep_deadline(outsider, poll) }
+    },
+    except: ["POST /_calls/voting/close_early"],
+  )
+}
+
+fn keep_deadline(person: TestClient, poll: OpenPoll) {
+  _ = person.send(Server.voting.move_deadline(poll.id, Edit.of(today_at(12), today_at(12))))
 }
 
 // List what a lower role may use after `except`, so that a route that's added later is refused too.
@@ -50,6 +82,7 @@ fn set_up_users(name: Str) -> Customer {
   ((clerk, _), (leaver, leaver_id)) =
     (invited("clerk-{name}", :manager), invited("left-{name}", :manager))
   add_an_idea(user, name, new_poll(admin))
+  user.send(open_poll(admin).ballot([3, -2, 1]))
   Customer {
     people: [user],
     staff: [copy admin, copy clerk],  // They may see every user's data.
@@ -63,6 +96,8 @@ fn set_up_users(name: Str) -> Customer {
 }
 
 fn add_an_idea(user: TestClient, name: Str, poll_id: Str) {
+  _ = suggest(user, poll_id, "A mistake of {name}")
+  user.send(Server.ideas.remove(poll_id, Seen.of(suggestions(user, poll_id)[0])))
   id = suggest(user, poll_id, name)
   change = Edit.of(Wording { title: name }, Wording { title: "An idea of {name}" })
   _ = user.send(Server.ideas.update(poll_id, id, change))

@@ -1,8 +1,10 @@
 // What the scenes share.
-import calls { Seen }
+import calls { ExportCall, Seen }
 import test_tabs { BrowserTab, css }
 import time
 import server/scenarios { TestClient, becomes_true }
+import ../share/credits { Votes }
+import ./ballots
 import ./ideas { Suggestion }
 import ./people { invited }
 import ./polls { Outline }
@@ -50,6 +52,21 @@ pub fn open_poll(
   idea_ids = titles.map(title => suggest(mo, id, title))
   mo.send(Server.voting.open(proposal(mo, id), today_at(12)))
   OpenPoll { id, idea_ids }
+}
+
+// `counts` has the votes on each idea, in the poll's order.
+pub fn OpenPoll.ballot(self, counts: [Int], replacing: Int = 0) -> ExportCall<()> {
+  var votes = Votes()
+  for i, count in counts {
+    if count != 0 { votes[@idea_ids[i]] = count }
+  }
+
+  Server.ballots.save(@id, Seen.of(replacing), votes)
+}
+
+pub fn OpenPoll.saved_votes(self, person: TestClient) -> List<Int> {
+  votes = person.send(Server.ballots.mine(@id)).votes
+  @idea_ids.map(id => votes.get(id) else 0)
 }
 
 pub fn OpenPoll.close(self, mo: TestClient) {

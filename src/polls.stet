@@ -23,19 +23,31 @@ pub fn Outline.new(id: Str, poll: Poll) -> Outline {
 }
 
 // A poll, with the rest of what's shown for it.
-pub data Summary { poll: Outline, may_manage: Bool }
+pub data Summary {
+  poll: Outline,
+  idea_count: Int,
+  ballot_count: Int,
+  has_voted: Bool,
+  may_manage: Bool,
+}
 
-fn summary(user: User, id: Str, poll: Poll) -> Summary {
-  Summary { poll: Outline(id, poll), may_manage: access.is_manager(user) }
+fn summary(db: State, user: User, id: Str, poll: Poll) -> Summary {
+  Summary {
+    poll: Outline(id, poll),
+    idea_count: db.ideas.count_under(id),
+    ballot_count: access.ballot_count(db, user, id),
+    has_voted: access.own_ballot(db, user, id) is not none,
+    may_manage: access.is_manager(user),
+  }
 }
 
 // Gives the newest first.
 export query list(user: User, db: State) -> List<Summary> {
-  access.polls(db, user).map(((id, poll)) => summary(user, id, poll))
+  access.polls(db, user).map(((id, poll)) => summary(db, user, id, poll))
 }
 
 export query one(user: User, db: State, id: Text) -> Summary {
-  summary(user, id, access.poll(db, user, id))
+  summary(db, user, id, access.poll(db, user, id))
 }
 
 export mutation create(_: Staff, edit db: State, edit tx: Tx, terms: Terms) -> Text {
@@ -62,4 +74,5 @@ export mutation delete(manager: Staff, edit db: State, seen: Seen<Outline>) {
   seen.check_unchanged(Outline(id, poll))
   db.polls.remove(id)
   _ = db.ideas.remove_range(:under(id))
+  _ = db.ballots.remove_range(:under(id))
 }

@@ -1,5 +1,5 @@
 // The rows that the server saves. A form shows the message that follows each `where`.
-import ../share/credits { Allowance }
+import ../share/credits { Allowance, Votes }
 
 pub type Title = Text
   where not it.is_blank() and it.char_count() <= 80, "Enter from 1 to 80 characters."
@@ -16,3 +16,6 @@ pub data Outcome { closed_at: Moment }
 
 pub data Wording { title: Title, description: Description = "" }
 pub data Idea { wording: Wording, author_id: Text }
+
+// `revision` goes up with each save.
+pub data Ballot { votes: Votes, revision: Int, saved_at: Moment }

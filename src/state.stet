@@ -1,10 +1,12 @@
 // What the server saves, and the rules that it follows. Rows are held in memory, and each change is
 // synced to a log on disk before the reply is sent.
 import server/members
+import server/private_rows { Private }
 import server/saved_state
 import server/store
+import ../share/credits
 import ./roles { Role }
-import ./rows { Idea, Poll }
+import ./rows { Ballot, Idea, Poll }
 
 // A form shows the message that follows each `where`.
 pub type UserName = Text
@@ -27,6 +29,9 @@ pub type State {
 
   // By poll id and idea id.
   pub ideas: store.Table<(Text, Text), Idea> = store.Table(),
+
+  // By poll id and user id, so nobody has two in one poll.
+  pub ballots: store.Table<(Text, Text), Private<Ballot>> = store.Table(),
 }
 
 pub State is store.Tables
@@ -58,7 +63,7 @@ pub State is saved_state.Stored {
   // nothing is saved.
   fn rules(before: State, after: State, edit tx: saved_state.Tx) {
     // A new table won't compile until it's listed here. Give it a rule, or write `name: _`.
-    State { names, polls, ideas } = after
+    State { names, polls, ideas, ballots } = after
 
     only_own_name = names.all_changes(before.names, (member_id, _, _) => member_id == tx.user_id)
     tx.guard_rule(
@@ -104,5 +109,38 @@ pub State is saved_state.Stored {
     in_own_name = ideas.all_new_values(before.ideas, idea => idea.author_id, id => id == tx.user_id)
     kept_in_own_name = tx.keeps_rule("nobody suggests an idea in someone else's name", in_own_name)
     proved require kept_in_own_name
+
+    only_voters = ballots.all_changes(before.ballots, (key, _, new_ballot) => {
+      ballot = new_ballot else return not polls.has(key.0)
+      is_open = before.polls.get(key.0)?.stage is some(:voting(deadline)) and tx.now < deadline
+      is_open and key.1 == tx.user_id and ballot.owner == tx.user_id
+    })
+
+    kept_only_voters = tx.keeps_rule("only I can save my ballot, while voting is open", only_voters)
+    proved require kept_only_voters
+  }
+
+  // These run after every change too, and a new release tests them on the rows that it starts with.
+  // They only look at ballots, since the rules above fix the allowance and the ideas.
+  fn invariants(before: State, after: State, edit checks: saved_state.Checks) {
+    State { polls, ideas, ballots, .. } = after
+
+    within_allowance = ballots.all_changes(before.ballots, (key, _, new_ballot) => {
+      stored = new_ballot else return true
+      ballot = stored.read(private_rows.read_as(key.1)) else return false
+      polls.get(key.0) is some(poll) and credits.cost(ballot.votes) <= poll.terms.allowance
+    })
+
+    kept_allowance = checks.keeps_rule("a ballot never exceeds its allowance", within_allowance)
+    proved require kept_allowance
+
+    only_own_ideas = ballots.all_changes(before.ballots, (key, _, new_ballot) => {
+      stored = new_ballot else return true
+      ballot = stored.read(private_rows.read_as(key.1)) else return false
+      ballot.votes.all((idea_id, _) => ideas.has((key.0, idea_id)))
+    })
+
+    kept_own_ideas = checks.keeps_rule("a ballot only has its own poll's ideas", only_own_ideas)
+    proved require kept_own_ideas
   }
 }

@@ -5,13 +5,17 @@ import ./rows { Outcome, Stage, Terms, Wording }
 const start = Moment.epoch()
 const deadline = start + 1h
 
-// There's a poll at each stage, and each has an idea of Ann's.
+// There's a poll at each stage, and each has two ideas of Ann's. She has voted in the open one.
 fn sample_state() -> State {
   var sample = State {}
   sample.polls.insert("new", poll_at(:collecting))
   sample.polls.insert("open", poll_at(:voting(deadline)))
   sample.polls.insert("over", closed_poll())
-  for id in ["new", "open", "over"] { sample.ideas.insert((id, "dogs"), idea_by("ann")) }
+  for id in ["new", "open", "over"] {
+    for idea_id in ["dogs", "plants"] { sample.ideas.insert((id, idea_id), idea_by("ann")) }
+  }
+
+  sample.ballots.insert(("open", "ann"), ballot_of("ann", [("dogs", 1)]))
   sample
 }
 
@@ -23,6 +27,10 @@ fn closed_poll(closed_at: Moment = start) -> Poll { poll_at(:closed(Outcome { cl
 
 fn idea_by(author_id: Str, title: Str = "Dog day") -> Idea {
   Idea { wording: Wording { title }, author_id }
+}
+
+fn ballot_of(owner: Str, counts: [(Text, credits.VoteCount)]) -> Private<Ballot> {
+  Private(owner, Ballot { votes: Map.of(counts, it => it), revision: 1, saved_at: start })
 }
 
 // Returns whether the rules let this person make this edit to the sample. Only Mo is a manager.
@@ -88,3 +96,25 @@ test "nobody suggests an idea in someone else's name" {
     db.ideas.put(("new", each("cats", "dogs")), idea_by("bo"))
   })
 }
+
+test "only I can save my ballot, while voting is open" {
+  anns = ballot_of("ann", [("dogs", 2)])
+  expect is_allowed("ann", deadline - 1ms, db => db.ballots.put(("open", "ann"), anns))
+  expect not is_allowed("ann", deadline, db => db.ballots.put(("open", "ann"), anns))
+  expect not is_allowed("ann", db => db.ballots.put((each("new", "over"), "ann"), anns))
+  expect not is_allowed("ann", db => db.ballots.put(("open", "ann again"), anns))
+  expect not is_allowed("mo", db => db.ballots.put(("open", "ann"), anns))
+  expect not is_allowed("mo", db => db.ballots.remove(("open", "ann")))
+}
+
+fn may_cast(counts: [(Text, credits.VoteCount)]) -> Bool {
+  is_allowed("bo", db => db.ballots.put(("open", "bo"), ballot_of("bo", counts)))
+}
+
+test "a ballot never exceeds its allowance" {
+  expect may_cast([("dogs", 3), ("plants", -1)])
+  expect not may_cast([("dogs", 3), ("plants", -2)])
+  expect not may_cast([("dogs", each(4, -4))])
+}
+
+test "a ballot only has its own poll's ideas" { expect not may_cast([("cats", 1)]) }

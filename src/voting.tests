@@ -1,7 +1,10 @@
+import test_tabs { BrowserTab, open_blank_tab }
 import server/scenarios { kill, move_clock, start, wait }
-import ./account { joined }
+import ./account { joined, sign_in_by_form }
 import ./main { play }
-import ./office { manager, new_poll, open_poll, outline, proposal, suggest, suggestions, today_at }
+import ./office {
+  manager, new_poll, open_poll, outline, proposal, shows, suggest, suggestions, today_at,
+}
 import ./rows { Terms, Wording }
 
 with scenarios
@@ -105,5 +108,60 @@ test "an employee can't open voting, move its deadline or close it" {
     expect ann.send(opening) fails e and e.kind is :forbidden
     expect ann.send(moving) fails e and e.kind is :forbidden
     expect poll.close(ann) fails e and e.kind is :forbidden
+  })
+}
+
+// ## Through the page
+
+fn open_in_berlin(name: Str, poll_id: Str) -> BrowserTab {
+  tab = open_blank_tab()
+  tab.set_time_zone("Europe/Berlin")
+  tab.visit("/polls/{poll_id}")
+  sign_in_by_form(tab, name, "a-password")
+  tab
+}
+
+test "a manager opens voting, moves the deadline in their own time zone, and closes it"
+    with test_tabs {
+  play(() => {
+    mo = manager()
+    id = new_poll(mo)
+    for title in ["Dog day", "Plants"] { _ = suggest(mo, id, title) }
+    tab = open_in_berlin("mo", id)
+    tab.click("Open voting")
+    expect shows(tab, "Everyone gets 30 credits to spend on 2 ideas.")
+    tab.click("Open it")
+    expect outline(mo, id).status == :voting(today_at(16) + 24h * 7)
+    expect shows(tab, "Closes Mar 8, 2027, 5:00") and not tab.is_visible("Add idea")
+
+    tab.click("Manage")
+    tab.click("Move deadline")
+    tab.type("Voting closes", "2027-02-28T15:00")
+    tab.click("Save")
+    expect tab.is_visible("That time has already passed.")
+    tab.type("Voting closes", "2027-03-01T15:00")
+    tab.click("Save")
+    expect outline(mo, id).status == :voting(today_at(14))
+
+    tab.click("Manage")
+    tab.click("Close now")
+    tab.click("Close voting")
+    expect shows(tab, "Closed") and not tab.is_visible("Manage")
+  })
+}
+
+test "a manager is stopped once if an idea arrives as they're opening voting" with test_tabs {
+  play(() => {
+    (mo, ann) = (manager(), joined("ann"))
+    id = new_poll(mo)
+    for title in ["Dog day", "Plants"] { _ = suggest(mo, id, title) }
+    tab = mo.open_tab("/polls/{id}")
+    tab.click("Open voting")
+    _ = suggest(ann, id, "A new manager")
+    expect shows(tab, "3 ideas so far")
+    tab.click("Open it")
+    expect shows(tab, "changed") and outline(mo, id).status is :collecting
+    tab.click("Open it")
+    expect outline(mo, id).status is :voting(_)
   })
 }

@@ -6,37 +6,84 @@ import router
 import widgets/dialog
 import widgets/menus
 import ../../src/polls { Outline }
+import ../../src/voting { Proposal }
+import ./deadline_dialogs { MoveDeadlineDialog, OpenVotingDialog }
 import ./new_poll_screen { TermsFields }
 
-pub view ManagerTools(poll: Outline) {
-  live decision = calls.deciding_on(poll)
+pub view ManagerTools(proposal: Proposal) {
+  <div class="row">
+    match proposal.poll.status {
+      :collecting => <CollectingTools proposal={proposal}/>
+      :voting(deadline) => <VotingTools poll={proposal.poll} deadline={deadline}/>
+      :closed(_) => {}
+    }
+  </div>
+}
+
+view CollectingTools(proposal: Proposal) {
+  live decision = calls.deciding_on(proposal)
   var is_editing = false
+  var is_opening = false
+
+  <ManageMenu poll={proposal.poll}>
+    <menus.MenuItem on.click={@is_editing = true}>"Edit poll"</menus.MenuItem>
+  </ManageMenu>
+  <button class="primary" on.click={@is_opening = true}>
+    <Icon name={icons.vote}/>"Open voting"
+  </button>
+  if @is_editing {
+    <TermsEditor poll={proposal.poll} on.close={@is_editing = false}/>
+  }
+  if @is_opening {
+    <OpenVotingDialog
+      proposal={proposal}
+      on.open={await Server.voting.open(@decision.seen, value)}
+      on.close={@is_opening = false}
+    />
+  }
+}
+
+view VotingTools(poll: Outline, deadline: Moment) {
+  live decision = calls.deciding_on(poll)
+  var is_moving = false
+
+  action close() {
+    skip if running
+
+    detail = "Everyone will see the results, and voting can't be reopened."
+    if await dialog.confirm("Close voting now?", detail: detail, accept: "Close voting") {
+      await Server.voting.close_early(@decision.seen)
+    }
+  }
+
+  <ManageMenu poll={poll}>
+    <menus.MenuItem on.click={@is_moving = true}>"Move deadline"</menus.MenuItem>
+    <menus.MenuItem on.click={close()}>"Close now"</menus.MenuItem>
+  </ManageMenu>
+  if @is_moving {
+    <MoveDeadlineDialog poll_id={poll.id} deadline={deadline} on.close={@is_moving = false}/>
+  }
+}
+
+view ManageMenu(poll: Outline, children: view()) {
+  live decision = calls.deciding_on(poll)
 
   action delete() {
     skip if running
 
-    detail = "Everything in it goes too, and can't be brought back."
-    if await dialog.confirm(
-      "Delete this poll?",
-      detail: detail,
-      accept: "Delete",
-      is_destructive: true,
-    ) {
+    detail = "Its ideas and any ballots go too, and can't be brought back."
+    question = "Delete this poll?"
+    if await dialog.confirm(question, detail: detail, accept: "Delete", is_destructive: true) {
       await Server.polls.delete(@decision.seen)
       router.push("/")
     }
   }
 
-  <div class="row">
-    <menus.Menu>
-      view label() { "Manage" <Icon name={icons.chevron_down}/> }
-      <menus.MenuItem on.click={@is_editing = true}>"Edit poll"</menus.MenuItem>
-      <menus.MenuItem on.click={delete()}>"Delete poll"</menus.MenuItem>
-    </menus.Menu>
-    if @is_editing {
-      <TermsEditor poll={poll} on.close={@is_editing = false}/>
-    }
-  </div>
+  <menus.Menu>
+    view label() { "Manage" <Icon name={icons.chevron_down}/> }
+    children()
+    <menus.MenuItem on.click={delete()}>"Delete poll"</menus.MenuItem>
+  </menus.Menu>
 }
 
 view TermsEditor(poll: Outline, on.close) {

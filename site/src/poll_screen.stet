@@ -1,14 +1,17 @@
 // One poll.
 import ../../src/ideas
 import ../../src/polls
+import ../../src/voting { Proposal }
 import ./idea_board { IdeaBoard }
 import ./layout { Shell }
 import ./manager_tools { ManagerTools }
+import ./poll_facts { PollFacts }
 
 view PollScreen(id: Text) at "/polls/{id}" in Shell {
   live summary = await Server.polls.one(id)
   live listed_ideas = await Server.ideas.list(id)
-  live terms = @summary.poll.terms
+  live poll = @summary.poll
+  live terms = @poll.terms
 
   <title>{@terms.question}</title>
   <header>
@@ -16,10 +19,10 @@ view PollScreen(id: Text) at "/polls/{id}" in Shell {
       <h1>{@terms.question}</h1>
       if not @terms.description.is_blank() { <p class="description">{@terms.description}</p> }
     </hgroup>
-    if @summary.may_manage { <ManagerTools poll={@summary.poll}/> }
+    if @summary.may_manage {
+      <ManagerTools proposal={Proposal { poll: @poll, ideas: @listed_ideas.map(it => it.idea) }}/>
+    }
   </header>
-  <ul class="facts">
-    <li>"{@terms.allowance.with_noun("credit", "credits")} each"</li>
-  </ul>
-  <IdeaBoard poll_id={id} listed_ideas={@listed_ideas}/>
+  <PollFacts summary={@summary}/>
+  if @poll.status is :collecting { <IdeaBoard poll_id={id} listed_ideas={@listed_ideas}/> }
 }

@@ -1,0 +1,23 @@
+// The line under a poll's question.
+import icons { Icon }
+import locale
+import ../../src/polls { Summary }
+
+pub view PollFacts(summary: Summary) {
+  live poll = summary.poll
+
+  <ul class="facts">
+    match @poll.status {
+      :collecting => <li><span class="badge warning">"Collecting ideas"</span></li>
+      :voting(deadline) => {
+        <li><span class="badge success">"Voting is open"</span></li>
+        <li><Icon name={icons.clock}/>"Closes {locale.date_time(deadline)}"</li>
+      }
+      :closed(closed_at) => {
+        <li><span class="badge">"Closed"</span></li>
+        <li><Icon name={icons.clock}/>{locale.date_time(closed_at)}</li>
+      }
+    }
+    <li><Icon name={icons.coins}/>"{@poll.terms.allowance.with_noun("credit", "credits")} each"</li>
+  </ul>
+}
