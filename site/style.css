@@ -2,16 +2,22 @@
 
 @palette { color: #5b3cc4; gray: warm }
 
-:root { --radius: 12px; --font-size: 15px }
+:root { --radius: 9px; --font-size: 15px }
+
+/* Teal and orange can be told apart with any common color blindness. */
+.for { --tone: light-dark(#0b7a70, #45d0bf) }
+.against { --tone: light-dark(#c2410c, #fb9a5b) }
 
 h1, h2, h3, p { overflow-wrap: anywhere }
+.card :is(h3, p) { margin-block: 0 }
 .form-card { max-width: 36rem }
 .description { max-width: 65ch; white-space: pre-line; color: var(--muted-foreground) }
 
 /* A line of short facts, such as a poll's stage, allowance and deadline. */
 .facts { display: flex; flex-wrap: wrap; gap: 0.4rem 1.25rem; padding: 0; list-style: none }
 .facts > li { display: flex; align-items: center; gap: 0.4rem; color: var(--muted-foreground) }
-header + .facts { margin-top: 0.75rem }
+header:has(+ .facts) { margin-bottom: 0 }
+header + .facts { margin-block: 0.75rem 1.75rem }
 
 .cards { display: grid; gap: 0.75rem; padding: 0; list-style: none }
 

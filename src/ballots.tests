@@ -1,8 +1,9 @@
 import tasks
-import server/scenarios { TestClient, anonymous, kill, move_clock, start }
+import test_tabs { BrowserTab, css }
+import server/scenarios { TestClient, anonymous, kill, move_clock, start, wait }
 import ./account { joined }
 import ./main { play }
-import ./office { OpenPoll, manager, new_poll, open_poll, outline, suggest }
+import ./office { OpenPoll, manager, new_poll, open_poll, outline, shows, suggest }
 import ./polls
 
 with scenarios
@@ -105,5 +106,121 @@ test "deleting a poll deletes its ballots, and no others" {
     ann.send(other.ballot([3, 2, 1]))
     mo.send(Server.polls.delete(Seen.of(outline(mo, poll.id))))
     expect poll.saved_votes(ann) == [0, 0, 0] and other.saved_votes(ann) == [3, 2, 1]
+  })
+}
+
+// ## Through the page
+
+fn press(tab: BrowserTab, button: Str, times: Int) {
+  for _ in 0..times { tab.click(button) }
+}
+
+test "the ballot shows what each idea's votes cost, and what's left" with test_tabs {
+  play(() => {
+    (poll, ann) = (open_poll(manager(), allowance: 20), joined("ann"))
+    tab = ann.open_tab("/polls/{poll.id}")
+    expect tab.is_visible("20 of 20 credits left") and tab.is_visible("You haven't voted yet")
+    press(tab, "Vote for Quiet room", 3)
+    press(tab, "Vote against Dog day", 2)
+
+    expect tab.texts(css("output")) == ["3 for", "2 against", "No votes"]
+    expect tab.texts(css(".price")) == ["9 credits", "4 credits", "0 credits"]
+    expect tab.texts(css(".step small"))
+      == ["frees 5", "costs 7", "costs 5", "frees 3", "costs 1", "costs 1"]
+    expect tab.count(css("li:first-child .credit-square rect")) == 9
+    expect tab.count(css(".credit-square rect")) == 13
+    expect tab.is_visible("7 of 20 credits left") and tab.is_visible("Not saved yet")
+    expect tab.texts(css(".spending span")) == ["9 spent for", "4 spent against"]
+    expect ["i", ".for", ".against"].map(kind => tab.count(css(".tokens {kind}"))) == [20, 9, 4]
+    expect poll.saved_votes(ann) == [0, 0, 0] and tab.is_visible("0 ballots")
+
+    tab.click("Save ballot")
+    expect poll.saved_votes(ann) == [3, -2, 0] and tab.is_visible("1 ballot")
+    tab.reload()
+    expect tab.texts(css("output")) == ["3 for", "2 against", "No votes"]
+    expect shows(tab, "Saved Mar 1, 2027") and tab.is_disabled("Save ballot")
+  })
+}
+
+test "a vote is offered just when it can be afforded, and changes can be undone" with test_tabs {
+  play(() => {
+    (poll, ann) = (open_poll(manager(), allowance: 20), joined("ann"))
+    ann.send(poll.ballot([3, -2, 0]))
+    tab = ann.open_tab("/polls/{poll.id}")
+    tab.click("Vote for Quiet room")
+    expect tab.is_visible("0 of 20 credits left")
+    for button in ["for Quiet room", "against Dog day", "for Plants", "against Plants"] {
+      expect tab.is_disabled("Vote {button}")
+      tab.fire_event("Vote {button}", "click")
+    }
+
+    press(tab, "Vote for Dog day", 3)
+    expect tab.texts(css("output")) == ["4 for", "1 for", "No votes"]
+    tab.click("Polls")  // A test's tab declines to leave when it's asked.
+    expect tab.address() == "/polls/{poll.id}"
+    tab.click("Undo changes")
+    expect tab.texts(css("output")) == ["3 for", "2 against", "No votes"]
+  })
+}
+
+test "a ballot is saved once, whatever the network does" with test_tabs {
+  play(() => {
+    (poll, ann) = (open_poll(manager()), joined("ann"))
+    tab = ann.open_tab("/polls/{poll.id}")
+    tab.click("Vote for Plants")
+    tab.set_network(each(:lost_request(1), :lost_reply(1), :repeat(5s)))
+    tab.click("Save ballot")
+    wait(45s)
+    expect ann.send(Server.ballots.mine(poll.id)).revision == 1
+    expect shows(tab, "Saved Mar 1") and not tab.screen().contains("somewhere else")
+  })
+}
+
+test "votes that can't be saved stay on the screen, to try again" with test_tabs {
+  play(() => {
+    (poll, ann) = (open_poll(manager()), joined("ann"))
+    tab = ann.open_tab("/polls/{poll.id}")
+    tab.click("Vote for Plants")
+    tab.set_network(:offline)
+    tab.click("Save ballot")
+    wait(1m)
+    expect shows(tab, "can't be reached") and tab.is_visible("Not saved yet")
+    tab.set_network(:ok)
+    tab.click("Save ballot")
+    expect poll.saved_votes(ann) == [0, 0, 1]
+  })
+}
+
+test "two devices' ballots are never mixed, and a late one doesn't undo a newer" with test_tabs {
+  play(() => {
+    (poll, ann) = (open_poll(manager()), joined("ann"))
+    laptop = ann.open_tab("/polls/{poll.id}")
+    phone = ann.open_tab("/polls/{poll.id}", browser: "phone")
+    laptop.click("Vote for Plants")
+    phone.click("Vote against Dog day")
+    laptop.set_network(:late_request(2s))
+    laptop.click("Save ballot")
+    phone.click("Save ballot")
+    expect shows(laptop, "Save again to replace it") and poll.saved_votes(ann) == [0, -1, 0]
+
+    laptop.set_network(:ok)
+    expect shows(laptop, "Saving this one replaces it.")
+    laptop.click("Save ballot")
+    expect shows(phone, "1 for") and poll.saved_votes(ann) == [0, 0, 1]
+  })
+}
+
+test "someone who is still voting at the close is told what wasn't counted" with test_tabs {
+  play(() => {
+    mo = manager()
+    poll = open_poll(mo)
+    (office, tab) = (mo.open_tab("/polls/{poll.id}"), joined("ann").open_tab("/polls/{poll.id}"))
+    tab.click("Vote for Plants")
+    office.click("Manage")
+    office.click("Close now")
+    expect shows(office, "the totals may give away how someone voted")
+    office.click("Close voting")
+    expect shows(tab, "Voting closed before you saved") and not tab.is_visible("Save ballot")
+    expect not office.screen().contains("before you saved")
   })
 }

@@ -10,11 +10,15 @@ import ../../src/voting { Proposal }
 import ./deadline_dialogs { MoveDeadlineDialog, OpenVotingDialog }
 import ./new_poll_screen { TermsFields }
 
-pub view ManagerTools(proposal: Proposal) {
+pub view ManagerTools(proposal: Proposal, ballot_count: Int) {
   <div class="row">
     match proposal.poll.status {
       :collecting => <CollectingTools proposal={proposal}/>
-      :voting(deadline) => <VotingTools poll={proposal.poll} deadline={deadline}/>
+      :voting(deadline) => <VotingTools
+        poll={proposal.poll}
+        deadline={deadline}
+        ballot_count={ballot_count}
+      />
       :closed(_) => {}
     }
   </div>
@@ -43,14 +47,14 @@ view CollectingTools(proposal: Proposal) {
   }
 }
 
-view VotingTools(poll: Outline, deadline: Moment) {
+view VotingTools(poll: Outline, deadline: Moment, ballot_count: Int) {
   live decision = calls.deciding_on(poll)
   var is_moving = false
 
   action close() {
     skip if running
 
-    detail = "Everyone will see the results, and voting can't be reopened."
+    detail = closing_warning(ballot_count)
     if await dialog.confirm("Close voting now?", detail: detail, accept: "Close voting") {
       await Server.voting.close_early(@decision.seen)
     }
@@ -63,6 +67,12 @@ view VotingTools(poll: Outline, deadline: Moment) {
   if @is_moving {
     <MoveDeadlineDialog poll_id={poll.id} deadline={deadline} on.close={@is_moving = false}/>
   }
+}
+
+fn closing_warning(ballot_count: Int) -> Text {
+  warning = "Everyone will see the results, and voting can't be reopened."
+  if ballot_count >= 3 { return warning }
+  "{warning} With fewer than three ballots, the totals may give away how someone voted."
 }
 
 view ManageMenu(poll: Outline, children: view()) {

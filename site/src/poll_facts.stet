@@ -18,6 +18,10 @@ pub view PollFacts(summary: Summary) {
         <li><Icon name={icons.clock}/>{locale.date_time(closed_at)}</li>
       }
     }
+    <li><Icon name={icons.lightbulb}/>{summary.idea_count.with_noun("idea", "ideas")}</li>
     <li><Icon name={icons.coins}/>"{@poll.terms.allowance.with_noun("credit", "credits")} each"</li>
+    if @poll.status is not :collecting {
+      <li><Icon name={icons.vote}/>{summary.ballot_count.with_noun("ballot", "ballots")}</li>
+    }
   </ul>
 }

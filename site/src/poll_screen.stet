@@ -1,7 +1,9 @@
-// One poll.
+// One poll. What it shows depends on the poll's stage, and follows that as it changes.
+import ../../src/ballots
 import ../../src/ideas
 import ../../src/polls
 import ../../src/voting { Proposal }
+import ./ballot_paper { BallotPaper, Unsaved }
 import ./idea_board { IdeaBoard }
 import ./layout { Shell }
 import ./manager_tools { ManagerTools }
@@ -10,8 +12,13 @@ import ./poll_facts { PollFacts }
 view PollScreen(id: Text) at "/polls/{id}" in Shell {
   live summary = await Server.polls.one(id)
   live listed_ideas = await Server.ideas.list(id)
+  live ballot = await Server.ballots.mine(id)
   live poll = @summary.poll
   live terms = @poll.terms
+  live suggestions = @listed_ideas.map(listed => listed.idea)
+
+  // This outlasts the ballot paper, so that someone who is caught by the close can be told.
+  var unsaved: Unsaved? = none
 
   <title>{@terms.question}</title>
   <header>
@@ -20,9 +27,30 @@ view PollScreen(id: Text) at "/polls/{id}" in Shell {
       if not @terms.description.is_blank() { <p class="description">{@terms.description}</p> }
     </hgroup>
     if @summary.may_manage {
-      <ManagerTools proposal={Proposal { poll: @poll, ideas: @listed_ideas.map(it => it.idea) }}/>
+      <ManagerTools
+        proposal={Proposal { poll: @poll, ideas: @suggestions }}
+        ballot_count={@summary.ballot_count}
+      />
     }
   </header>
   <PollFacts summary={@summary}/>
-  if @poll.status is :collecting { <IdeaBoard poll_id={id} listed_ideas={@listed_ideas}/> }
+  match @poll.status {
+    :collecting => <IdeaBoard poll_id={id} listed_ideas={@listed_ideas}/>
+    :voting(_) => {
+      <BallotPaper
+        poll_id={id}
+        allowance={@terms.allowance}
+        choices={@suggestions}
+        saved={@ballot}
+        unsaved={edit @unsaved}
+      />
+    }
+    :closed(_) => {
+      if @unsaved is some(changes) and changes.votes != @ballot.votes {
+        <p class="alert warning" role="alert">
+          "Voting closed before you saved your last changes, so they weren't counted."
+        </p>
+      }
+    }
+  }
 }

@@ -1,0 +1,98 @@
+// A poll that's open for voting. Votes stay on the page until they're saved as one ballot.
+import calls { Seen }
+import icons { Icon }
+import locale
+import router
+import ../../share/credits { Allowance, VoteCount, Votes }
+import ../../src/ballots { MyBallot }
+import ../../src/ideas { Suggestion }
+import ./ballot_row { BallotRow }
+import ./wallet { Wallet }
+
+// `began_from` is the revision of the saved ballot that these are changes to.
+pub data Unsaved { votes: Votes, began_from: Int }
+
+pub view BallotPaper(
+  poll_id: Str,
+  allowance: Allowance,
+  choices: [Suggestion],
+  saved: MyBallot,
+  edit unsaved: Unsaved?,
+) {
+  live votes = @unsaved?.votes else saved.votes
+  live credits_left = allowance - credits.cost(@votes)
+  live is_changed = @votes != saved.votes
+  live is_saving = Server.ballots.save.pending_for(poll_id) is not none
+
+  task guard_changes {
+    run while @is_changed
+
+    await router.ask_before_leaving("Leave without saving your ballot?")
+  }
+
+  fn set_votes(idea_id: Str, count: VoteCount) {
+    var next = @unsaved else Unsaved { votes: saved.votes, began_from: saved.revision }
+    if count == 0 { _ = next.votes.swap_remove(idea_id) } else { next.votes[idea_id] = count }
+    @unsaved = if next.votes == saved.votes { none } else { next }
+  }
+
+  <div class="with-sidebar">
+    <fieldset aria-label="Your votes" disabled={@is_saving}>
+      <ul class="cards">
+        for idea in choices {
+          <BallotRow
+            wording={idea.wording}
+            count={@votes.get(idea.id) else 0}
+            allowance={allowance}
+            credits_left={@credits_left}
+            on.change={set_votes(idea.id, value)}
+          />
+        }
+      </ul>
+    </fieldset>
+    <aside>
+      <form
+        class="card"
+        on.submit={
+          // allow(unchecked-edit): The warning below says if a newer ballot would be replaced.
+          await Server.ballots.save(poll_id, Seen.of(saved.revision), @votes)
+          @unsaved = none
+        }
+      >
+        <Wallet votes={@votes} allowance={allowance}/>
+        if @is_changed and @unsaved?.began_from != saved.revision {
+          <p class="alert warning" role="alert">
+            "You've saved another ballot somewhere else. Saving this one replaces it."
+          </p>
+        }
+        <div class="row buttons">
+          <button class="primary" disabled={not @is_changed and saved.saved_at is not none}>
+            if @votes.is_empty() { "Save a blank ballot" } else { "Save ballot" }
+          </button>
+          if @is_changed {
+            <button type="button" class="ghost" on.click={@unsaved = none}>"Undo changes"</button>
+          }
+        </div>
+        <SaveStatus is_changed={@is_changed} saved_at={saved.saved_at}/>
+      </form>
+      <p class="secrecy muted">
+        <Icon name={icons.eye_off}/>
+        "Only you can see your ballot, and you can change it until the close. Nobody sees totals before then."
+      </p>
+    </aside>
+  </div>
+}
+
+view SaveStatus(is_changed: Bool, saved_at: Moment?) {
+  <p role="status">
+    if is_changed {
+      <span class="status warning">"Not saved yet"</span>
+    } else if saved_at is some(moment) {
+      <span class="status success">
+        <span>"Saved" <span class="wide-only">" {locale.date_time(moment)}"</span></span>
+      </span>
+    } else {
+      <span class="status">"You haven't voted yet"</span>
+    }
+  </p>
+}

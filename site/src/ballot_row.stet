@@ -1,0 +1,77 @@
+// One idea on a ballot, with the buttons that vote on it.
+import icons { Icon }
+import ../../share/credits { Allowance, VoteCount }
+import ../../src/rows { Wording }
+import ./idea_board { IdeaText }
+
+pub view BallotRow(
+  wording: Wording,
+  count: VoteCount,
+  allowance: Allowance,
+  credits_left: Int,
+  on.change: VoteCount,
+) {
+  <li class="card ballot-row" class.for={count > 0} class.against={count < 0}>
+    <div class="text"><IdeaText wording={wording}/></div>
+    <div class="stepper">
+      <Step
+        label="Vote against {wording.title}"
+        from={count}
+        by={-1}
+        credits_left={credits_left}
+        on.step={on.change(value)}
+      />
+      <output aria-label="Your votes on {wording.title}">{describe_votes(count)}</output>
+      <Step
+        label="Vote for {wording.title}"
+        from={count}
+        by={1}
+        credits_left={credits_left}
+        on.step={on.change(value)}
+      />
+    </div>
+    <div class="price">
+      <CreditSquare side={count.abs()} room={allowance.isqrt()}/>
+      <small>{credits.price(count).with_noun("credit", "credits")}</small>
+    </div>
+  </li>
+}
+
+pub fn describe_votes(count: Int) -> Text {
+  if count == 0 { return "No votes" }
+  if count > 0 { "{count} for" } else { "{-count} against" }
+}
+
+// A button that moves by one vote, and says what that would cost. One that can't be afforded isn't
+// `disabled`, since it would then drop the keyboard's focus.
+view Step(label: Str, from: VoteCount, by: Int, credits_left: Int, on.step: VoteCount) {
+  live to = VoteCount.of(from + by)
+  live extra = credits.price(@to else from) - credits.price(from)
+  live is_affordable = @to is not none and @extra <= credits_left
+
+  <div class="step">
+    <button
+      type="button"
+      class="icon"
+      aria-label={label}
+      aria-disabled={not @is_affordable}
+      on.click={if @is_affordable and @to is some(count) { on.step(count) }}
+    >
+      <Icon name={if by > 0 { icons.thumbs_up } else { icons.thumbs_down }}/>
+    </button>
+    <small>
+      if @extra > 0 { "costs {@extra}" } else if @extra < 0 { "frees {-@extra}" }
+    </small>
+  </div>
+}
+
+// Draws a price as a square of credits, in a box that has `room` for that many along each side.
+pub view CreditSquare(side: Int, room: Int) {
+  <svg class="credit-square" viewBox="0 0 {room * 10} {room * 10}" aria-hidden="true">
+    for row in 0..side {
+      for column in 0..side {
+        <rect x={column * 10 + 1} y={(room - row - 1) * 10 + 1} width="8" height="8" rx="1.5"/>
+      }
+    }
+  </svg>
+}
