@@ -4,7 +4,7 @@ import calls
 import server/backend { Staff, User }
 import server/private_rows
 import ./roles { Role }
-import ./rows { Ballot, Idea, Poll }
+import ./rows { Ballot, Idea, Poll, Tally }
 import ./state { State }
 
 pub fn is_manager(user: User) -> Bool { user.role >= Role.manager.rank() }
@@ -71,3 +71,11 @@ pub fn own_ballot(db: State, user: User, poll_id: Str) -> Ballot? {
 }
 
 pub fn ballot_count(db: State, _user: User, poll_id: Str) -> Int { db.ballots.count_under(poll_id) }
+
+// ## Totals
+// Everyone may see them after the close, and nobody before it, whatever their role.
+
+pub fn tallies(db: State, user: User, poll_id: Str) -> List<Tally>? {
+  :closed(outcome) = poll(db, user, poll_id).stage else return none
+  outcome.tallies
+}

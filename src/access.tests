@@ -17,7 +17,7 @@ test "each route keeps users apart" with scenarios {
   access_test.run(play, set_up_users, [
     :shared("/_calls/account/join"),
     :shared("/_calls/reset/*"),
-    :shared("/_calls/polls/list /_calls/polls/one"),
+    :shared("/_calls/polls/list /_calls/polls/one /_calls/results/of_poll"),
     :shared("/_calls/ideas/list /_calls/ideas/add"),
     :shared_input("/_calls/ballots/save", "poll_id"),
     :shared_input("/_calls/ballots/save", "votes"),

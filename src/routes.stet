@@ -8,6 +8,7 @@ import ./ideas
 import ./people
 import ./polls
 import ./reset
+import ./results
 import ./state { database }
 import ./voting
 
@@ -26,6 +27,7 @@ pub fn add(edit router: backend.Router) {
   people.add_routes(edit router)
   polls.add_routes(edit router)
   reset.add_routes(edit router)
+  results.add_routes(edit router)
   voting.add_routes(edit router)
   backend.add_sign_out(edit router, database)
   router.background(() => voting.close_at_deadlines())

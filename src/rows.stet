@@ -9,10 +9,29 @@ pub type Description = Text where it.char_count() <= 500, "Keep this to 500 char
 // What a manager chooses for a poll. It has one allowance, so that's the same for everyone.
 pub data Terms { question: Title, description: Description = "", allowance: Allowance = 100 }
 
+// Only a closed poll has anywhere to keep totals.
 pub type Stage = collecting | voting(deadline: Moment) | closed(Outcome)
 pub data Poll { terms: Terms, stage: Stage = :collecting }
 
-pub data Outcome { closed_at: Moment }
+pub data Outcome { closed_at: Moment, tallies: List<Tally> = [] }
+
+// One idea's totals.
+pub data Tally {
+  idea_id: Text,
+  votes_for: Size = 0,
+  votes_against: Size = 0,
+  people_for: Size = 0,
+  people_against: Size = 0,
+}
+
+pub fn Tally.net(self) -> Int {
+  claim result + @votes_against == @votes_for
+
+  @votes_for - @votes_against
+}
+
+// How many votes it drew, whichever way they point.
+pub fn Tally.volume(self) -> Int { @votes_for + @votes_against }
 
 pub data Wording { title: Title, description: Description = "" }
 pub data Idea { wording: Wording, author_id: Text }

@@ -3,9 +3,10 @@ import calls { Edit, Seen }
 import server/backend { Now, Staff, Tx }
 import server/jobs
 import ./access
+import ./counting
 import ./ideas { Suggestion }
 import ./polls { Outline }
-import ./rows { Outcome, Poll }
+import ./rows { Poll }
 import ./state { database, State }
 
 // What a manager is about to put to the vote. If someone has added or edited an idea since they
@@ -58,7 +59,7 @@ export mutation close_early(manager: Staff, edit db: State, now: Now, seen: Seen
   poll = access.poll_to_manage(db, manager, id)
   _ = access.check_voting(poll, now)
   seen.check_unchanged(Outline(id, poll))
-  close(edit db, id, now)
+  counting.close(edit db, id, now)
 }
 
 // Runs until the server stops. It may be late, as after an outage, so a ballot is tested against
@@ -69,11 +70,6 @@ pub fn close_at_deadlines() {
 
 fn close_if_due(edit db: State, edit tx: Tx, id: Str) {
   if db.polls.get(id)?.stage is some(:voting(deadline)) and deadline <= tx.now {
-    close(edit db, id, deadline)
+    counting.close(edit db, id, deadline)
   }
-}
-
-// The close is saved, and not worked out from the time, so a clock that's set back can't reopen it.
-fn close(edit db: State, id: Str, closed_at: Moment) {
-  _ = db.polls.update(id, poll => { poll.stage = :closed(Outcome { closed_at }) })
 }

@@ -1,0 +1,42 @@
+// What a closed poll's totals mean: how its ideas rank, and how people feel about each.
+import ./rows { Tally }
+
+pub type Mood = wanted | divisive | unwanted | ignored
+pub data Placing { tally: Tally, rank: Int }
+
+// Gives the best first. Ideas with the same net votes share a rank, and keep their order.
+pub fn rank(tallies: [Tally]) -> List<Placing> {
+  claim is_permutation(result.map(placing => placing.tally), tallies)
+  claim every i in 1..result.size { result[i - 1].tally.net() >= result[i].tally.net() }
+  claim every placing in result {
+    placing.rank == 1 + tallies.count(other => other.net() > placing.tally.net())
+  }
+
+  tallies
+    .sorted_by(tally => -tally.net())
+    .map(tally => Placing { tally, rank: 1 + tallies.count(other => other.net() > tally.net()) })
+}
+
+// An idea is ignored if it has fewer votes than this, counting both ways. It's half of what the
+// average idea has, so it suits any size of office or allowance.
+pub fn quiet_limit(tallies: [Tally]) -> Int {
+  claim result >= 1
+
+  if tallies.is_empty() { return 1 }
+  max(1, tallies.sum(tally => tally.volume()).ceil_div(2 * tallies.size))
+}
+
+pub fn mood(tally: Tally, quiet_below: Int) -> Mood {
+  require quiet_below >= 1
+
+  // Silence is never taken for a quarrel, or a quarrel for silence, though both have a net of 0.
+  claim if tally.volume() == 0 { result is :ignored }
+  claim if tally.net() == 0 and tally.volume() >= quiet_below { result is :divisive }
+  claim if result is :divisive { tally.votes_for > 0 and tally.votes_against > 0 }
+  claim if result is :wanted { tally.votes_for > 2 * tally.votes_against }
+  claim if result is :unwanted { tally.votes_against > 2 * tally.votes_for }
+
+  if tally.volume() < quiet_below { return :ignored }
+  if 3 * min(tally.votes_for, tally.votes_against) >= tally.volume() { return :divisive }
+  if tally.net() > 0 { :wanted } else { :unwanted }
+}

@@ -1,0 +1,25 @@
+fn votes(votes_for: Size, votes_against: Size, idea_id: Str = "") -> Tally {
+  Tally { idea_id, votes_for, votes_against }
+}
+
+test "ideas rank by net votes, and those that tie share a rank in the order they came" {
+  placings = rank([votes(9, 12, "a"), votes(0, 0, "b"), votes(2, 0, "c"), votes(7, 7, "d")])
+  expect placings.map(it => "{it.rank}{it.tally.idea_id}") == ["1c", "2b", "2d", "4a"]
+  expect rank([]).is_empty()
+}
+
+test "an idea is ignored below half of the average idea's votes" {
+  expect quiet_limit([votes(10, 5), votes(0, 5)]) == 5
+  expect quiet_limit([votes(10, 6), votes(0, 5)]) == 6
+  expect quiet_limit([votes(0, 0), votes(0, 0)]) == 1
+  expect mood(votes(2, 2), 5) is :ignored
+  expect mood(votes(4, 0), 5) is :ignored
+  expect mood(votes(5, 0), 5) is :wanted
+}
+
+test "an idea is divisive if its smaller side has a third of its votes" {
+  expect mood(votes(20, 10), 5) is :divisive
+  expect mood(votes(21, 10), 5) is :wanted
+  expect mood(votes(10, 20), 5) is :divisive
+  expect mood(votes(10, 21), 5) is :unwanted
+}

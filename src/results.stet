@@ -1,0 +1,35 @@
+// What everyone sees once a poll has closed.
+import server/backend { User }
+import ./access
+import ./ranking { Mood }
+import ./rows { Tally, Wording }
+import ./state { State }
+
+pub data Standing { key id: Text, wording: Wording, rank: Int, net: Int, mood: Mood, tally: Tally }
+
+// The best idea is first. One with fewer votes than `quiet_below` is ignored.
+pub data Results { standings: List<Standing>, quiet_below: Int }
+
+// Gives none until the close.
+export query of_poll(user: User, db: State, poll_id: Text) -> Results? {
+  claim if succeeds {
+    (result is not none) == (db.polls.row(poll_id)?.stage is some(:closed(_)))
+  }
+
+  tallies = try access.tallies(db, user, poll_id)
+  quiet_below = ranking.quiet_limit(tallies)
+  standings = ranking.rank(tallies).map(placing => {
+    tally = placing.tally
+    idea = db.ideas.get((poll_id, tally.idea_id)) else panic("a closed poll keeps its ideas")
+    Standing {
+      id: tally.idea_id,
+      wording: idea.wording,
+      rank: placing.rank,
+      net: tally.net(),
+      mood: ranking.mood(tally, quiet_below),
+      tally,
+    }
+  })
+
+  Results { standings, quiet_below }
+}

@@ -1,0 +1,85 @@
+import tasks
+import server/scenarios { TestClient, anonymous, kill, start, wait }
+import ./account { joined, signed_in }
+import ./main { play }
+import ./office { OpenPoll, manager, open_poll }
+import ./people { invited }
+
+with scenarios
+
+// Desks has the most votes against, and Dog day the most in all. Dog day and Lanyards both come to
+// 0. Ann's first ballot is replaced, and her ballot in another poll mustn't be counted.
+fn voted_poll(mo: TestClient, ann: TestClient) -> OpenPoll {
+  titles: [Str] = ["Hot desks", "Lanyards", "Dog day", "Quiet room", "Plants"]
+  poll = open_poll(mo, allowance: 100, titles: titles)
+  ann.send(open_poll(mo).ballot([3, 3, 3]))
+  ann.send(poll.ballot([0, 10]))
+  ann.send(poll.ballot([-4, 0, 8, 3, 0], replacing: 1))
+  joined("bo").send(poll.ballot([-6, 0, -5, 2, 1]))
+  mo.send(poll.ballot([1, 0, -3, 2, 0]))
+  poll
+}
+
+fn ranking_lines(person: TestClient, poll: OpenPoll) -> List<Text> {
+  results = person.send(Server.results.of_poll(poll.id)) else return []
+  results.standings.map(it => {
+    "{it.rank}. {it.wording.title} +{it.tally.votes_for} -{it.tally.votes_against} {it.mood.name}"
+  })
+}
+
+test "nobody gets results before the deadline, and everyone gets the same ones after it" {
+  play(() => {
+    (mo, ann) = (manager(), joined("ann"))
+    poll = voted_poll(mo, ann)
+    everyone = [signed_in("admin"), mo, ann]
+    for person in everyone { expect person.send(Server.results.of_poll(poll.id)) is none }
+
+    wait(3h)
+    kill()
+    start([])
+    for person in everyone {
+      expect ranking_lines(person, poll) == [
+        "1. Quiet room +7 -0 wanted",
+        "2. Plants +1 -0 ignored",
+        "3. Lanyards +0 -0 ignored",
+        "3. Dog day +8 -8 divisive",
+        "5. Hot desks +1 -10 unwanted",
+      ]
+    }
+
+    expect anonymous().send(Server.results.of_poll(poll.id)) fails e and e.kind is :signed_out
+  })
+}
+
+test "a ballot that races the close is either counted or refused" {
+  play(() => {
+    mo = manager()
+    poll = open_poll(mo)
+    voters = ["ann", "bo", "cy"].map(name => joined(name))
+    accepted = simulate(only: [], () => {
+      tasks.map_index(4, i => {
+        if i != 1 {
+          return voters[max(0, i - 1)].post_call(poll.ballot([1])).status() == 200
+        }
+
+        poll.close(mo)
+        false
+      })
+    })
+
+    results = mo.send(Server.results.of_poll(poll.id)) else panic("it has closed")
+    expect results.standings[0].net == accepted.count(it => it)
+  })
+}
+
+test "a ballot still counts if its owner has left" {
+  play(() => {
+    (mo, (ann, ann_id)) = (manager(), invited("ann"))
+    poll = open_poll(mo)
+    ann.send(poll.ballot([0, 2]))
+    mo.send(Server.people.set_disabled(ann_id, true))
+    expect ann.send(poll.ballot([5], replacing: 1)) fails e and e.kind is :signed_out
+    poll.close(mo)
+    expect ranking_lines(mo, poll)[0] == "1. Dog day +2 -0 wanted"
+  })
+}
