@@ -16,10 +16,15 @@ import ./access
 import ./counting
 import ./people
 import ./routes
+import ./secrecy  // so that a release has to prove it
 import ./state { database }
 
 // Nothing else can look inside a saved ballot.
-claim never uses private_rows.read_as except [access.own_ballot, counting.close, state.State.invariants]
+claim never uses private_rows.read_as except [
+  access.own_ballot,
+  counting.close,
+  state.State.invariants,
+]
 
 fn main() {
   system.private_file_modes()  // so that this machine's other users can't read what it saves
