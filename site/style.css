@@ -5,8 +5,25 @@
 :root { --radius: 9px; --font-size: 15px }
 
 /* Teal and orange can be told apart with any common color blindness. */
-.for { --tone: light-dark(#0b7a70, #45d0bf) }
-.against { --tone: light-dark(#c2410c, #fb9a5b) }
+.for, .wanted { --tone: light-dark(#0b7a70, #45d0bf) }
+.against, .unwanted { --tone: light-dark(#b93d0a, #fb9a5b) }
+.divisive { --tone: var(--primary-text) }
+.ignored { --tone: var(--muted-foreground) }
+
+.badge.mood { color: var(--tone); background: color-mix(in srgb, var(--tone) 10%, var(--card)) }
+
+.rank {
+  flex: none;
+  min-width: 1.6rem;
+  padding-inline: 0.3rem;
+  border-radius: 1rem;
+  font-size: 0.8rem;
+  font-weight: 700;
+  line-height: 1.6rem;
+  text-align: center;
+  color: var(--card);
+  background: var(--tone);
+}
 
 h1, h2, h3, p { overflow-wrap: anywhere }
 .card :is(h3, p) { margin-block: 0 }

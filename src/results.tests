@@ -1,8 +1,9 @@
 import tasks
+import test_tabs { css }
 import server/scenarios { TestClient, anonymous, kill, start, wait }
 import ./account { joined, signed_in }
 import ./main { play }
-import ./office { OpenPoll, manager, open_poll }
+import ./office { OpenPoll, manager, open_poll, shows }
 import ./people { invited }
 
 with scenarios
@@ -81,5 +82,51 @@ test "a ballot still counts if its owner has left" {
     expect ann.send(poll.ballot([5], replacing: 1)) fails e and e.kind is :signed_out
     poll.close(mo)
     expect ranking_lines(mo, poll)[0] == "1. Dog day +2 -0 wanted"
+  })
+}
+
+// ## Through the page
+
+test "at the close, a ballot on the screen gives way to the ranking" with test_tabs {
+  play(() => {
+    (mo, ann) = (manager(), joined("ann"))
+    poll = voted_poll(mo, ann)
+    tab = ann.open_tab("/polls/{poll.id}")
+    expect not tab.is_visible("The ranking")
+    poll.close(mo)
+
+    expect shows(tab, "“Quiet room” comes first, at +7") and tab.is_visible("3 ballots")
+    expect tab.texts(css(".placing b"))
+      == ["Quiet room", "Plants", "Lanyards", "Dog day", "Hot desks"]
+    expect tab.texts(css(".placing .rank")) == ["1", "2", "3", "3", "5"]
+    expect tab.texts(css(".net")) == ["+7", "+1", "0", "0", "−9"]
+    expect tab.texts(css(".side.for"))
+      == ["7 from 3 people", "1 from 1 person", "0", "8 from 1 person", "1 from 1 person"]
+    expect tab.texts(css(".side.against")) == ["0", "0", "0", "8 from 2 people", "10 from 2 people"]
+    expect tab.texts(css("td .mood"))
+      == ["Wanted", "Nobody cares", "Nobody cares", "Divisive", "Unwanted"]
+    expect tab.count(css(".mine")) == 0
+    tab.click("Show my votes")
+    expect tab.texts(css(".mine")) == ["3 for", "No votes", "No votes", "8 for", "4 against"]
+    for (bar, width) in [(".for .bar", "10%"), (".against .bar", "100%")] {
+      expect tab.attribute(test_tabs.in_row("Hot desks", css(bar)), "style") is some(style)
+        and style.contains(width)
+    }
+
+    tab.click("Download CSV")
+    lines = tab.downloads()[0].text().replace("\"", "").lines().map(line => Text(line))
+    expect lines.size == 6 and lines[5] == "5,Hot desks,-9,1,10,1,2,Unwanted"
+  })
+}
+
+test "a tie for first names both ideas, and a poll with no ballots has no winner" with test_tabs {
+  play(() => {
+    mo = manager()
+    (tied, silent) = (open_poll(mo), open_poll(mo))
+    mo.send(tied.ballot([2, 1, 2]))
+    tied.close(mo)
+    silent.close(mo)
+    expect shows(mo.open_tab("/polls/{tied.id}"), "“Quiet room” and “Plants” tie for first, at +2")
+    expect shows(mo.open_tab("/polls/{silent.id}"), "No idea had more votes for it than against it")
   })
 }

@@ -2,17 +2,20 @@
 import ../../src/ballots
 import ../../src/ideas
 import ../../src/polls
+import ../../src/results
 import ../../src/voting { Proposal }
 import ./ballot_paper { BallotPaper, Unsaved }
 import ./idea_board { IdeaBoard }
 import ./layout { Shell }
 import ./manager_tools { ManagerTools }
 import ./poll_facts { PollFacts }
+import ./poll_results { PollResults }
 
 view PollScreen(id: Text) at "/polls/{id}" in Shell {
   live summary = await Server.polls.one(id)
   live listed_ideas = await Server.ideas.list(id)
   live ballot = await Server.ballots.mine(id)
+  live outcome = await Server.results.of_poll(id)
   live poll = @summary.poll
   live terms = @poll.terms
   live suggestions = @listed_ideas.map(listed => listed.idea)
@@ -50,6 +53,9 @@ view PollScreen(id: Text) at "/polls/{id}" in Shell {
         <p class="alert warning" role="alert">
           "Voting closed before you saved your last changes, so they weren't counted."
         </p>
+      }
+      if @outcome is some(outcome) {
+        <PollResults outcome={outcome} my_votes={@ballot.votes}/>
       }
     }
   }

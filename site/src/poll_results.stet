@@ -1,0 +1,61 @@
+// A closed poll.
+import browser
+import csv
+import icons { Icon }
+import locale
+import ../../share/credits { Votes }
+import ../../src/results { Results, Standing }
+import ./moods { mood_label, signed }
+import ./ranking_table { RankingTable }
+
+pub view PollResults(outcome: Results, my_votes: Votes) {
+  // Results are often put on a big screen, so a person's own ballot is only shown if they ask.
+  var shows_mine = false
+
+  <div class="card verdict">
+    <Icon name={icons.trophy}/>
+    <h2>{verdict(outcome.standings)}</h2>
+  </div>
+  <section>
+    <header>
+      <h2>"The ranking"</h2>
+      <label>
+        <input type="checkbox" role="switch" checked={edit @shows_mine}/> "Show my votes"
+      </label>
+      <button
+        class="ghost"
+        on.click={Files.download(File([spreadsheet(outcome.standings)], "results.csv"))}
+      >
+        <Icon name={icons.download}/>"Download CSV"
+      </button>
+    </header>
+    <RankingTable standings={outcome.standings} my_votes={my_votes} shows_mine={@shows_mine}/>
+  </section>
+}
+
+// An idea can rank first without anyone wanting it, and then it isn't called a winner.
+fn verdict(standings: [Standing]) -> Text {
+  winners = standings.filter(standing => standing.rank == 1 and standing.net > 0)
+  best = winners.first() else return "No idea had more votes for it than against it"
+  titles = locale.list(winners.map(winner => "“{winner.wording.title}”"))
+  "{titles} {if winners.size == 1 { "comes" } else { "tie for" }} first, at {signed(best.net)}"
+}
+
+fn spreadsheet(standings: [Standing]) -> Text {
+  var sheet = csv.Writer.for_people(',', [:general, :words])
+  sheet.write_row([
+    "Rank", "Idea", "Net votes", "Votes for", "Votes against", "People for", "People against",
+    "Feeling",
+  ])
+
+  for standing in standings {
+    Standing { rank, wording, net, tally, mood, .. } = standing
+    sheet.write_row([
+      "{rank}", wording.title, "{net}", "{tally.votes_for}", "{tally.votes_against}",
+      "{tally.people_for}", "{tally.people_against}", mood_label(mood),
+    ])
+  }
+
+  // Excel needs this mark to read the file as UTF-8.
+  "\u{feff}{sheet.take_text()}"
+}

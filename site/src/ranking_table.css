@@ -1,0 +1,17 @@
+.placing { display: flex; align-items: center; gap: 0.75rem; padding-block: 0.35rem; overflow-wrap: anywhere }
+.placing small { display: block; font-weight: 400 }
+.net { font-size: 1.15em }
+small { color: var(--muted-foreground) }
+
+/* The two sides' bars grow away from each other, on one scale. */
+.sides { display: grid; grid-template-columns: repeat(2, minmax(7rem, 1fr)); gap: 2px }
+.side { display: grid; gap: 0.2rem; padding-block: 0.35rem; justify-items: start }
+.side.against { justify-items: end }
+.bar { height: 0.6rem; border-radius: 2px; background: var(--tone) }
+.side small { padding-inline: 0.3rem }
+.side b { color: var(--tone) }
+
+@media (width >= 56rem) {
+  .ranking :global(th:first-child) { width: 40% }
+  .ranking :global(th:nth-child(3)) { width: 32%; text-align: center }
+}
