@@ -1,7 +1,7 @@
 // What a closed poll's totals mean: how its ideas rank, and how people feel about each.
+import ../share/moods { Mood }
 import ./rows { Tally }
 
-pub type Mood = wanted | divisive | unwanted | ignored
 pub data Placing { tally: Tally, rank: Int }
 
 // Gives the best first. Ideas with the same net votes share a rank, and keep their order.

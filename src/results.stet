@@ -1,7 +1,8 @@
 // What everyone sees once a poll has closed.
 import server/backend { User }
+import ../share/moods { Mood }
 import ./access
-import ./ranking { Mood }
+import ./ranking
 import ./rows { Tally, Wording }
 import ./state { State }
 

@@ -1,5 +1,5 @@
 import tasks
-import test_tabs { css }
+import test_tabs { BrowserTab, css }
 import server/scenarios { TestClient, anonymous, kill, start, wait }
 import ./account { joined, signed_in }
 import ./main { play }
@@ -117,6 +117,36 @@ test "at the close, a ballot on the screen gives way to the ranking" with test_t
     lines = tab.downloads()[0].text().replace("\"", "").lines().map(line => Text(line))
     expect lines.size == 6 and lines[5] == "5,Hot desks,-9,1,10,1,2,Unwanted"
   })
+}
+
+// The plot runs from 48 to 732 across and from 14 to 434 down, and its scale is 20 votes.
+test "the chart parts an ignored idea from a divisive one, though both come to 0" with test_tabs {
+  play(() => {
+    (mo, ann) = (manager(), joined("ann"))
+    poll = voted_poll(mo, ann)
+    poll.close(mo)
+    tab = ann.open_tab("/polls/{poll.id}")
+
+    expect dot_position(tab, "Lanyards: 0 for, 0 against") == "48,224"
+    expect dot_position(tab, "Dog day: 8 for, 8 against") == "595,224"
+    expect dot_position(tab, "Quiet room: 7 for, 0 against") == "287,151"
+    expect dot_position(tab, "Hot desks: 1 for, 10 against") == "424,318"
+    expect tab.texts(css(".wide-only .dot")) == ["1", "2", "3", "3", "5"]
+    expect tab.texts(css(".wide-only .volume-tick")) == ["0", "5", "10", "15", "20"]
+    expect tab.texts(css(".wide-only .net-tick")) == ["+20", "+10", "0", "−10", "−20"]
+
+    // The ideas have 35 votes among the five of them, so the quiet zone ends at 4.
+    expect tab.attribute(css(".wide-only .zone.ignored"), "points") == "48,224 184,182 184,266"
+    expect tab.attribute(css(".wide-only .zone.wanted"), "points") == "48,224 732,14 732,154"
+    expect tab.attribute(css(".wide-only .zone.divisive"), "points") == "48,224 732,154 732,294"
+    expect tab.texts(css(".group.ignored li")) == ["2 Plants", "3 Lanyards"]
+    expect tab.texts(css(".group.divisive li")) == ["3 Dog day"]
+  })
+}
+
+fn dot_position(tab: BrowserTab, label: Str) -> Text {
+  circle = css(".wide-only [aria-label='{label}'] circle")
+  "{tab.attribute(circle, "cx") else ""},{tab.attribute(circle, "cy") else ""}"
 }
 
 test "a tie for first names both ideas, and a poll with no ballots has no winner" with test_tabs {

@@ -3,6 +3,7 @@ import icons { Icon }
 import ../../share/credits { Allowance, VoteCount }
 import ../../src/rows { Wording }
 import ./idea_board { IdeaText }
+import ./vote_text { describe_votes }
 
 pub view BallotRow(
   wording: Wording,
@@ -35,11 +36,6 @@ pub view BallotRow(
       <small>{credits.price(count).with_noun("credit", "credits")}</small>
     </div>
   </li>
-}
-
-pub fn describe_votes(count: Int) -> Text {
-  if count == 0 { return "No votes" }
-  if count > 0 { "{count} for" } else { "{-count} against" }
 }
 
 // A button that moves by one vote, and says what that would cost. One that can't be afforded isn't

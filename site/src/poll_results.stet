@@ -5,7 +5,8 @@ import icons { Icon }
 import locale
 import ../../share/credits { Votes }
 import ../../src/results { Results, Standing }
-import ./moods { mood_label, signed }
+import ./mood_chart { MoodChart }
+import ./vote_text { signed }
 import ./ranking_table { RankingTable }
 
 pub view PollResults(outcome: Results, my_votes: Votes) {
@@ -16,6 +17,15 @@ pub view PollResults(outcome: Results, my_votes: Votes) {
     <Icon name={icons.trophy}/>
     <h2>{verdict(outcome.standings)}</h2>
   </div>
+  <section>
+    <hgroup>
+      <h2>"A shrug or a fight?"</h2>
+      <p>
+        "Both come to a net of about zero. The further right an idea is, the stronger the feeling. Each dot shows its rank."
+      </p>
+    </hgroup>
+    <MoodChart outcome={outcome}/>
+  </section>
   <section>
     <header>
       <h2>"The ranking"</h2>
@@ -52,7 +62,7 @@ fn spreadsheet(standings: [Standing]) -> Text {
     Standing { rank, wording, net, tally, mood, .. } = standing
     sheet.write_row([
       "{rank}", wording.title, "{net}", "{tally.votes_for}", "{tally.votes_against}",
-      "{tally.people_for}", "{tally.people_against}", mood_label(mood),
+      "{tally.people_for}", "{tally.people_against}", mood.label,
     ])
   }
 

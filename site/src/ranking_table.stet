@@ -2,10 +2,9 @@
 import fields
 import extra/data_table { Query }
 import ../../share/credits { Votes }
-import ../../src/ranking { Mood }
+import ../../share/moods { Mood }
 import ../../src/results { Standing }
-import ./ballot_row { describe_votes }
-import ./moods { MoodBadge, signed }
+import ./vote_text { describe_votes, signed }
 
 data Side { votes: Int, people: Int }
 Side is fields.Fields
@@ -71,7 +70,7 @@ pub view RankingTable(standings: [Standing], my_votes: Votes, shows_mine: Bool) 
             <SideBar side={row.support} longest={@longest} class="side for"/>
           </div>
         }
-        "mood" => <MoodBadge mood={row.mood}/>
+        "mood" => <span class="badge mood {row.mood.name}">{row.mood.label}</span>
         else => <span class="mine" class.muted={row.mine == 0}>{describe_votes(row.mine)}</span>
       }
     }

@@ -1,0 +1,116 @@
+// Where things go on the chart, in its own units. An idea's votes in all run to the right, and its
+// net votes run upward. The net can't be more than the whole, so the ideas fill a megaphone's
+// shape.
+import ../../share/moods { Mood }
+
+pub const dot_radius = 12
+const max_label_length = 28
+
+// What the chart shows of an idea.
+pub data Entry { title: Text, rank: Int, mood: Mood, votes_for: Int, votes_against: Int }
+
+fn Entry.volume(self) -> Int { @votes_for + @votes_against }
+
+pub data Point { x: Int, y: Int }
+pub data Area { left: Int, top: Int, right: Int, bottom: Int }
+
+fn Area.overlaps(self, other: Area) -> Bool {
+  @left < other.right and other.left < @right and @top < other.bottom and other.top < @bottom
+}
+
+// `scale` is the number of votes at the megaphone's mouth.
+pub data Plot { area: Area, scale: Int } where scale > 0
+
+// The scale is a multiple of four, so that its quarters are whole numbers. It's always more than
+// any idea's votes, to keep the dots off the edge.
+pub fn Plot.fitting(area: Area, entries: [Entry]) -> Plot {
+  loudest = entries.map(entry => entry.volume()).max() else 0
+  step = if loudest < 40 { 4 } else if loudest < 400 { 20 } else { 200 }
+  Plot { area, scale: (loudest / step + 1) * step }
+}
+
+pub fn Plot.point(self, volume: Int, net: Int) -> Point {
+  Area { left, top, right, bottom } = @area
+  Point {
+    x: left + volume * (right - left) / @scale,
+    y: (top + bottom) / 2 - net * (bottom - top) / (2 * @scale),
+  }
+}
+
+// One dot. `others` are ideas of the same mood that it would hide, if they had dots of their own.
+pub data Mark { at: Point, entry: Entry, others: List<Entry> = [] }
+
+pub fn Plot.marks(self, entries: [Entry]) -> List<Mark> {
+  var marks = List<Mark>()
+  for entry in entries {
+    at = @point(entry.volume(), entry.votes_for - entry.votes_against)
+    match marks.find_where(mark => mark.entry.mood == entry.mood and is_near(mark.at, at)) {
+      some(i) => marks[i].others.push(entry)
+      none => marks.push(Mark { at, entry })
+    }
+  }
+
+  marks
+}
+
+fn is_near(a: Point, b: Point) -> Bool {
+  max((a.x - b.x).abs(), (a.y - b.y).abs()) < dot_radius * 3 / 2
+}
+
+pub data Label { text: Text, area: Area, anchor: Anchor }
+pub type Anchor = start | middle | end
+
+// Names each dot on whichever side is free. One that has no free side goes without.
+pub fn Plot.labels(self, marks: [Mark], reserved: Area) -> List<Label> {
+  var taken = marks.map(mark => around(mark.at, dot_radius, dot_radius)), labels = List<Label>()
+  taken.push(reserved)
+  for mark in marks {
+    label = label_choices(mark).first_where(choice => {
+      is_inside = @area.left <= choice.area.left and choice.area.right <= @area.right
+      is_inside and not taken.any(area => area.overlaps(choice.area))
+    }) else continue
+
+    taken.push(label.area)
+    labels.push(label)
+  }
+
+  labels
+}
+
+fn label_choices(mark: Mark) -> List<Label> {
+  text = label_text(mark)
+  Point { x, y } = mark.at
+
+  // Text can't be measured here, so this allows a generous width for each character.
+  (half_width, half_height) = (text.char_count() * 7 / 2, 8)
+  (across, up) = (dot_radius + 5 + half_width, dot_radius + 2 + half_height)
+  [
+    Label {
+      text,
+      area: around(Point { x: x + across, y }, half_width, half_height),
+      anchor: :start,
+    },
+    Label { text, area: around(Point { x: x - across, y }, half_width, half_height), anchor: :end },
+    Label { text, area: around(Point { x, y: y - up }, half_width, half_height), anchor: :middle },
+    Label { text, area: around(Point { x, y: y + up }, half_width, half_height), anchor: :middle },
+  ]
+}
+
+fn label_text(mark: Mark) -> Text {
+  title = shortened(mark.entry.title)
+  if mark.others.is_empty() { title } else { "{title} and {mark.others.size} more" }
+}
+
+fn shortened(title: Str) -> Text {
+  if title.char_count() <= max_label_length { return title }
+  "{title.first_bytes(max_label_length - 1).trim()}…"
+}
+
+pub fn around(center: Point, half_width: Int, half_height: Int) -> Area {
+  Area {
+    left: center.x - half_width,
+    top: center.y - half_height,
+    right: center.x + half_width,
+    bottom: center.y + half_height,
+  }
+}
