@@ -10,6 +10,7 @@
 .divisive { --tone: var(--primary-text) }
 .ignored { --tone: var(--muted-foreground) }
 
+.credit-square { fill: var(--tone) }
 .badge.mood { color: var(--tone); background: color-mix(in srgb, var(--tone) 10%, var(--card)) }
 
 .rank {

@@ -2,7 +2,7 @@ import test_tabs { css }
 import server/scenarios { anonymous }
 import ./account { joined }
 import ./main { play }
-import ./office { manager, new_poll, outline, shows }
+import ./office { manager, new_poll, open_poll, outline, shows }
 
 with scenarios
 
@@ -20,6 +20,29 @@ test "a manager starts a poll, and everyone sees it" with test_tabs {
     expect mo.is_visible("That buys at most 5 votes on one idea.")
     mo.click("Start collecting ideas")
     expect scenarios.becomes_true(5s, () => ann.texts(css("li h3")) == ["What next?"])
+  })
+}
+
+test "the list starts with the polls that are waiting for this person's vote" with test_tabs {
+  play(() => {
+    (mo, ann) = (manager(), joined("ann"))
+    waiting = open_poll(mo, allowance: 9, titles: ["Dog day", "Plants"], question: "Waiting")
+    mo.send(waiting.ballot([1]))
+    _ = new_poll(mo, question: "Older")
+    ann.send(open_poll(mo, question: "Voted").ballot([1]))
+    _ = new_poll(mo, question: "Newer")
+    open_poll(mo, question: "Over").close(mo)
+
+    tab = ann.open_tab("/")
+    expect tab.is_visible("1 poll is waiting for your vote.")
+    expect tab.texts(css(".poll h3")) == ["Waiting", "Voted", "Newer", "Older", "Over"]
+    expect tab.texts(css(".poll .button")) == [
+      "Cast your votes", "Review your ballot", "Suggest an idea", "Suggest an idea",
+      "See the results",
+    ]
+    expect tab.texts(css(".poll:first-child .facts li"))[2..]
+      == ["2 ideas", "9 credits each", "1 ballot"]
+    expect tab.texts(css("aside li small")) == ["1 credit", "4 credits", "9 credits", "16 credits"]
   })
 }
 
@@ -58,6 +81,7 @@ test "an employee can't start, edit or delete a poll, and a stranger can't see o
     ann = joined("ann")
     poll = outline(ann, new_poll(manager()))
     expect not ann.open_tab("/").is_visible("New poll")
+    expect ann.open_tab("/new-poll").is_visible("Only a manager can start a poll.")
     expect not ann.open_tab("/polls/{poll.id}").is_visible("Manage")
 
     change = Edit.of(poll.terms, Terms { question: "Mine" })

@@ -12,4 +12,4 @@ output { width: 5.5rem; line-height: 2.75rem; text-align: center; color: var(--t
 :is(.for, .against) output { font-weight: 700 }
 
 .price { width: 4.5rem }
-.credit-square { width: 3.75rem; fill: var(--tone); background: var(--secondary); border-radius: 4px; padding: 2px }
+.price :global(svg) { width: 3.75rem; background: var(--secondary); border-radius: 4px; padding: 2px }

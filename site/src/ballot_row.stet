@@ -2,6 +2,7 @@
 import icons { Icon }
 import ../../share/credits { Allowance, VoteCount }
 import ../../src/rows { Wording }
+import ./credit_square { CreditSquare }
 import ./idea_board { IdeaText }
 import ./vote_text { describe_votes }
 
@@ -59,15 +60,4 @@ view Step(label: Str, from: VoteCount, by: Int, credits_left: Int, on.step: Vote
       if @extra > 0 { "costs {@extra}" } else if @extra < 0 { "frees {-@extra}" }
     </small>
   </div>
-}
-
-// Draws a price as a square of credits, in a box that has `room` for that many along each side.
-pub view CreditSquare(side: Int, room: Int) {
-  <svg class="credit-square" viewBox="0 0 {room * 10} {room * 10}" aria-hidden="true">
-    for row in 0..side {
-      for column in 0..side {
-        <rect x={column * 10 + 1} y={(room - row - 1) * 10 + 1} width="8" height="8" rx="1.5"/>
-      }
-    }
-  </svg>
 }

@@ -1,14 +1,21 @@
 // Where a manager starts a poll.
 import editing { Draft }
 import router
+import ../../src/account
 import ../../src/polls
 import ../../src/rows { Terms }
 import ./layout { Field, Shell }
 
 view NewPollScreen() at "/new-poll" in Shell {
-  var draft = Draft<Terms>.blank()
+  live is_manager = await Server.account.is_manager()
 
   <title>"New poll"</title>
+  if @is_manager { <NewPollForm/> } else { <p class="empty">"Only a manager can start a poll."</p> }
+}
+
+view NewPollForm() {
+  var draft = Draft<Terms>.blank()
+
   <hgroup>
     <h1>"New poll"</h1>
     <p>"Everyone suggests ideas first. You can change all of this until you open voting."</p>
