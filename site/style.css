@@ -47,6 +47,8 @@ header + .facts { margin-block: 0.75rem 1.75rem }
   .with-sidebar > aside { grid-area: 1 / 2; position: sticky; top: 4.5rem }
 }
 
+.fallback { max-width: 54rem; margin-inline: auto; padding: 2rem 1rem }
+.lobby { max-width: 37rem; margin-top: 8vh }
 .sign-in { width: 100%; max-width: 24rem; margin-inline: auto }
 .signed-out { visibility: hidden }
 .sign-in-again { width: 26rem; border: 0; background: none; box-shadow: none }

@@ -2,7 +2,7 @@
 // import that file here.
 import calls { CallError }
 import site
-import ./layout { Lobby }
+import ./layout { Layout }
 import ./account_screen
 import ./home_screen
 import ./new_poll_screen
@@ -16,14 +16,16 @@ const config = site.Config {}
 
 // This takes a screen's place if there's no such address, or if a query that the screen awaits is
 // refused.
-view ErrorPage(error: CallError) at else in Lobby {
-  // If a session has just ended, the layout is already offering a sign-in.
-  if error.kind is :signed_out and not Server.session_ended {
-    <Welcome/>
-  } else {
-    <div class="card empty">
-      <h1>{error.message}</h1>
-      <a class="button" href="/">"Go to the polls"</a>
-    </div>
-  }
+view ErrorPage(error: CallError) at else in Layout {
+  <div class="fallback">
+    // If a session has just ended, the layout is already offering a sign-in.
+    if error.kind is :signed_out and not Server.session_ended {
+      <Welcome/>
+    } else {
+      <div class="card empty">
+        <h1>{error.message}</h1>
+        <a class="button" href="/">"Go to the polls"</a>
+      </div>
+    }
+  </div>
 }

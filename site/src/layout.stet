@@ -8,7 +8,7 @@ import ../../src/account
 import ./sign_in { SignInAgain }
 
 // Goes around every screen.
-view Layout(children: view()) {
+pub view Layout(children: view()) {
   <title>"Louder Costs More"</title>
   if Server.session_ended { <SignInAgain/> }
 
@@ -19,8 +19,8 @@ view Layout(children: view()) {
   if Server.session_ended { <title>"Sign in again"</title> }
 }
 
-// Goes around the screens that a visitor may see.
-pub view Lobby(children: view()) in Layout { <main class="flow narrow">children()</main> }
+// Goes around the screens for choosing a password.
+pub view Lobby(children: view()) in Layout { <main class="flow lobby">children()</main> }
 
 // Goes around the screens that need an account.
 pub view Shell(children: view()) in Layout {
