@@ -62,3 +62,24 @@ test "an admin can disable another, even the first, but not themselves" with sce
     expect ann.send(Server.people.set_disabled(ann_id, true)) fails e and e.kind is :forbidden
   })
 }
+
+test "a manager invites a pasted list, and is left with the lines that failed"
+    with scenarios, test_tabs {
+  play(() => {
+    office = invited("mo", :manager).0.open_tab("/people")
+    office.click("Invite a list")
+    field = "A name and an address on each line"
+    office.type(field, "Ann Lee, ann@example.com\nBo\n\nMo mo@example.com\nCy <cy@example.com>")
+    office.click("Invite them")
+    expect office.is_visible("Invited 2 people.")
+    expect office.value(field) == "Bo\nMo mo@example.com"
+    expect office.texts(css("dialog .alert")) == [
+      "Bo: Give a name and one address.",
+      "Mo mo@example.com: That name or email address already has an account.",
+    ]
+
+    office.type(field, "Bo bo@example.com")
+    office.click("Invite them")
+    expect office.texts(css("td b")) == ["Admin", "Ann Lee", "Bo", "Cy", "mo"]
+  })
+}

@@ -1,7 +1,11 @@
 // Inviting people, who then choose their own passwords by a mailed link.
+import calls
+import widgets/dialog
 import widgets/toasts
+import ../../src/account { UserName }
 import ../../src/people
 import ../../src/roles { Role }
+import ./invitees
 import ./layout { Field }
 
 pub view InvitationForm(is_admin: Bool) {
@@ -31,4 +35,47 @@ pub view InvitationForm(is_admin: Bool) {
     }
     <button class="primary">"Invite"</button>
   </form>
+}
+
+pub view InviteListDialog(on.close) {
+  var pasted = ""
+  var problems: List<Text> = []
+
+  // Only the lines that fail are left in the field, so trying again invites nobody twice.
+  fn invite_all() {
+    lines = @pasted.lines().filter(line => not line.is_blank()).map(line => Text(line))
+    var failed = List<Text>()
+    @problems = []
+    for line in lines {
+      await invite_line(line) catch refusal {
+        @problems.push("{line}: {refusal.message}")
+        failed.push(line)
+      }
+    }
+
+    @pasted = failed.join("\n")
+    toasts.show("Invited {(lines.size - failed.size).with_noun("person", "people")}.")
+    if failed.is_empty() { await on.close() }
+  }
+
+  <dialog.AlertDialog aria-label="Invite a list of employees" on.close={on.close()}>
+    <form on.submit={await invite_all()}>
+      <h2>"Invite a list of employees"</h2>
+      <label>
+        "A name and an address on each line"
+        <textarea value={edit @pasted} placeholder="Ann Lee, ann@example.com" required></textarea>
+      </label>
+      for i, problem in @problems key i { <p class="alert danger" role="alert">{problem}</p> }
+      <footer>
+        <button type="button" on.click={on.close()}>"Close"</button>
+        <button class="primary">"Invite them"</button>
+      </footer>
+    </form>
+  </dialog.AlertDialog>
+}
+
+fn invite_line(line: Text) {
+  invitee = invitees.parse(line) else fail calls.invalid("Give a name and one address.")
+  name = UserName.of(invitee.name) else fail calls.invalid("That name is too long.")
+  await Server.people.invite(name, invitee.email, :employee)
 }

@@ -7,12 +7,13 @@ import widgets/menus
 import ../../src/account
 import ../../src/people { Person }
 import ../../src/roles { Role }
-import ./invitations { InvitationForm }
+import ./invitations { InvitationForm, InviteListDialog }
 import ./layout { Shell }
 
 view PeopleScreen() at "/people" in Shell {
   live everyone = await Server.people.list()
   live is_admin = await Server.account.is_admin()
+  var is_pasting = false
 
   <title>"People"</title>
   <header>
@@ -20,7 +21,11 @@ view PeopleScreen() at "/people" in Shell {
       <h1>"People"</h1>
       <p>"Each account gets an allowance in every poll, so invite each person only once."</p>
     </hgroup>
+    <button on.click={@is_pasting = true}>
+      <Icon name={icons.clipboard_list}/>"Invite a list"
+    </button>
   </header>
+  if @is_pasting { <InviteListDialog on.close={@is_pasting = false}/> }
   <div class="with-sidebar">
     <aside><InvitationForm is_admin={@is_admin}/></aside>
     <PeopleTable everyone={@everyone} is_admin={@is_admin}/>
