@@ -119,7 +119,7 @@ test "the ballot shows what each idea's votes cost, and what's left" with test_t
   play(() => {
     (poll, ann) = (open_poll(manager(), allowance: 20), joined("ann"))
     tab = ann.open_tab("/polls/{poll.id}")
-    expect tab.is_visible("20 of 20 credits left") and tab.is_visible("You haven't voted yet")
+    expect tab.is_visible("20 of 20 credits left") and tab.is_visible("No ballot yet")
     press(tab, "Vote for Quiet room", 3)
     press(tab, "Vote against Dog day", 2)
 
@@ -207,6 +207,17 @@ test "two devices' ballots are never mixed, and a late one doesn't undo a newer"
     expect shows(laptop, "Saving this one replaces it.")
     laptop.click("Save ballot")
     expect shows(phone, "1 for") and poll.saved_votes(ann) == [0, 0, 1]
+  })
+}
+
+test "signing out takes a ballot off the screen in every tab" with test_tabs {
+  play(() => {
+    (poll, ann) = (open_poll(manager()), joined("ann"))
+    ann.send(poll.ballot([3]))
+    tab = ann.open_tab("/polls/{poll.id}")
+    expect tab.is_visible("3 for")
+    ann.open_tab("/").click("Sign out")
+    expect tab.is_visible("Sign in") and not tab.is_visible("3 for")
   })
 }
 

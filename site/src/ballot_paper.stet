@@ -92,7 +92,7 @@ view SaveStatus(is_changed: Bool, saved_at: Moment?) {
         <span>"Saved" <span class="wide-only">" {locale.date_time(moment)}"</span></span>
       </span>
     } else {
-      <span class="status">"You haven't voted yet"</span>
+      <span class="status">"No ballot yet"</span>
     }
   </p>
 }

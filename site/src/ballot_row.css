@@ -13,3 +13,7 @@ output { width: 5.5rem; line-height: 2.75rem; text-align: center; color: var(--t
 
 .price { width: 4.5rem }
 .price :global(svg) { width: 3.75rem; background: var(--secondary); border-radius: 4px; padding: 2px }
+
+@media (width < 24rem) {
+  .ballot-row { gap: 0.5rem 0; padding-inline: 0.6rem }
+}

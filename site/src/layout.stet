@@ -35,7 +35,7 @@ pub view Shell(children: view()) in Layout {
     <header>
       <a class="brand" href="/"><Icon name={icons.megaphone}/>"Louder Costs More"</a>
       <nav>
-        <a href="/" aria-current={if @section == "polls" { "page" }}>
+        <a href="/" aria-current={if @section is "polls" | "new-poll" { "page" }}>
           <Icon name={icons.vote}/>"Polls"
         </a>
         if @is_manager {

@@ -2,6 +2,7 @@
 
 @media (width >= 64rem) {
   .mood-chart { grid-template-columns: minmax(0, 1fr) 21rem }
+  .wide-only { position: sticky; top: 4.5rem }
 }
 
 svg { display: block; width: 100%; height: auto; font-size: 13px }

@@ -4,6 +4,7 @@
 
 .tokens { display: grid; grid-template-columns: repeat(10, 1fr); gap: 4px }
 .tokens.many { grid-template-columns: repeat(25, 1fr); gap: 2px }
+.tokens.very-many { grid-template-columns: repeat(40, 1fr) }
 i { aspect-ratio: 1; border-radius: 22%; background: var(--tone, var(--accent)); transition: background 200ms }
 
 .spending { display: flex; justify-content: space-between; font-size: 0.875em }

@@ -10,7 +10,12 @@ pub view Wallet(votes: Votes, allowance: Allowance) {
       <strong>"{allowance - @spent}"</strong>
       " of {allowance.with_noun("credit", "credits")} left"
     </p>
-    <div class="tokens" class.many={allowance > 100} aria-hidden="true">
+    <div
+      class="tokens"
+      class.many={allowance > 100}
+      class.very-many={allowance > 500}
+      aria-hidden="true"
+    >
       for token in 0..allowance {
         <i class.for={token < @spent_for} class.against={@spent_for <= token < @spent}></i>
       }
