@@ -132,6 +132,9 @@ test "the chart parts an ignored idea from a divisive one, though both come to 0
     expect dot_position(tab, "Quiet room: 7 for, 0 against") == "287,151"
     expect dot_position(tab, "Hot desks: 1 for, 10 against") == "424,318"
     expect tab.texts(css(".wide-only .dot")) == ["1", "2", "3", "3", "5"]
+
+    // Lanyards has no room for a name, between the edge and Plants.
+    expect tab.texts(css(".dot-label")) == ["Quiet room", "Plants", "Dog day", "Hot desks"]
     expect tab.texts(css(".wide-only .volume-tick")) == ["0", "5", "10", "15", "20"]
     expect tab.texts(css(".wide-only .net-tick")) == ["+20", "+10", "0", "−10", "−20"]
 

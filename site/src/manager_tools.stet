@@ -75,6 +75,8 @@ fn closing_warning(ballot_count: Int) -> Text {
   "{warning} With fewer than three ballots, the totals may give away how someone voted."
 }
 
+expect closing_warning(2).contains("give away") and not closing_warning(3).contains("give away")
+
 view ManageMenu(poll: Outline, children: view()) {
   live decision = calls.deciding_on(poll)
 
