@@ -35,6 +35,10 @@ Who may see and do what:
 - An allowance is from 1 to 1,000 credits. Credits that aren't spent are lost.
 - A poll has at most 40 ideas, and needs two before voting opens. No two may have the same title, whatever their case.
 - Voting has a deadline, at most a year away. Until it passes, a manager may move it, close early, or delete the poll with its ballots uncounted.
+- Votes count only once they're saved. If I've saved another ballot on a second device meanwhile, I'm told before it's replaced.
+- An idea's author is named while ideas are collected, but not on the ballot or in the results.
+- The results show my own votes only when I ask, since they may be on a shared screen. An idea is only announced as the winner if its net is above zero.
+- The app sends no mail when a poll opens or closes.
 - A ballot with no votes is an abstention, and counts toward turnout.
 - Someone who is invited while voting is open may vote. A ballot still counts if its owner is disabled later.
 - Ideas with the same net votes share a rank, as in 1, 2, 2, 4, and are listed in the order that they were suggested.
