@@ -86,6 +86,7 @@ test "of several saves at once, each person gets exactly one" {
 }
 
 test "a ballot is saved once, even if the server crashes or its disk fails" {
+  set_time_limit(2m)
   play(() => {
     (poll, ann) = (open_poll(manager()), joined("ann"))
     same_call = ann.with_header("idempotency-key", "first-ballot")
