@@ -12,15 +12,35 @@ pub fn rank(tallies: [Tally]) -> List<Placing> {
     placing.rank == 1 + tallies.count(other => other.net() > placing.tally.net())
   }
 
+  claim every i in 1..result.size {
+    (above, below) = (result[i - 1].tally, result[i].tally)
+    if above.net() == below.net() { appears_before(tallies, above, below) }
+  }
+
   tallies
     .sorted_by(tally => -tally.net())
     .map(tally => Placing { tally, rank: 1 + tallies.count(other => other.net() > tally.net()) })
+}
+
+// Whether `volume` is no votes at all, or fewer than half as many as the average idea has.
+pub spec fn is_quiet(volume: Int, tallies: [Tally]) -> Bool {
+  volume == 0 or 2 * tallies.size * volume < tallies.sum(tally => tally.volume())
 }
 
 // An idea is ignored if it has fewer votes than this, counting both ways. It's half of what the
 // average idea has, so it suits any size of office or allowance.
 pub fn quiet_limit(tallies: [Tally]) -> Int {
   claim result >= 1
+  claim every volume: Int {
+    if volume >= 0 { (volume < result) == is_quiet(volume, tallies) }
+  }
+
+  // The idea that drew the most votes is never written off, unless nobody voted at all.
+  claim every loudest in tallies {
+    if every other in tallies { other.volume() <= loudest.volume() } {
+      result <= max(1, loudest.volume())
+    }
+  }
 
   if tallies.is_empty() { return 1 }
   max(1, tallies.sum(tally => tally.volume()).ceil_div(2 * tallies.size))
@@ -28,6 +48,13 @@ pub fn quiet_limit(tallies: [Tally]) -> Int {
 
 pub fn mood(tally: Tally, quiet_below: Int) -> Mood {
   require quiet_below >= 1
+
+  claim (result is :ignored) == (tally.volume() < quiet_below)
+
+  // Neither side of a divisive idea has over twice the other's votes.
+  claim if result is :divisive {
+    tally.votes_for <= 2 * tally.votes_against and tally.votes_against <= 2 * tally.votes_for
+  }
 
   // Silence is never taken for a quarrel, or a quarrel for silence, though both have a net of 0.
   claim if tally.volume() == 0 { result is :ignored }

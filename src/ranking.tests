@@ -23,3 +23,9 @@ test "an idea is divisive if its smaller side has a third of its votes" {
   expect mood(votes(10, 20), 5) is :divisive
   expect mood(votes(10, 21), 5) is :unwanted
 }
+
+test "a much-wanted idea is wanted beside a louder quarrel, and one dissenter doesn't divide it" {
+  tallies = [votes(300, 1), votes(400, 400), votes(1, 300), votes(2, 1)]
+  expect tallies.map(tally => mood(tally, quiet_limit(tallies)))
+    == [Mood.wanted, :divisive, :unwanted, :ignored]
+}

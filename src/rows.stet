@@ -31,7 +31,12 @@ pub fn Tally.net(self) -> Int {
 }
 
 // How many votes it drew, whichever way they point.
-pub fn Tally.volume(self) -> Int { @votes_for + @votes_against }
+pub fn Tally.volume(self) -> Int {
+  // The moods' claims call this too, so only this one would notice a mistake in it.
+  claim result - @votes_against == @votes_for
+
+  @votes_for + @votes_against
+}
 
 pub data Wording { title: Title, description: Description = "" }
 pub data Idea { wording: Wording, author_id: Text }
