@@ -17,13 +17,28 @@ pub fn rank(tallies: [Tally]) -> List<Placing> {
     if above.net() == below.net() { appears_before(tallies, above, below) }
   }
 
+  // One idea only ever beats another by having more net votes, and then it always does.
+  claim every one in result {
+    every other in result { (one.rank < other.rank) == (one.tally.net() > other.tally.net()) }
+  }
+
+  prove every one in tallies {
+    every other in tallies {
+      (count_above(tallies, one) < count_above(tallies, other)) == (one.net() > other.net())
+    }
+  }
+
   tallies
     .sorted_by(tally => -tally.net())
     .map(tally => Placing { tally, rank: 1 + tallies.count(other => other.net() > tally.net()) })
 }
 
+spec fn count_above(tallies: [Tally], tally: Tally) -> Int {
+  tallies.count(other => other.net() > tally.net())
+}
+
 // Whether `volume` is no votes at all, or fewer than half as many as the average idea has.
-pub spec fn is_quiet(volume: Int, tallies: [Tally]) -> Bool {
+spec fn is_quiet(volume: Int, tallies: [Tally]) -> Bool {
   volume == 0 or 2 * tallies.size * volume < tallies.sum(tally => tally.volume())
 }
 

@@ -2,7 +2,7 @@
 import server/backend { User }
 import ../share/moods { Mood }
 import ./access
-import ./ranking
+import ./ranking { Placing }
 import ./rows { Tally, Wording }
 import ./state { State }
 
@@ -13,8 +13,32 @@ pub data Results { standings: List<Standing>, quiet_below: Int }
 
 // Gives none until the close.
 export query of_poll(user: User, db: State, poll_id: Text) -> Results? {
+  claim succeeds == db.polls.has(poll_id)
   claim if succeeds {
     (result is not none) == (db.polls.row(poll_id)?.stage is some(:closed(_)))
+  }
+
+  // What's sent is the totals that were saved at the close, as `ranking` orders and judges them.
+  claim if succeeds and result is some(sent) {
+    db.polls.row(poll_id)?.stage is some(:closed(saved))
+      and sent.standings.map(it => Placing { tally: it.tally, rank: it.rank })
+        == ranking.rank(saved.tallies)
+      and sent.quiet_below == ranking.quiet_limit(saved.tallies)
+  }
+
+  claim if succeeds and result is some(sent) {
+    every standing in sent.standings {
+      standing.net == standing.tally.votes_for - standing.tally.votes_against
+        and standing.mood == ranking.mood(standing.tally, sent.quiet_below)
+    }
+  }
+
+  // No idea is shown with another's votes.
+  claim if succeeds and result is some(sent) {
+    every standing in sent.standings {
+      standing.id == standing.tally.idea_id
+        and db.ideas.row((poll_id, standing.id))?.wording == standing.wording
+    }
   }
 
   tallies = try access.tallies(db, user, poll_id)
