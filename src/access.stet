@@ -2,7 +2,7 @@
 // test the user themselves. An export that takes `Staff` is only for managers and admins.
 import calls
 import server/backend { Staff, User }
-import server/private_rows
+import server/private_rows { Private }
 import ./roles { Role }
 import ./rows { Ballot, Idea, Poll, Tally }
 import ./state { State }
@@ -65,6 +65,11 @@ pub fn idea_to_change(db: State, user: User, poll_id: Str, id: Str) -> Idea {
 
 pub fn own_ballot(db: State, user: User, poll_id: Str) -> Ballot? {
   claim if result is not none { db.ballots.row((poll_id, user.id))?.owner == user.id }
+
+  // The claims about saving a ballot call this, so only this one would notice a mistake in it.
+  claim if db.ballots.row((poll_id, user.id)) is some(row) and row.owner == user.id {
+    result is some(ballot) and identical(row, Private(user.id, ballot))
+  }
 
   stored = try db.ballots.get((poll_id, user.id))
   stored.read(private_rows.read_as(user.id))

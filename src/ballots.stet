@@ -11,6 +11,13 @@ import ./state { State }
 pub data MyBallot { votes: Votes = Map(), revision: Int = 0, saved_at: Moment? = none }
 
 export query mine(user: User, db: State, poll_id: Text) -> MyBallot {
+  claim succeeds
+    and if access.own_ballot(db, user, poll_id) is some(saved) {
+      identical(result.votes, saved.votes) and result.saved_at == saved.saved_at
+    } else {
+      result.votes.is_empty() and result.saved_at is none
+    }
+
   ballot = access.own_ballot(db, user, poll_id) else return MyBallot {}
   MyBallot { votes: ballot.votes, revision: ballot.revision, saved_at: ballot.saved_at }
 }
@@ -25,12 +32,20 @@ export mutation save(
   replacing: Seen<Int>,
   votes: Votes,
 ) {
+  // The rules would hold if every ballot were refused, so this says that a valid one never is.
+  claim succeeds
+    == (is_valid(old db, now, poll_id, votes)
+      and replacing.value == mine(user, old db, poll_id).revision)
+
   // Nothing is left of the earlier ballot, and nobody else's is touched.
   claim if succeeds {
     access.own_ballot(db, user, poll_id) is some(saved) and identical(saved.votes, votes)
   }
 
   claim db.ballots.differs_only_at(old db.ballots, (poll_id, user.id))
+
+  // A screen that showed the earlier ballot can't save over this one.
+  claim if succeeds { mine(user, db, poll_id).revision > replacing.value }
 
   poll = access.poll(db, user, poll_id)
   _ = access.check_voting(poll, now)
@@ -49,8 +64,15 @@ export mutation save(
   db.ballots.put((poll_id, user.id), Private(user.id, ballot))
 }
 
+spec fn is_valid(db: State, now: Moment, poll_id: Str, votes: Votes) -> Bool {
+  db.polls.row(poll_id) is some(poll)
+    and poll.stage is :voting(deadline)
+    and now < deadline
+    and votes.values().sum(count => count * count) <= poll.terms.allowance
+    and every idea_id, _ in votes { db.ideas.row((poll_id, idea_id)) is not none }
+}
+
 fn check_affordable(votes: Votes, allowance: Allowance) {
-  // The rules would hold if every ballot were refused, so this says that one that fits is let by.
   claim succeeds == (votes.values().sum(count => count * count) <= allowance)
 
   cost = credits.cost(votes)

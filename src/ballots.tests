@@ -22,6 +22,18 @@ test "a ballot may spend the whole allowance, and not one credit more" {
   })
 }
 
+test "the largest allowance can be spread over a full poll, or spent nearly all on one idea" {
+  play(() => {
+    (mo, titles) = (manager(), List.filled_by(40, i => "Idea {i}"))
+    poll = open_poll(mo, allowance: 1_000, titles: titles.map(title => title[..]))
+    spread = List.filled_by(40, i => if i % 2 == 0 { 5 } else { -5 })
+    mo.send(poll.ballot(spread))
+    expect poll.saved_votes(mo) == spread
+    mo.send(poll.ballot([-31, 6, 1, 1, 1], replacing: 1))
+    expect poll.saved_votes(mo) == [-31, 6, 1, 1, 1] + List.filled(35, 0)
+  })
+}
+
 test "saving replaces the whole earlier ballot, and leaves other polls alone" {
   play(() => {
     (mo, ann) = (manager(), joined("ann"))
