@@ -2,6 +2,7 @@
 // are no totals to give away.
 import server/private_rows
 import ../share/credits { Votes }
+import ./recount
 import ./rows { Outcome, Poll, Tally }
 import ./state { State }
 
@@ -9,6 +10,11 @@ import ./state { State }
 pub fn close(edit db: State, id: Str, closed_at: Moment) {
   // This may read everyone's ballots, but only by ending the poll.
   claim if db.polls.row(id) is some(counted) { counted.stage is :closed(_) }
+  claim if (old db).polls.has(id) {
+    db.polls.row(id)?.stage is some(:closed(outcome))
+      and outcome.closed_at == closed_at
+      and recount.agrees(db, id, outcome.tallies)
+  }
 
   poll = db.polls.get(id) else return
   ballots = db.ballots.all().under(id).values().map(stored => {
@@ -25,6 +31,8 @@ fn tally(idea_id: Str, ballots: [Votes]) -> Tally {
   claim result.idea_id == idea_id
   claim result.votes_for == ballots.sum(votes => max(0, votes.get(idea_id) else 0))
   claim result.votes_for - result.votes_against == ballots.sum(votes => votes.get(idea_id) else 0)
+
+  claim recount.adds_up(result, ballots)
 
   var total = Tally { idea_id }
   for votes in ballots {

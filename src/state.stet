@@ -5,6 +5,7 @@ import server/private_rows { Private }
 import server/saved_state
 import server/store
 import ../share/credits
+import ./recount
 import ./roles { Role }
 import ./rows { Ballot, Idea, Poll }
 
@@ -121,7 +122,7 @@ pub State is saved_state.Stored {
   }
 
   // These run after every change too, and a new release tests them on the rows that it starts with.
-  // They only look at ballots, since the rules above fix the allowance and the ideas.
+  // Each only looks at one table's changes, since the rules above fix what it compares them with.
   fn invariants(before: State, after: State, edit checks: saved_state.Checks) {
     State { polls, ideas, ballots, .. } = after
 
@@ -142,5 +143,13 @@ pub State is saved_state.Stored {
 
     kept_own_ideas = checks.keeps_rule("a ballot only has its own poll's ideas", only_own_ideas)
     proved require kept_own_ideas
+
+    counted_truly = polls.all_changes(before.polls, (id, _, new_poll) => {
+      some(:closed(outcome)) = new_poll?.stage else return true
+      recount.agrees(after, id, outcome.tallies)
+    })
+
+    kept_count = checks.keeps_rule("a closed poll's totals count each ballot once", counted_truly)
+    proved require kept_count
   }
 }

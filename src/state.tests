@@ -1,6 +1,6 @@
 // These tests break each rule on purpose. The mutations never do, so nothing else would notice if
 // a rule were weakened or removed.
-import ./rows { Outcome, Stage, Terms, Wording }
+import ./rows { Outcome, Stage, Tally, Terms, Wording }
 
 const start = Moment.epoch()
 const deadline = start + 1h
@@ -23,7 +23,16 @@ fn poll_at(stage: Stage, allowance: Int = 10) -> Poll {
   Poll { terms: Terms { question: "What next?", allowance }, stage }
 }
 
-fn closed_poll(closed_at: Moment = start) -> Poll { poll_at(:closed(Outcome { closed_at })) }
+const no_votes: List<Tally> = [Tally { idea_id: "dogs" }, Tally { idea_id: "plants" }]
+
+const anns_vote: List<Tally> = [
+  Tally { idea_id: "dogs", votes_for: 1, people_for: 1 },
+  Tally { idea_id: "plants" },
+]
+
+fn closed_poll(closed_at: Moment = start, tallies: [Tally] = no_votes) -> Poll {
+  poll_at(:closed(Outcome { closed_at, tallies }))
+}
 
 fn idea_by(author_id: Str, title: Str = "Dog day") -> Idea {
   Idea { wording: Wording { title }, author_id }
@@ -35,7 +44,10 @@ fn ballot_of(owner: Str, counts: [(Text, credits.VoteCount)]) -> Private<Ballot>
 
 // Returns whether the rules let this person make this edit to the sample. Only Mo is a manager.
 fn is_allowed(user_id: Str, now: Moment = start, make_edit: fn(edit State)) -> Bool {
-  before = sample_state()
+  is_allowed_from(sample_state(), user_id, now, make_edit)
+}
+
+fn is_allowed_from(before: State, user_id: Str, now: Moment, make_edit: fn(edit State)) -> Bool {
   role = if user_id == "mo" { Role.manager } else { Role.employee }
   var after = copy before, tx = saved_state.fake_tx(user_id, now, role.rank())
   make_edit(edit after)
@@ -57,8 +69,9 @@ test "only a manager runs a poll" {
 }
 
 test "a poll closes by itself, but only at its deadline" {
-  expect is_allowed("", deadline, db => db.polls.put("open", closed_poll()))
-  expect not is_allowed("", deadline - 1ms, db => db.polls.put("open", closed_poll()))
+  counted = closed_poll(tallies: anns_vote)
+  expect is_allowed("", deadline, db => db.polls.put("open", counted))
+  expect not is_allowed("", deadline - 1ms, db => db.polls.put("open", counted))
   expect not is_allowed("", deadline, db => db.polls.put("new", closed_poll()))
   expect not is_allowed("", deadline, db => db.polls.put("open", poll_at(:voting(deadline + 1h))))
 }
@@ -118,3 +131,31 @@ test "a ballot never exceeds its allowance" {
 }
 
 test "a ballot only has its own poll's ideas" { expect not may_cast([("cats", 1)]) }
+
+// Ann has 1 for dogs, Bo has 2 for them and 1 against plants, and Cy has 3 against dogs. Di's
+// ballot is in a poll whose id only begins the same way.
+fn may_close_with(tallies: [Tally]) -> Bool {
+  var before = sample_state()
+  before.ballots.insert(("open", "bo"), ballot_of("bo", [("dogs", 2), ("plants", -1)]))
+  before.ballots.insert(("open", "cy"), ballot_of("cy", [("dogs", -3), ("plants", 0)]))
+  before.ballots.insert(("open too", "di"), ballot_of("di", [("dogs", 1)]))
+  is_allowed_from(before, "mo", start, db => db.polls.put("open", closed_poll(start, tallies)))
+}
+
+test "a closed poll's totals count each ballot once" {
+  dogs = Tally { idea_id: "dogs", votes_for: 3, votes_against: 3, people_for: 2, people_against: 1 }
+  plants = Tally { idea_id: "plants", votes_against: 1, people_against: 1 }
+  expect may_close_with([dogs, plants])
+
+  miscounted = each(
+    Tally { ..dogs, votes_for: 5 },
+    Tally { ..dogs, votes_against: 9 },
+    Tally { ..dogs, people_for: 3 },
+    Tally { ..dogs, people_against: 3 },
+    Tally { ..dogs, votes_for: 4, people_for: 3 },
+  )
+  expect not may_close_with([miscounted, plants])
+  expect not may_close_with([dogs])
+  expect not may_close_with([plants, dogs])
+  expect not may_close_with([dogs, plants, plants])
+}
