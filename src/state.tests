@@ -1,5 +1,5 @@
 // These tests break each rule on purpose. The mutations never do, so nothing else would notice if
-// a rule were weakened or removed.
+// a rule were weakened or removed. Each names its rule, since another may refuse the same change.
 import ./rows { Outcome, Stage, Tally, Terms, Wording }
 
 const start = Moment.epoch()
@@ -42,110 +42,126 @@ fn ballot_of(owner: Str, counts: [(Text, credits.VoteCount)]) -> Private<Ballot>
   Private(owner, Ballot { votes: Map.of(counts, it => it), revision: 1, saved_at: start })
 }
 
-// Returns whether the rules let this person make this edit to the sample. Only Mo is a manager.
-fn is_allowed(user_id: Str, now: Moment = start, make_edit: fn(edit State)) -> Bool {
-  is_allowed_from(sample_state(), user_id, now, make_edit)
-}
-
-fn is_allowed_from(before: State, user_id: Str, now: Moment, make_edit: fn(edit State)) -> Bool {
+// Returns the rule that stops this person from making this edit, if any. Only Mo is a manager.
+fn refusal_in(before: State, user_id: Str, now: Moment = start, change: fn(edit State)) -> Text? {
   role = if user_id == "mo" { Role.manager } else { Role.employee }
   var after = copy before, tx = saved_state.fake_tx(user_id, now, role.rank())
-  make_edit(edit after)
+  change(edit after)
   saved_state.run_rules(before, after, edit tx)
-  tx.broken_rule is none
+  "{(try tx.broken_rule).text()}"
+}
+
+fn refusal(user_id: Str, now: Moment = start, change: fn(edit State)) -> Text? {
+  refusal_in(sample_state(), user_id, now, change)
 }
 
 test "only a manager can set someone else's name" {
-  expect is_allowed("ann", db => db.names.put("ann", "Ann"))
-  expect not is_allowed("bo", db => db.names.put("ann", "Ann"))
-  expect is_allowed("mo", db => db.names.put("ann", "Ann"))
+  expect refusal(each("ann", "mo"), db => db.names.put("ann", "Ann")) is none
+  expect refusal("bo", db => db.names.put("ann", "Ann"))
+    == "only a manager can set someone else's name"
 }
 
 test "only a manager runs a poll" {
   poll = Poll { terms: Terms { question: "Why not?" } }
   user_id = each("mo", "ann", "")
-  expect is_allowed(user_id, db => db.polls.put(each("new", "another"), poll)) == (user_id == "mo")
-  expect is_allowed(user_id, db => db.polls.remove("new")) == (user_id == "mo")
+  rule: Text? = if user_id == "mo" { none } else { "only a manager runs a poll" }
+  expect refusal(user_id, db => db.polls.put(each("new", "another"), poll)) == rule
+  expect refusal(user_id, db => db.polls.remove("new")) == rule
 }
 
 test "a poll closes by itself, but only at its deadline" {
+  rule = "only a manager runs a poll"
   counted = closed_poll(tallies: anns_vote)
-  expect is_allowed("", deadline, db => db.polls.put("open", counted))
-  expect not is_allowed("", deadline - 1ms, db => db.polls.put("open", counted))
-  expect not is_allowed("", deadline, db => db.polls.put("new", closed_poll()))
-  expect not is_allowed("", deadline, db => db.polls.put("open", poll_at(:voting(deadline + 1h))))
+  expect refusal("", deadline, db => db.polls.put("open", counted)) is none
+  expect refusal("", deadline - 1ms, db => db.polls.put("open", counted)) == rule
+  expect refusal("", deadline, db => db.polls.put("new", closed_poll())) == rule
+  expect refusal("", deadline, db => db.polls.put("open", poll_at(:voting(deadline + 1h)))) == rule
 }
 
 test "once voting opens, a poll's terms are fixed" {
-  expect is_allowed("mo", db => db.polls.put("new", poll_at(:collecting, 5)))
-  expect is_allowed("mo", db => db.polls.put("open", poll_at(:voting(deadline + 1h))))
-  expect not is_allowed("mo", db => db.polls.put("open", poll_at(:voting(deadline), 5)))
-  expect not is_allowed("mo", db => db.polls.put("open", poll_at(:collecting)))
+  rule = "once voting opens, a poll's terms are fixed"
+  expect refusal("mo", db => db.polls.put("new", poll_at(:collecting, 5))) is none
+  expect refusal("mo", db => db.polls.put("open", poll_at(:voting(deadline + 1h)))) is none
+  expect refusal("mo", db => db.polls.put("open", poll_at(:voting(deadline), 5))) == rule
+  expect refusal("mo", db => db.polls.put("open", poll_at(:collecting))) == rule
 }
 
 test "a closed poll is final" {
-  expect not is_allowed("mo", db => db.polls.put("over", poll_at(:voting(deadline))))
-  expect not is_allowed("mo", db => db.polls.put("over", closed_poll(deadline)))
-  expect not is_allowed("mo", db => db.polls.remove("over"))
+  rule = "a closed poll is final"
+  expect refusal("mo", db => db.polls.put("over", poll_at(:voting(deadline)))) == rule
+  expect refusal("mo", db => db.polls.put("over", closed_poll(deadline))) == rule
+  expect refusal("mo", db => db.polls.remove("over")) == rule
 }
 
 test "once voting opens, a poll's ideas are fixed" {
+  rule = "once voting opens, a poll's ideas are fixed"
   poll_id = each("open", "over")
-  expect not is_allowed("mo", db => db.ideas.put((poll_id, each("dogs", "cats")), idea_by("mo")))
-  expect not is_allowed("mo", db => db.ideas.remove((poll_id, "dogs")))
-  expect not is_allowed("mo", db => db.ideas.put(("no poll", "cats"), idea_by("mo")))
+  expect refusal("mo", db => db.ideas.put((poll_id, each("dogs", "cats")), idea_by("mo"))) == rule
+  expect refusal("mo", db => db.ideas.remove((poll_id, "dogs"))) == rule
+  expect refusal("mo", db => db.ideas.put(("no poll", "cats"), idea_by("mo"))) == rule
 }
 
 test "only its author or a manager can change an idea" {
   user_id = each("ann", "mo", "bo")
+  rule: Text? = if user_id != "bo" {
+    none
+  } else {
+    "only its author or a manager can change an idea"
+  }
+
   key = ("new", "dogs")
-  expect is_allowed(user_id, db => db.ideas.put(key, idea_by("ann", "Cats"))) == (user_id != "bo")
-  expect is_allowed(user_id, db => db.ideas.remove(key)) == (user_id != "bo")
+  expect refusal(user_id, db => db.ideas.put(key, idea_by("ann", "Cats"))) == rule
+  expect refusal(user_id, db => db.ideas.remove(key)) == rule
 }
 
 test "nobody suggests an idea in someone else's name" {
-  expect is_allowed("bo", db => db.ideas.put(("new", "cats"), idea_by("bo")))
-  expect not is_allowed(each("ann", "mo"), db => {
-    db.ideas.put(("new", each("cats", "dogs")), idea_by("bo"))
-  })
+  rule = "nobody suggests an idea in someone else's name"
+  expect refusal("bo", db => db.ideas.put(("new", "cats"), idea_by("bo"))) is none
+  key = ("new", each("cats", "dogs"))
+  expect refusal(each("ann", "mo"), db => db.ideas.put(key, idea_by("bo"))) == rule
 }
 
 test "only I can save my ballot, while voting is open" {
+  rule = "only I can save my ballot, while voting is open"
   anns = ballot_of("ann", [("dogs", 2)])
-  expect is_allowed("ann", deadline - 1ms, db => db.ballots.put(("open", "ann"), anns))
-  expect not is_allowed("ann", deadline, db => db.ballots.put(("open", "ann"), anns))
-  expect not is_allowed("ann", db => db.ballots.put((each("new", "over"), "ann"), anns))
-  expect not is_allowed("ann", db => db.ballots.put(("open", "ann again"), anns))
-  expect not is_allowed("mo", db => db.ballots.put(("open", "ann"), anns))
-  expect not is_allowed("mo", db => db.ballots.remove(("open", "ann")))
+  expect refusal("ann", deadline - 1ms, db => db.ballots.put(("open", "ann"), anns)) is none
+  expect refusal("ann", deadline, db => db.ballots.put(("open", "ann"), anns)) == rule
+  expect refusal("ann", db => db.ballots.put((each("new", "over"), "ann"), anns)) == rule
+  expect refusal("ann", db => db.ballots.put(("open", "ann again"), anns)) == rule
+  expect refusal("mo", db => db.ballots.put(("open", "ann"), anns)) == rule
+  expect refusal("mo", db => db.ballots.remove(("open", "ann"))) == rule
 }
 
-fn may_cast(counts: [(Text, credits.VoteCount)]) -> Bool {
-  is_allowed("bo", db => db.ballots.put(("open", "bo"), ballot_of("bo", counts)))
+fn ballot_refusal(counts: [(Text, credits.VoteCount)]) -> Text? {
+  refusal("bo", db => db.ballots.put(("open", "bo"), ballot_of("bo", counts)))
 }
 
 test "a ballot never exceeds its allowance" {
-  expect may_cast([("dogs", 3), ("plants", -1)])
-  expect not may_cast([("dogs", 3), ("plants", -2)])
-  expect not may_cast([("dogs", each(4, -4))])
+  rule = "a ballot never exceeds its allowance"
+  expect ballot_refusal([("dogs", 3), ("plants", -1)]) is none
+  expect ballot_refusal([("dogs", 3), ("plants", -2)]) == rule
+  expect ballot_refusal([("dogs", each(4, -4))]) == rule
 }
 
-test "a ballot only has its own poll's ideas" { expect not may_cast([("cats", 1)]) }
+test "a ballot only has its own poll's ideas" {
+  expect ballot_refusal([("cats", 1)]) == "a ballot only has its own poll's ideas"
+}
 
 // Ann has 1 for dogs, Bo has 2 for them and 1 against plants, and Cy has 3 against dogs. Di's
 // ballot is in a poll whose id only begins the same way.
-fn may_close_with(tallies: [Tally]) -> Bool {
+fn count_refusal(tallies: [Tally]) -> Text? {
   var before = sample_state()
   before.ballots.insert(("open", "bo"), ballot_of("bo", [("dogs", 2), ("plants", -1)]))
   before.ballots.insert(("open", "cy"), ballot_of("cy", [("dogs", -3), ("plants", 0)]))
   before.ballots.insert(("open too", "di"), ballot_of("di", [("dogs", 1)]))
-  is_allowed_from(before, "mo", start, db => db.polls.put("open", closed_poll(start, tallies)))
+  refusal_in(before, "mo", db => db.polls.put("open", closed_poll(start, tallies)))
 }
 
 test "a closed poll's totals count each ballot once" {
+  rule = "a closed poll's totals count each ballot once"
   dogs = Tally { idea_id: "dogs", votes_for: 3, votes_against: 3, people_for: 2, people_against: 1 }
   plants = Tally { idea_id: "plants", votes_against: 1, people_against: 1 }
-  expect may_close_with([dogs, plants])
+  expect count_refusal([dogs, plants]) is none
 
   miscounted = each(
     Tally { ..dogs, votes_for: 5 },
@@ -154,8 +170,8 @@ test "a closed poll's totals count each ballot once" {
     Tally { ..dogs, people_against: 3 },
     Tally { ..dogs, votes_for: 4, people_for: 3 },
   )
-  expect not may_close_with([miscounted, plants])
-  expect not may_close_with([dogs])
-  expect not may_close_with([plants, dogs])
-  expect not may_close_with([dogs, plants, plants])
+  expect count_refusal([miscounted, plants]) == rule
+  expect count_refusal([dogs]) == rule
+  expect count_refusal([plants, dogs]) == rule
+  expect count_refusal([dogs, plants, plants]) == rule
 }
