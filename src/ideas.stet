@@ -1,14 +1,10 @@
 // Suggesting ideas for a poll.
 import calls { Edit, Seen }
-import unicode
 import server/backend { Tx, User }
 import ./access
 import ./account
 import ./rows { Idea, Wording }
-import ./state { State }
-
-// Everyone has to read the whole ballot, and find each idea on the chart.
-const max_ideas = 40
+import ./state { max_ideas, State }
 
 pub data Suggestion { key id: Text, wording: Wording }
 pub data ListedIdea { idea: Suggestion, author: Text, may_change: Bool }
@@ -28,6 +24,11 @@ export mutation add(
   poll_id: Text,
   wording: Wording,
 ) -> Text {
+  // The rules would hold if every idea were refused, so this says that a new one that fits isn't.
+  spec is_new = every id: Text { not (old db).has_title(poll_id, id, wording.title) }
+  spec is_collecting = (old db).polls.row(poll_id)?.stage is some(:collecting)
+  claim if is_new and is_collecting and (old db).ideas.count_in(:under(poll_id)) < 40 { succeeds }
+
   access.check_collecting(access.poll(db, user, poll_id))
   if db.ideas.count_under(poll_id) >= max_ideas {
     fail calls.invalid("This poll is full, with {max_ideas} ideas. A manager can remove some.")
@@ -62,9 +63,7 @@ export mutation remove(user: User, edit db: State, poll_id: Text, seen: Seen<Sug
 
 // An idea that was on the ballot twice would have its votes split.
 fn check_title_is_free(db: State, poll_id: Str, id: Str, title: Str) {
-  for (other_id, other) in db.ideas_in(poll_id) {
-    if other_id != id and unicode.name_key(other.wording.title) == unicode.name_key(title) {
-      fail calls.invalid("That idea has already been suggested.", field: "title")
-    }
+  if db.namesake(poll_id, id, title) is not none {
+    fail calls.invalid("That idea has already been suggested.", field: "title")
   }
 }

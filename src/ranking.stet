@@ -19,7 +19,9 @@ pub fn rank(tallies: [Tally]) -> List<Placing> {
 
   // One idea only ever beats another by having more net votes, and then it always does.
   claim every one in result {
-    every other in result { (one.rank < other.rank) == (one.tally.net() > other.tally.net()) }
+    every other in result {
+      (one.rank < other.rank) == (one.tally.net() > other.tally.net())
+    }
   }
 
   prove every one in tallies {

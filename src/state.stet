@@ -1,5 +1,6 @@
 // What the server saves, and the rules that it follows. Rows are held in memory, and each change is
 // synced to a log on disk before the reply is sent.
+import unicode
 import server/members
 import server/private_rows { Private }
 import server/saved_state
@@ -12,6 +13,9 @@ import ./rows { Ballot, Idea, Poll }
 // A form shows the message that follows each `where`.
 pub type UserName = Text
   where not it.is_blank() and it.char_count() <= 100, "Enter a name of up to 100 characters."
+
+// Everyone has to read the whole ballot, and find each idea on the chart.
+pub const max_ideas = 40
 
 pub data PollIndexes { deadline: store.Due }
 
@@ -40,6 +44,27 @@ pub State is store.Tables
 // Gives a poll's ideas in the order that they were suggested, each with its id.
 pub fn State.ideas_in(self, poll_id: Str) -> List<(Text, Idea)> {
   @ideas.all().under(poll_id).to_list().map(((key, idea)) => (key.1, idea))
+}
+
+// Finds the id of an idea in this poll, other than `id`, that has this title in any case.
+pub fn State.namesake(self, poll_id: Str, id: Str, title: Str) -> Text? {
+  // A rule and the mutations both call this, so only these claims would notice a mistake in it.
+  claim if result is some(found) { found != id and @has_title(poll_id, found, title) }
+  claim if result is none {
+    every other_id: Text { other_id == id or not @has_title(poll_id, other_id, title) }
+  }
+
+  wanted = unicode.name_key(title)
+  for (other_id, other) in @ideas_in(poll_id) {
+    if other_id != id and unicode.name_key(other.wording.title) == wanted { return other_id }
+  }
+
+  none
+}
+
+pub spec fn State.has_title(self, poll_id: Str, id: Str, title: Str) -> Bool {
+  @ideas.row((poll_id, id)) is some(idea)
+    and unicode.name_key(idea.wording.title) == unicode.name_key(title)
 }
 
 pub const database = saved_state.Database<State>.new()
@@ -110,6 +135,29 @@ pub State is saved_state.Stored {
     in_own_name = ideas.all_new_values(before.ideas, idea => idea.author_id, id => id == tx.user_id)
     kept_in_own_name = tx.keeps_rule("nobody suggests an idea in someone else's name", in_own_name)
     proved require kept_in_own_name
+
+    has_room = ideas.all_changes(before.ideas, (key, old_idea, _) => {
+      old_idea is not none or ideas.count_under(key.0) <= max_ideas
+    })
+
+    kept_room = tx.keeps_rule("a poll has at most 40 ideas", has_room)
+    proved require kept_room
+
+    titles_differ = ideas.all_changes(before.ideas, (key, _, new_idea) => {
+      idea = new_idea else return true
+      after.namesake(key.0, key.1, idea.wording.title) is none
+    })
+
+    kept_titles = tx.keeps_rule("a poll's ideas have different titles", titles_differ)
+    proved require kept_titles
+
+    has_a_choice = polls.all_changes(before.polls, (id, old_poll, new_poll) => {
+      is_opening = new_poll?.stage is some(:voting(_)) and old_poll?.stage is not some(:voting(_))
+      not is_opening or ideas.count_under(id) >= 2
+    })
+
+    kept_choice = tx.keeps_rule("voting needs two ideas", has_a_choice)
+    proved require kept_choice
 
     only_voters = ballots.all_changes(before.ballots, (key, _, new_ballot) => {
       ballot = new_ballot else return not polls.has(key.0)

@@ -12,7 +12,9 @@ fn sample_state() -> State {
   sample.polls.insert("open", poll_at(:voting(deadline)))
   sample.polls.insert("over", closed_poll())
   for id in ["new", "open", "over"] {
-    for idea_id in ["dogs", "plants"] { sample.ideas.insert((id, idea_id), idea_by("ann")) }
+    for idea_id in ["dogs", "plants"] {
+      sample.ideas.insert((id, idea_id), idea_by("ann", idea_id))
+    }
   }
 
   sample.ballots.insert(("open", "ann"), ballot_of("ann", [("dogs", 1)]))
@@ -119,6 +121,40 @@ test "nobody suggests an idea in someone else's name" {
   expect refusal("bo", db => db.ideas.put(("new", "cats"), idea_by("bo"))) is none
   key = ("new", each("cats", "dogs"))
   expect refusal(each("ann", "mo"), db => db.ideas.put(key, idea_by("bo"))) == rule
+}
+
+test "a poll has at most 40 ideas, even if they're added all at once" {
+  total = each(40, 41)
+  rule: Text? = if total == 40 { none } else { "a poll has at most 40 ideas" }
+  found = refusal("mo", db => {
+    for i in 2..total { db.ideas.insert(("new", "{i}"), idea_by("mo", "Idea {i}")) }
+  })
+
+  expect found == rule
+}
+
+test "a poll's ideas have different titles" {
+  rule = "a poll's ideas have different titles"
+  key = ("new", each("cats", "plants"))
+  expect refusal("ann", db => db.ideas.put(key, idea_by("ann", each("dogs", " DOGS ")))) == rule
+  expect refusal("ann", db => db.ideas.put(("new", "dogs"), idea_by("ann", "DOGS"))) is none
+
+  added_together = refusal("ann", db => {
+    db.ideas.insert(("new", "one"), idea_by("ann", "Café"))
+    db.ideas.insert(("new", "two"), idea_by("ann", "CAFE\u{301}"))
+  })
+
+  expect added_together == rule
+}
+
+test "voting needs two ideas" {
+  expect refusal("mo", db => db.polls.put("new", poll_at(:voting(deadline)))) is none
+
+  var with_one = sample_state()
+  with_one.ideas.remove(("new", "dogs"))
+  id = each("new", "another")
+  expect refusal_in(with_one, "mo", db => db.polls.put(id, poll_at(:voting(deadline))))
+    == "voting needs two ideas"
 }
 
 test "only I can save my ballot, while voting is open" {
