@@ -1,6 +1,6 @@
 // Starting, listing, editing and deleting polls.
 import calls { Edit, Seen }
-import server/backend { Staff, Tx, User }
+import server/backend { Now, Staff, Tx, User }
 import ./access
 import ./rows { Poll, Terms }
 import ./state { State }
@@ -64,10 +64,11 @@ export mutation update(manager: Staff, edit db: State, id: Text, change: Edit<Te
   poll.terms
 }
 
-export mutation delete(manager: Staff, edit db: State, seen: Seen<Outline>) {
+export mutation delete(manager: Staff, edit db: State, now: Now, seen: Seen<Outline>) {
   id = seen.value.id
   poll = access.poll_to_manage(db, manager, id)
-  if poll.stage is :closed(_) {
+  is_due = poll.stage is :voting(deadline) and deadline <= now
+  if is_due or poll.stage is :closed(_) {
     fail calls.invalid("This poll has closed, so its results stay.")
   }
 

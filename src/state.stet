@@ -119,6 +119,15 @@ pub State is saved_state.Stored {
     kept_close = tx.keeps_rule("a closed poll is final", close_is_final)
     proved require kept_close
 
+    // The close may be late, as after an outage, and until then the poll is still saved as voting.
+    deadline_is_final = polls.all_changes(before.polls, (_, old_poll, new_poll) => {
+      some(:voting(deadline)) = old_poll?.stage else return true
+      tx.now < deadline or new_poll?.stage is some(:closed(_))
+    })
+
+    kept_deadline = tx.keeps_rule("after its deadline, a poll can only close", deadline_is_final)
+    proved require kept_deadline
+
     ideas_are_fixed = ideas.all_changes(before.ideas, (key, _, new_idea) => {
       if polls.get(key.0) is some(poll) { poll.stage is :collecting } else { new_idea is none }
     })

@@ -81,6 +81,18 @@ test "a deadline that passes while the server is down still closes the poll" {
   })
 }
 
+test "once its deadline has passed, a poll can't be deleted while it waits to be counted" {
+  play(() => {
+    mo = manager()
+    poll = open_poll(mo)
+    seen = Seen.of(outline(mo, poll.id))
+    move_clock(3h)  // The job that closes polls hasn't noticed yet.
+    expect mo.send(Server.polls.delete(seen)) fails e and e.message.contains("its results stay")
+    wait(5m)
+    expect outline(mo, poll.id).status == :closed(today_at(12))
+  })
+}
+
 test "a closed poll can't be reopened or deleted, even if the clock is set back" {
   play(() => {
     mo = manager()
