@@ -128,6 +128,32 @@ pub State is saved_state.Stored {
     kept_deadline = tx.keeps_rule("after its deadline, a poll can only close", deadline_is_final)
     proved require kept_deadline
 
+    deadline_is_near = polls.all_new_values(
+      before.polls,
+      poll => poll.stage,
+      stage => {
+        :voting(deadline) = stage else return true
+        tx.now < deadline and deadline - tx.now <= 24h * 366
+      },
+    )
+
+    kept_near = tx.keeps_rule("a new deadline is ahead, and within a year", deadline_is_near)
+    proved require kept_near
+
+    voted_first = polls.all_changes(before.polls, (_, old_poll, new_poll) => {
+      new_poll?.stage is not some(:closed(_)) or old_poll?.stage is some(:voting(_))
+    })
+
+    kept_voted_first = tx.keeps_rule("a poll takes votes before it closes", voted_first)
+    proved require kept_voted_first
+
+    nothing_is_left = polls.all_changes(before.polls, (id, _, new_poll) => {
+      new_poll is not none or (ideas.count_under(id) == 0 and ballots.count_under(id) == 0)
+    })
+
+    kept_nothing = tx.keeps_rule("a deleted poll leaves no ideas or ballots", nothing_is_left)
+    proved require kept_nothing
+
     ideas_are_fixed = ideas.all_changes(before.ideas, (key, _, new_idea) => {
       if polls.get(key.0) is some(poll) { poll.stage is :collecting } else { new_idea is none }
     })

@@ -44,6 +44,12 @@ fn ballot_of(owner: Str, counts: [(Text, credits.VoteCount)]) -> Private<Ballot>
   Private(owner, Ballot { votes: Map.of(counts, it => it), revision: 1, saved_at: start })
 }
 
+fn delete_poll(edit db: State, id: Str) {
+  db.polls.remove(id)
+  _ = db.ideas.remove_range(:under(id))
+  _ = db.ballots.remove_range(:under(id))
+}
+
 // Returns the rule that stops this person from making this edit, if any. Only Mo is a manager.
 fn refusal_in(before: State, user_id: Str, now: Moment = start, change: fn(edit State)) -> Text? {
   role = if user_id == "mo" { Role.manager } else { Role.employee }
@@ -68,7 +74,7 @@ test "only a manager runs a poll" {
   user_id = each("mo", "ann", "")
   rule: Text? = if user_id == "mo" { none } else { "only a manager runs a poll" }
   expect refusal(user_id, db => db.polls.put(each("new", "another"), poll)) == rule
-  expect refusal(user_id, db => db.polls.remove("new")) == rule
+  expect refusal(user_id, db => delete_poll(edit db, "new")) == rule
 }
 
 test "a poll closes by itself, but only at its deadline" {
@@ -93,6 +99,39 @@ test "a closed poll is final" {
   expect refusal("mo", db => db.polls.put("over", poll_at(:voting(deadline)))) == rule
   expect refusal("mo", db => db.polls.put("over", closed_poll(deadline))) == rule
   expect refusal("mo", db => db.polls.remove("over")) == rule
+}
+
+test "after its deadline, a poll can only close" {
+  now = each(deadline - 1ms, deadline)
+  rule: Text? = if now < deadline { none } else { "after its deadline, a poll can only close" }
+  expect refusal("mo", now, db => delete_poll(edit db, "open")) == rule
+  expect refusal("mo", now, db => db.polls.put("open", poll_at(:voting(deadline + 1h)))) == rule
+}
+
+test "a new deadline is ahead, and within a year" {
+  id = each("new", "open")
+  (fine, wrong) = each((start + 1ms, start), (start + 24h * 366, start + 24h * 366 + 1ms))
+  expect refusal("mo", db => db.polls.put(id, poll_at(:voting(fine)))) is none
+  expect refusal("mo", db => db.polls.put(id, poll_at(:voting(wrong))))
+    == "a new deadline is ahead, and within a year"
+}
+
+test "a poll takes votes before it closes" {
+  expect refusal("mo", db => db.polls.put(each("new", "another"), closed_poll()))
+    == "a poll takes votes before it closes"
+}
+
+test "a deleted poll leaves no ideas or ballots" {
+  found = refusal("mo", db => {
+    db.polls.remove("open")
+    if each(true, false) {
+      _ = db.ideas.remove_range(:under("open"))
+    } else {
+      _ = db.ballots.remove_range(:under("open"))
+    }
+  })
+
+  expect found == "a deleted poll leaves no ideas or ballots"
 }
 
 test "once voting opens, a poll's ideas are fixed" {
