@@ -64,6 +64,31 @@ test "before the close, nobody can tell what another's ballot says, not even an 
   )
 }
 
+// Ann and Cy would vote alike, so the totals are the same whichever of them did.
+test "nobody can tell who has voted, before the close or after it, not even an admin"
+    with scenarios {
+  set_time_limit(5m)
+  two_worlds.run(play, worlds => {
+    (admin, mo) = (signed_in("admin"), manager())
+    (ann, bo, cy) = (joined("ann"), joined("bo"), joined("cy"))
+    (ongoing, ended) = (open_poll(mo), open_poll(mo))
+    _ = worlds.secretly_either(
+      owner: ann,
+      outsiders: [admin, mo, bo, anonymous()],
+      () => vote_in_both(ann, ongoing, ended),
+      () => vote_in_both(cy, ongoing, ended),
+    )
+    for outsider in [admin, mo, bo] { outsider.send(ongoing.ballot([1, 1, 1])) }
+    for outsider in [admin, mo] { keep_deadline(outsider, ongoing) }
+    ended.close(mo)
+  })
+}
+
+fn vote_in_both(voter: TestClient, first: OpenPoll, second: OpenPoll) -> scenarios.Reply {
+  voter.send(first.ballot([5, -2, 1]))
+  voter.post_call(second.ballot([0, 3, -4]))
+}
+
 fn keep_deadline(person: TestClient, poll: OpenPoll) {
   _ = person.send(Server.voting.move_deadline(poll.id, Edit.of(today_at(12), today_at(12))))
 }

@@ -44,6 +44,9 @@ export mutation save(
 
   claim db.ballots.differs_only_at(old db.ballots, (poll_id, user.id))
 
+  // Neither the votes nor the voter is copied to a table that others can see.
+  claim identical(db, State { ..old db, ballots: db.ballots })
+
   // A screen that showed the earlier ballot can't save over this one.
   claim if succeeds { mine(user, db, poll_id).revision > replacing.value }
 

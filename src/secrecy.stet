@@ -1,4 +1,5 @@
-// A proof that no query about polls gives away anything of someone else's ballot. Nothing calls it.
+// Proofs that no query about polls gives away what someone else's ballot says, or whose ballots are
+// in. Nothing calls them.
 import server/backend { User }
 import server/private_rows { Private }
 import ./ballots { MyBallot }
@@ -24,6 +25,29 @@ pub fn keeps_ballots_secret(
   if voter_id == user.id or not db.ballots.has((poll_id, voter_id)) { return proof_only(true) }
   before = reply(() => ask(db, user, question, asked_id))
   db.ballots.put((poll_id, voter_id), Private(voter_id, other_ballot))
+  after = reply(() => ask(db, user, question, asked_id))
+  proof_only(identical(before, after))
+}
+
+// Takes away another person's ballot, and gives any ballot to a third who hadn't voted. `user` is
+// still told the same, so they learn how many have voted, and never who.
+pub fn keeps_voters_secret(
+  edit db: State,
+  user: User,
+  question: Question,
+  asked_id: Text,
+  poll_id: Text,
+  voter_id: Text,
+  absentee_id: Text,
+  other_ballot: Ballot,
+) -> ProofOnly<Bool> fails nothing {
+  claim result
+
+  if voter_id == user.id or not db.ballots.has((poll_id, voter_id)) { return proof_only(true) }
+  if absentee_id == user.id or db.ballots.has((poll_id, absentee_id)) { return proof_only(true) }
+  before = reply(() => ask(db, user, question, asked_id))
+  db.ballots.remove((poll_id, voter_id))
+  db.ballots.put((poll_id, absentee_id), Private(absentee_id, other_ballot))
   after = reply(() => ask(db, user, question, asked_id))
   proof_only(identical(before, after))
 }
