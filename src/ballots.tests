@@ -176,6 +176,89 @@ test "a vote is offered just when it can be afforded, and changes can be undone"
   })
 }
 
+type Row = Int where 0 <= it <= 2
+type Move = vote_for(Row) | vote_against(Row) | save | undo
+type Moves = List<Move> where it.size <= 16
+type SmallAllowance = Int where 1 <= it <= 20  // so that a few moves use it up
+
+fn squares(counts: [Int]) -> Int { counts.sum(count => count * count) }
+
+fn nudged(counts: [Int], row: Int, by: Int) -> List<Int> {
+  List.filled_by(counts.size, i => if i == row { counts[i] + by } else { counts[i] })
+}
+
+fn button_for(row: Int, by: Int) -> Text {
+  "Vote {if by > 0 { "for" } else { "against" }} {["Quiet room", "Dog day", "Plants"][row]}"
+}
+
+fn check_screen(tab: BrowserTab, counts: [Int], allowance: Int) {
+  expect tab.texts(css(".balance strong")) == ["{allowance - squares(counts)}"]
+  expect tab.texts(css(".price")) == counts.map(it => (it * it).with_noun("credit", "credits"))
+  expect tab.texts(css(".spending span")) == [
+    "{squares(counts.filter(it => it > 0))} spent for",
+    "{squares(counts.filter(it => it < 0))} spent against",
+  ]
+
+  var hints = List<Text>()
+  for row in 0..3 {
+    for by in [-1, 1] {
+      cost = squares(nudged(counts, row, by))
+      expect tab.is_disabled(button_for(row, by)) == (cost > allowance)
+      extra = cost - squares(counts)
+      hints.push(if extra > 0 { "costs {extra}" } else { "frees {-extra}" })
+    }
+  }
+
+  expect tab.texts(css(".step small")) == hints
+}
+
+test "the ballot on the screen agrees with a plain list" (allowance: SmallAllowance, moves: Moves)
+    with test_tabs {
+  set_time_limit(5m)
+  play(() => {
+    mo = manager()
+    poll = open_poll(mo, allowance)
+    tab = mo.open_tab("/polls/{poll.id}")
+    var counts: List<Int> = [0, 0, 0], saved: List<Int> = [0, 0, 0]
+    for move in moves {
+      match move {
+        :vote_for(row) | :vote_against(row) => {
+          by = if move is :vote_for(_) { 1 } else { -1 }
+          tab.fire_event(button_for(row, by), "click")  // This presses one that's dimmed too.
+          if squares(nudged(counts, row, by)) <= allowance { counts[row] += by }
+        }
+        :save => if counts != saved {
+          tab.click(css(".buttons .primary"))
+          saved = counts
+        }
+        :undo => if counts != saved {
+          tab.click("Undo changes")
+          counts = saved
+        }
+      }
+
+      check_screen(tab, counts, allowance)
+      expect tab.is_visible("Not saved yet") == (counts != saved)
+    }
+
+    expect poll.saved_votes(mo) == saved
+  })
+}
+
+test "the largest allowance offers a 31st vote, and no 32nd" with test_tabs {
+  play(() => {
+    (mo, by) = (manager(), each(1, -1))
+    poll = open_poll(mo, allowance: 1_000)
+    mo.send(poll.ballot([30 * by]))
+    tab = mo.open_tab("/polls/{poll.id}")
+    tab.click(button_for(0, by))
+    tab.fire_event(button_for(0, by), "click")
+    expect tab.is_disabled(button_for(0, by)) and tab.texts(css(".balance strong")) == ["39"]
+    tab.click("Save ballot")
+    expect poll.saved_votes(mo) == [31 * by, 0, 0]
+  })
+}
+
 test "a ballot is saved once, whatever the network does" with test_tabs {
   play(() => {
     (poll, ann) = (open_poll(manager()), joined("ann"))

@@ -3,10 +3,11 @@ import calls { Seen }
 import icons { Icon }
 import locale
 import router
-import ../../share/credits { Allowance, VoteCount, Votes }
+import ../../share/credits { Allowance, Votes }
 import ../../src/ballots { MyBallot }
 import ../../src/ideas { Suggestion }
 import ./ballot_row { BallotRow }
+import ./spending { Direction }
 import ./wallet { Wallet }
 
 // `began_from` is the revision of the saved ballot that these are changes to.
@@ -20,7 +21,6 @@ pub view BallotPaper(
   edit unsaved: Unsaved?,
 ) {
   live votes = @unsaved?.votes else saved.votes
-  live credits_left = allowance - credits.cost(@votes)
   live is_changed = @votes != saved.votes
   live is_saving = Server.ballots.save.pending_for(poll_id) is not none
 
@@ -30,10 +30,10 @@ pub view BallotPaper(
     await router.ask_before_leaving("Leave without saving your ballot?")
   }
 
-  fn set_votes(idea_id: Str, count: VoteCount) {
-    var next = @unsaved else Unsaved { votes: saved.votes, began_from: saved.revision }
-    if count == 0 { _ = next.votes.swap_remove(idea_id) } else { next.votes[idea_id] = count }
-    @unsaved = if next.votes == saved.votes { none } else { next }
+  fn step(idea_id: Str, by: Direction) {
+    next = spending.press(@votes, allowance, idea_id, by) else return
+    began_from = @unsaved?.began_from else saved.revision
+    @unsaved = if next == saved.votes { none } else { Unsaved { votes: next, began_from } }
   }
 
   <div class="with-sidebar">
@@ -41,11 +41,10 @@ pub view BallotPaper(
       <ul class="cards">
         for idea in choices {
           <BallotRow
-            wording={idea.wording}
-            count={@votes.get(idea.id) else 0}
+            idea={idea}
+            votes={@votes}
             allowance={allowance}
-            credits_left={@credits_left}
-            on.change={set_votes(idea.id, value)}
+            on.step={step(idea.id, value)}
           />
         }
       </ul>

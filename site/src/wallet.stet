@@ -1,13 +1,15 @@
 // Where a person's credits have gone.
 import ../../share/credits { Allowance, Votes }
+import ./spending
 
 pub view Wallet(votes: Votes, allowance: Allowance) {
-  live spent_for = votes.values().filter(count => count > 0).sum(credits.price)
-  live spent = credits.cost(votes)
+  live balance = spending.balance(votes, allowance)
+  live spent_for = @balance.spent_for
+  live spent = allowance - @balance.left
 
   <div class="wallet">
     <p class="balance">
-      <strong>"{allowance - @spent}"</strong>
+      <strong>"{@balance.left}"</strong>
       " of {allowance.with_noun("credit", "credits")} left"
     </p>
     <div
@@ -22,7 +24,7 @@ pub view Wallet(votes: Votes, allowance: Allowance) {
     </div>
     <p class="spending">
       <span class="for">"{@spent_for} spent for"</span>
-      <span class="against">"{@spent - @spent_for} spent against"</span>
+      <span class="against">"{@balance.spent_against} spent against"</span>
     </p>
   </div>
 }
