@@ -1,3 +1,4 @@
+import csv
 import tasks
 import test_tabs { BrowserTab, css }
 import server/scenarios { TestClient, anonymous, kill, start, wait }
@@ -161,5 +162,65 @@ test "a tie for first names both ideas, and a poll with no ballots has no winner
     silent.close(mo)
     expect shows(mo.open_tab("/polls/{tied.id}"), "“Quiet room” and “Plants” tie for first, at +2")
     expect shows(mo.open_tab("/polls/{silent.id}"), "No idea had more votes for it than against it")
+  })
+}
+
+// ## The spreadsheet
+
+fn downloaded_rows(person: TestClient, poll: OpenPoll) -> List<List<Text>> {
+  tab = person.open_tab("/polls/{poll.id}")
+  tab.click("Download CSV")
+  text = tab.downloads()[0].text()
+  expect text.starts_with("\u{feff}")
+  csv.rows(text, ',')
+}
+
+test "the spreadsheet has each figure under its heading, and nobody's own votes" with test_tabs {
+  play(() => {
+    (mo, ann) = (manager(), joined("ann"))
+    poll = voted_poll(mo, ann)
+    poll.close(mo)
+    expect downloaded_rows(ann, poll).map(cells => cells.join("|")) == [
+      "Rank|Idea|Net votes|Votes for|Votes against|People for|People against|Feeling",
+      "1|Quiet room|7|7|0|3|0|Wanted",
+      "2|Plants|1|1|0|1|0|Nobody cares",
+      "3|Lanyards|0|0|0|0|0|Nobody cares",
+      "3|Dog day|0|8|8|1|2|Divisive",
+      "5|Hot desks|-9|1|10|1|2|Unwanted",
+    ]
+  })
+}
+
+// A title that any employee could suggest, and its cell. After a ', a spreadsheet runs no formula.
+const awkward_titles: List<(Text, Text)> = [
+  ("Tea, coffee", "Tea, coffee"),
+  (`"Quiet" room`, `"Quiet" room`),
+  (`27" screens`, `27" screens`),
+  ("Two\nlines", "Two\nlines"),
+  ("Old\rMac", "Old\rMac"),
+  ("Mine\",9,9,0,9,0,Wanted\r\n1,\"Forged", "Mine\",9,9,0,9,0,Wanted\r\n1,\"Forged"),
+  ("Café ☕", "Café ☕"),
+  ("=1+1", "'=1+1"),
+  (`=HYPERLINK("x","y")`, `'=HYPERLINK("x","y")`),
+  ("+SUM(A1)", "'+SUM(A1)"),
+  ("-SUM(A1)", "'-SUM(A1)"),
+  ("@SUM(A1)", "'@SUM(A1)"),
+  (" =2+2", "'=2+2"),
+  ("Tea;=3+3", "Tea;'=3+3"),
+  ("Tea\n=4+4", "Tea\n'=4+4"),
+  ("9-5", "'9-5"),  // This would turn into a date.
+]
+
+test "no title breaks out of its cell in the spreadsheet, or runs as a formula" with test_tabs {
+  play(() => {
+    mo = manager()
+    poll = open_poll(mo, titles: awkward_titles.map(it => it.0[..]))
+    mo.send(poll.ballot(List.filled(awkward_titles.size, -1)))
+    poll.close(mo)
+    rows = downloaded_rows(mo, poll)
+    expect rows.size == 1 + awkward_titles.size
+    for i, (_, cell) in awkward_titles {
+      expect rows[i + 1] == ["1", cell, "-1", "0", "1", "0", "1", "Unwanted"]
+    }
   })
 }

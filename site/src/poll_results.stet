@@ -60,8 +60,11 @@ fn spreadsheet(standings: [Standing]) -> Text {
 
   for standing in standings {
     Standing { rank, wording, net, tally, mood, .. } = standing
+
+    // The writer doesn't see a formula behind a space, which a spreadsheet may trim and then run.
+    title = wording.title.trim()
     sheet.write_row([
-      "{rank}", wording.title, "{net}", "{tally.votes_for}", "{tally.votes_against}",
+      "{rank}", title, "{net}", "{tally.votes_for}", "{tally.votes_against}",
       "{tally.people_for}", "{tally.people_against}", mood.label,
     ])
   }
