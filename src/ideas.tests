@@ -3,7 +3,8 @@ import test_tabs { css }
 import server/scenarios
 import ./account { joined }
 import ./main { play }
-import ./office { manager, new_poll, shows, suggest, suggestions }
+import ./office { manager, new_poll, open_poll, shows, suggest, suggestions }
+import ./people { invited }
 
 with scenarios
 
@@ -94,6 +95,17 @@ test "a poll lists its own ideas, oldest first, as people suggest them" with tes
     tab.click("Add idea")
     expect tab.is_visible("That idea has already been suggested.")
       and tab.value("Idea") == "dog day"
+  })
+}
+
+test "an idea's author isn't named on the ballot, or in the results" with test_tabs {
+  play(() => {
+    (author, _) = invited("zebedee", :manager)
+    poll = open_poll(author)
+    tab = joined("ann").open_tab("/polls/{poll.id}")
+    expect tab.is_visible("Vote for Dog day") and not tab.screen().contains("zebedee")
+    poll.close(author)
+    expect shows(tab, "The ranking") and not tab.screen().contains("zebedee")
   })
 }
 
