@@ -16,6 +16,10 @@ pub fn close(edit db: State, id: Str, closed_at: Moment) {
       and recount.agrees(db, id, outcome.tallies)
   }
 
+  // What it reads goes nowhere but this poll's totals.
+  claim identical(db, State { ..old db, polls: db.polls })
+  claim if (old db).polls.has(id) { db.polls.differs_only_at(old db.polls, id) }
+
   poll = db.polls.get(id) else return
   ballots = db.ballots.all().under(id).values().map(stored => {
     ballot = stored.read(private_rows.read_as(stored.owner)) else panic("its owner can read it")
@@ -32,6 +36,7 @@ fn tally(idea_id: Str, ballots: [Votes]) -> Tally {
   claim result.votes_for == ballots.sum(votes => max(0, votes.get(idea_id) else 0))
   claim result.votes_for - result.votes_against == ballots.sum(votes => votes.get(idea_id) else 0)
 
+  // The people on each side are right too.
   claim recount.adds_up(result, ballots)
 
   var total = Tally { idea_id }

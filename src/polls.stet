@@ -47,6 +47,9 @@ export query list(user: User, db: State) -> List<Summary> {
 }
 
 export query one(user: User, db: State, id: Text) -> Summary {
+  // The turnout counts every ballot, even a blank one.
+  claim if succeeds { result.ballot_count == db.ballots.count_in(:under(id)) }
+
   summary(db, user, id, access.poll(db, user, id))
 }
 

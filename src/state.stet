@@ -92,10 +92,11 @@ pub State is saved_state.Stored {
     State { names, polls, ideas, ballots } = after
 
     only_own_name = names.all_changes(before.names, (member_id, _, _) => member_id == tx.user_id)
-    tx.guard_rule(
+    kept_names = tx.keeps_rule(
       "only a manager can set someone else's name",
       only_own_name or tx.role >= Role.manager.rank(),
     )
+    proved require kept_names
 
     is_manager = tx.role >= Role.manager.rank()
     only_managers = polls.all_changes(before.polls, (_, old_poll, new_poll) => {
