@@ -28,6 +28,7 @@ export mutation add(
   spec is_new = every id: Text { not (old db).has_title(poll_id, id, wording.title) }
   spec is_collecting = (old db).polls.row(poll_id)?.stage is some(:collecting)
   claim if is_new and is_collecting and (old db).ideas.count_in(:under(poll_id)) < 40 { succeeds }
+  claim if succeeds { db.ideas.row((poll_id, result))?.wording == wording }
 
   access.check_collecting(access.poll(db, user, poll_id))
   if db.ideas.count_under(poll_id) >= max_ideas {
