@@ -7,27 +7,40 @@ A poll for improving an office. Everyone suggests ideas, and then gets the same 
 Open http://127.0.0.1:8081, sign in with those, and invite your colleagues under People. Nobody can join uninvited. With no mail settings, each invitation's link is printed. That command and `stet test` need Node 22.15 or later.
 
 ## What's proved
-For every change that the server can make (src/state.stet):
+**For every change that the server can make** (src/state.stet). Each of these is also checked as a change is saved.
 - A saved ballot never costs more than its poll's allowance, at each idea's votes squared, and only has votes on that poll's ideas.
-- Only I can save my ballot, and only between the opening and the deadline or an early close. It's only removed with its poll.
-- Once voting opens, the question, the allowance and the ideas don't change. A closed poll is never changed or deleted.
-- Only a manager starts, changes or deletes a poll, apart from its closing once the deadline has come.
+- Only I can save my ballot, and only between the opening and the deadline or an early close. It's only removed with its poll, and a deleted poll leaves no ideas or ballots.
+- No idea is added beyond a poll's 40th, or given the title of another in that poll, whatever its case. Voting doesn't open with fewer than two.
+- Once voting opens, the question, the allowance and the ideas don't change.
+- A new deadline is ahead, by at most 366 days. Once it has passed, the poll can only close. A poll only closes after voting has opened, and is then never changed or deleted.
+- A closed poll has one total for each of its ideas. That counts each of the poll's ballots once and no others, for both the votes and the people on each side (src/recount.stet).
+- Only a manager starts, changes or deletes a poll, apart from its closing once the deadline has come. Only a manager sets someone else's name.
 - Only its author or a manager changes an idea, and nobody suggests one in someone else's name.
 
-For particular functions:
-- After a save, my ballot has just the votes that I sent, and nobody else's has changed. The test of its cost passes every ballot that's within the allowance. That the rest of the save accepts it is only tested.
-- The results query gives totals for a closed poll, and for no other, whoever asks.
-- Changing what someone else's saved ballot says changes no reply from the five queries about polls, even to an admin (src/secrecy.stet). The compiler also checks that a ballot is only opened for its owner, by the close, or by the rules above.
-- An idea's votes for and against are the sums of those on the ballots that the count is given. Gathering the ballots, and counting the people on each side, is only tested.
-- The ranking has each idea that it's given once, in order of net votes, and ties share a rank.
-- An idea with no votes is always "Nobody cares", and an even split that isn't below the quiet limit is always "Divisive". Where the lines between the four feelings fall is only tested.
+**Voting and suggesting**
+- While voting is open, every ballot that's within the allowance and on that poll's ideas is accepted, unless I've saved another since my screen last heard. My ballot then has just the votes that I sent, which is what I get back, and no other ballot, poll or idea has changed.
+- While ideas are collected, one with a new title is accepted and saved if there's room.
+- The sums behind the ballot on the screen are right (site/src/spending.stet): the credits left, and those spent for and against. A vote is on offer just when the ballot would stay within the allowance. Taking it moves that idea alone, by one vote, at the price that was offered. Drawing those figures, and tying the buttons to them, is only tested.
 
-The proofs take Stet's store and sign-in on trust.
+**Results**
+- The results query gives totals for a closed poll, and for no other, whoever asks. They're the ones that were saved at the close, each once and beside its own idea.
+- They're in order of net votes. Ties share a rank, as in 1, 2, 2, 4, and keep the order of the poll's ideas.
+- An idea is "Nobody cares" just when it has no votes, or fewer than half as many as the average idea. Any other is "Divisive" just when neither side has over twice the other's votes, and otherwise "Wanted" or "Unwanted", as its larger side says.
+- The turnout that's sent for a poll's screen is the number of its saved ballots.
+
+**Secrecy** (src/secrecy.stet)
+- No reply or refusal from the five queries about polls changes if someone else's saved ballot says something different, or if a different person cast it. That holds even for an admin. The totals of a closed poll are public, and these proofs hold them fixed.
+- They don't cover the mutations, the queries about accounts, or a query that's added later and isn't listed there. Those are only tested, by playing a scene twice and comparing every route's replies (src/access.tests).
+- The compiler checks that a ballot is only opened for its owner, by the close, or by the rules above.
+
+The proofs take Stet's store, its sign-in and its way of ignoring case on trust. They say nothing of a call that panics, or that the store can't save. Of the rows that another release saved, only the ballots and the closed polls' totals are checked, when the server starts.
 
 ## What's only tested
-Everything on the page, including the credits left, the ranking, the chart and the spreadsheet. So is closing on time, accounts and invitations, and what happens with a screen that's out of date, a race, a lost reply or a crash.
+All that the page draws, including the ranking, the chart and the spreadsheet. The ballot's screen is compared with a plain list over generated presses. The spreadsheet is read back by a CSV reader, with titles that have commas, quotes, line breaks and formulas, but no test opens it in a spreadsheet program.
 
-Ballots are secret from the app's users, but not from whoever can read the server's data folder or its backups. With very few voters, the published totals can show how someone voted. Any admin can demote or disable the others.
+So is closing on time, accepting a manager's valid requests and an author's edits, accounts and invitations, and what happens with a screen that's out of date, a race, a lost reply or a crash.
+
+Ballots are secret from the app's users, but not from whoever can read the server's data folder or its backups. With very few voters, the published totals can show how someone voted. The turnout is live, so someone who sees it rise as a colleague saves can tell that they voted. Any admin can demote or disable the others.
 
 ## Reading the code
 Start with share/credits.stet, and then src/rows.stet, src/state.stet and src/access.stet. The other files in src/ export what the screens in site/src/ call. The .tests files open the page for several people at once, with the helpers in src/office.tests.
