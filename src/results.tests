@@ -120,6 +120,20 @@ test "at the close, a ballot on the screen gives way to the ranking" with test_t
   })
 }
 
+test "once I hide my votes, the ranking is no longer in their order" with test_tabs {
+  play(() => {
+    (mo, ann) = (manager(), joined("ann"))
+    poll = voted_poll(mo, ann)
+    poll.close(mo)
+    tab = ann.open_tab("/polls/{poll.id}")
+    tab.click("Show my votes")
+    for _ in 0..each(1, 2) { tab.click(css("th button", text: "Your votes")) }
+    expect tab.texts(css(".placing .rank")) != ["1", "2", "3", "3", "5"]
+    tab.click("Show my votes")
+    expect tab.texts(css(".placing .rank")) == ["1", "2", "3", "3", "5"]
+  })
+}
+
 // The plot runs from 48 to 732 across and from 14 to 434 down, and its scale is 20 votes.
 test "the chart parts an ignored idea from a divisive one, though both come to 0" with test_tabs {
   play(() => {
