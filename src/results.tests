@@ -134,6 +134,30 @@ test "once I hide my votes, the ranking is no longer in their order" with test_t
   })
 }
 
+fn each_heading() -> Text { each("Idea", "Net votes", "Feeling", "Your votes") }
+
+test "with their votes hidden, two voters see the same results, however they sorted"
+    with test_tabs {
+  set_time_limit(5m)
+  sorts = [each_heading(), each_heading()]
+  play(() => {
+    (mo, ann) = (manager(), joined("ann"))
+    poll = open_poll(mo)
+    mo.send(poll.ballot([5, 0, -2]))
+    ann.send(poll.ballot([-1, 2, 1]))
+    poll.close(mo)
+    screens = [mo, ann].map(voter => {
+      tab = voter.open_tab("/polls/{poll.id}")
+      tab.click("Show my votes")
+      for heading in sorts { tab.click(css("th button", text: heading)) }
+      tab.click("Show my votes")
+      tab.texts(css("main"))
+    })
+
+    expect screens[0][0].contains("The ranking") and screens[0] == screens[1]
+  })
+}
+
 // The plot runs from 48 to 732 across and from 14 to 434 down, and its scale is 20 votes.
 test "the chart parts an ignored idea from a divisive one, though both come to 0" with test_tabs {
   play(() => {
