@@ -23,7 +23,7 @@ data Row {
 
 Row is fields.Fields
 
-fn Row.new(standing: Standing, my_votes: Votes) -> Row {
+fn Row.new(standing: Standing, my_votes: Votes?) -> Row {
   Standing { id, wording, rank, net, mood, tally } = standing
   Row {
     id,
@@ -34,11 +34,12 @@ fn Row.new(standing: Standing, my_votes: Votes) -> Row {
     against: Side { votes: tally.votes_against, people: tally.people_against },
     support: Side { votes: tally.votes_for, people: tally.people_for },
     mood,
-    mine: my_votes.get(id) else 0,
+    mine: my_votes?.get(id) else 0,
   }
 }
 
-pub view RankingTable(standings: [Standing], my_votes: Votes, shows_mine: Bool) {
+// `my_votes` is none while they're hidden, since a hidden column would still order the rows.
+pub view RankingTable(standings: [Standing], my_votes: Votes?) {
   var query = Query { page_size: max(1, standings.size) }
   live ranked = standings.map(standing => Row(standing, my_votes))
   live longest = @ranked.map(row => max(row.against.votes, row.support.votes)).max() else 0
@@ -47,7 +48,7 @@ pub view RankingTable(standings: [Standing], my_votes: Votes, shows_mine: Bool) 
     data_table.column("net", "Net votes", cell_class: "card-top"),
     data_table.column("sides", "Against and for", has_data: false),
     data_table.column("mood", "Feeling"),
-    data_table.column("mine", "Your votes", hidden: not shows_mine),
+    data_table.column("mine", "Your votes", hidden: my_votes is none),
   ]
 
   live table = data_table.table(
