@@ -306,6 +306,32 @@ test "two devices' ballots are never mixed, and a late one doesn't undo a newer"
   })
 }
 
+// The ballot is saved, but the page gives up waiting to hear so.
+fn save_with_no_reply(tab: BrowserTab) {
+  tab.set_network(:lost_reply(1_000))
+  tab.click(css(".buttons .primary"))
+  wait(1m)
+  tab.set_network(:ok)
+  wait(1m)
+}
+
+test "a save whose reply never came doesn't hide a newer ballot" with test_tabs {
+  play(() => {
+    (mo, ann) = (manager(), joined("ann"))
+    poll = open_poll(mo)
+    tab = ann.open_tab("/polls/{poll.id}")
+    tab.click("Vote for Plants")
+    save_with_no_reply(tab)
+    expect shows(tab, "Saved Mar 1")
+
+    ann.send(poll.ballot([2], replacing: 1))
+    wait(10s)
+    expect tab.texts(css("output")) == ["2 for", "No votes", "No votes"]
+    poll.close(mo)
+    expect shows(tab, "The ranking") and not tab.screen().contains("weren't counted")
+  })
+}
+
 test "signing out takes a ballot off the screen in every tab" with test_tabs {
   play(() => {
     (poll, ann) = (open_poll(manager()), joined("ann"))
