@@ -332,6 +332,40 @@ test "a save whose reply never came doesn't hide a newer ballot" with test_tabs 
   })
 }
 
+// What can become of the changes on a screen.
+type Fate = saved | saved_with_no_reply | saved_elsewhere | undone | pressed_back
+
+test "a screen with nothing left to save follows the saved ballot, however it got there"
+    with test_tabs {
+  set_time_limit(2m)
+  play(() => {
+    mo = manager()
+    poll = open_poll(mo)
+    tab = mo.open_tab("/polls/{poll.id}")
+    tab.click("Vote for Plants")
+    match Fate.all[each(0..Fate.all.size)] {
+      :saved => tab.click("Save ballot")
+      :saved_with_no_reply => save_with_no_reply(tab)
+      :saved_elsewhere => save_elsewhere(mo, poll, [0, 0, 1])
+      :undone => tab.click("Undo changes")
+      :pressed_back => tab.click("Vote against Plants")
+    }
+
+    if each(true, false) { save_elsewhere(mo, poll, [2, 0, 0]) }
+    check_screen(tab, poll.saved_votes(mo), 30)
+    expect not tab.is_visible("Not saved yet")
+
+    tab.click("Vote for Dog day")
+    check_screen(tab, nudged(poll.saved_votes(mo), 1, 1), 30)
+    expect not tab.screen().contains("somewhere else")
+  })
+}
+
+fn save_elsewhere(voter: TestClient, poll: OpenPoll, counts: [Int]) {
+  voter.send(poll.ballot(counts, replacing: voter.send(Server.ballots.mine(poll.id)).revision))
+  wait(10s)
+}
+
 test "signing out takes a ballot off the screen in every tab" with test_tabs {
   play(() => {
     (poll, ann) = (open_poll(manager()), joined("ann"))
