@@ -30,10 +30,17 @@ pub view BallotPaper(
     await router.ask_before_leaving("Leave without saving your ballot?")
   }
 
+  // Changes can come to match the saved ballot without a save being heard of here, as when its
+  // reply is lost. If they were kept, they'd hide the next ballot that's saved elsewhere.
+  task drop_settled_changes {
+    run while @unsaved is not none and not @is_changed
+
+    @unsaved = none
+  }
+
   fn step(idea_id: Str, by: Direction) {
     next = spending.press(@votes, allowance, idea_id, by) else return
-    began_from = @unsaved?.began_from else saved.revision
-    @unsaved = if next == saved.votes { none } else { Unsaved { votes: next, began_from } }
+    @unsaved = Unsaved { votes: next, began_from: @unsaved?.began_from else saved.revision }
   }
 
   <div class="with-sidebar">
