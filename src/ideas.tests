@@ -71,6 +71,16 @@ test "of three people who race for a poll's last place, one gets it" {
   })
 }
 
+test "once voting opens, the server no longer sends an idea's author" {
+  play(() => {
+    (author, _) = invited("zebedee", :manager)
+    poll = open_poll(author)
+    if each(true, false) { poll.close(author) }
+    reply = joined("ann").post_call(Server.ideas.list(poll.id))
+    expect reply.contains("Dog day") and not reply.contains("zebedee")
+  })
+}
+
 // ## Through the page
 
 test "a poll lists its own ideas, oldest first, as people suggest them" with test_tabs {
