@@ -89,6 +89,35 @@ fn vote_in_both(voter: TestClient, first: OpenPoll, second: OpenPoll) -> scenari
   voter.post_call(second.ballot([0, 3, -4]))
 }
 
+test "once voting opens, nobody can find out who suggested an idea, not even an admin"
+    with scenarios {
+  set_time_limit(5m)
+  two_worlds.run(play, worlds => {
+    (admin, mo) = (signed_in("admin"), manager())
+    (ann, bo, cy) = (joined("ann"), joined("bo"), joined("cy"))
+    poll_ids = [new_poll(mo), new_poll(mo)]
+    _ = worlds.secretly_either(
+      owner: ann,
+      outsiders: [admin, bo, anonymous()],
+      () => put_to_the_vote(ann, mo, poll_ids),
+      () => put_to_the_vote(cy, mo, poll_ids),
+    )
+    ongoing = OpenPoll { id: poll_ids[0], idea_ids: [] }
+    for outsider in [admin, bo] { outsider.send(ongoing.ballot([])) }
+    keep_deadline(admin, ongoing)
+    OpenPoll { ..ongoing, id: poll_ids[1] }.close(admin)
+  })
+}
+
+fn put_to_the_vote(author: TestClient, mo: TestClient, poll_ids: [Text]) -> scenarios.Reply {
+  for id in poll_ids {
+    for title in ["Dog day", "Plants"] { _ = suggest(author, id, title) }
+    mo.send(Server.voting.open(office.proposal(mo, id), today_at(12)))
+  }
+
+  author.post_call(Server.ideas.list(poll_ids[0]))
+}
+
 fn keep_deadline(person: TestClient, poll: OpenPoll) {
   _ = person.send(Server.voting.move_deadline(poll.id, Edit.of(today_at(12), today_at(12))))
 }
