@@ -7,12 +7,13 @@ import ./rows { Idea, Wording }
 import ./state { max_ideas, State }
 
 pub data Suggestion { key id: Text, wording: Wording }
-pub data ListedIdea { idea: Suggestion, author: Text, may_change: Bool }
+pub data ListedIdea { idea: Suggestion, author: Text?, may_change: Bool }
 
 export query list(user: User, db: State, poll_id: Text) -> List<ListedIdea> {
+  poll = access.poll(db, user, poll_id)
   access.ideas(db, user, poll_id).map(((id, idea)) => ListedIdea {
     idea: Suggestion { id, wording: idea.wording },
-    author: account.name_of(db, idea.author_id),
+    author: access.author_id(poll, idea).map(author_id => account.name_of(db, author_id)),
     may_change: access.may_change_idea(user, idea),
   })
 }

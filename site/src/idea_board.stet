@@ -58,7 +58,7 @@ view IdeaCard(poll_id: Str, listed: ListedIdea) {
   <li class="card idea">
     <div>
       <IdeaText wording={listed.idea.wording}/>
-      <small class="muted">"Suggested by {listed.author}"</small>
+      if listed.author is some(author) { <small class="muted">"Suggested by {author}"</small> }
     </div>
     if listed.may_change {
       <button class="ghost icon" aria-label="Edit {@title}" on.click={@is_editing = true}>
