@@ -41,6 +41,16 @@ test "an idea can't be on the list twice, even by an edit" {
   })
 }
 
+test "an extra space or an invisible character doesn't make a title new" {
+  play(() => {
+    mo = manager()
+    poll_id = new_poll(mo)
+    _ = suggest(mo, poll_id, "Dog day")
+    expect suggest(mo, poll_id, each("Dog  day", "Dog\u{a0}day", "Dog day\u{200b}")) fails e
+      and e.message.contains("already been suggested")
+  })
+}
+
 test "an idea isn't edited or removed from a screen that's out of date" {
   play(() => {
     (mo, ann) = (manager(), joined("ann"))
