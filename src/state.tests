@@ -186,6 +186,40 @@ test "a poll's ideas have different titles" {
   expect added_together == rule
 }
 
+// A browser draws any run of these as one gap, or as nothing at the end of a line.
+const gaps: List<Text> = [" ", "\t", "\n", "\r", "\u{a0}", "\u{2009}", "\u{3000}"]
+
+// It draws nothing for these.
+const invisibles: List<Text> = [
+  "\u{ad}",
+  "\u{200b}",
+  "\u{200e}",
+  "\u{2060}",
+  "\u{fe0f}",
+  "\u{feff}",
+]
+
+type Paddings = List<(u8, u8)> where it.size <= 71  // so that the title fits in 80 characters
+
+test "two titles clash just when they read the same" (paddings: Paddings) {
+  // Each piece may be followed by something invisible, and those at a word's edge by a gap too.
+  var pieces: List<Text> = ["", "Ca", "fe", "\u{301}", " ", "d", "ay", ""]
+  for (place, kind) in paddings {
+    at = Int(place) % pieces.size
+    choices = if at is 0 | 4 | 7 { gaps + invisibles } else { invisibles }
+    pieces[at] += choices[Int(kind) % choices.size]
+  }
+
+  var before = sample_state()
+  before.ideas.insert(("new", "padded"), idea_by("ann", pieces.join("")))
+  for title in ["Café day", "Caféday", "Ca fé day", "Cafe day", "Café days"] {
+    found =
+      refusal_in(before, "ann", db => db.ideas.insert(("new", "plain"), idea_by("ann", title)))
+    expect found
+      == if title == "Café day" { some("a poll's ideas have different titles") } else { none }
+  }
+}
+
 test "voting needs two ideas" {
   expect refusal("mo", db => db.polls.put("new", poll_at(:voting(deadline)))) is none
 
