@@ -1,8 +1,26 @@
 // The rows that the server saves. A form shows the message that follows each `where`.
+import unicode
 import ../share/credits { Allowance, Votes }
 
 pub type Title = Text
   where not it.is_blank() and it.char_count() <= 80, "Enter from 1 to 80 characters."
+
+// Titles have the same key if they differ only in case, in the kind or amount of space around their
+// words, or in invisible characters.
+pub fn title_key(title: Str) -> Text {
+  var visible = ""
+  for char in unicode.name_key(title).chars {
+    if not unicode.is_default_ignorable(char) { visible.push_char(char) }
+  }
+
+  // An invisible character may have kept an accent apart from its letter.
+  unicode.nfc(unicode.words(visible).join(" "))
+}
+
+pub proof fn case_never_makes_a_title_new(one: Str, other: Str) {
+  require unicode.name_key(one) == unicode.name_key(other)
+  claim title_key(one) == title_key(other)
+}
 
 pub type Description = Text where it.char_count() <= 500, "Keep this to 500 characters."
 

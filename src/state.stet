@@ -1,6 +1,5 @@
 // What the server saves, and the rules that it follows. Rows are held in memory, and each change is
 // synced to a log on disk before the reply is sent.
-import unicode
 import server/members
 import server/private_rows { Private }
 import server/saved_state
@@ -8,7 +7,7 @@ import server/store
 import ../share/credits
 import ./recount
 import ./roles { Role }
-import ./rows { Ballot, Idea, Poll }
+import ./rows { Ballot, Idea, Poll, title_key }
 
 // A form shows the message that follows each `where`.
 pub type UserName = Text
@@ -46,7 +45,7 @@ pub fn State.ideas_in(self, poll_id: Str) -> List<(Text, Idea)> {
   @ideas.all().under(poll_id).to_list().map(((key, idea)) => (key.1, idea))
 }
 
-// Finds the id of an idea in this poll, other than `id`, that has this title in any case.
+// Finds the id of an idea in this poll, other than `id`, whose title reads the same as this one.
 pub fn State.namesake(self, poll_id: Str, id: Str, title: Str) -> Text? {
   // A rule and the mutations both call this, so only these claims would notice a mistake in it.
   claim if result is some(found) { found != id and @has_title(poll_id, found, title) }
@@ -54,17 +53,16 @@ pub fn State.namesake(self, poll_id: Str, id: Str, title: Str) -> Text? {
     every other_id: Text { other_id == id or not @has_title(poll_id, other_id, title) }
   }
 
-  wanted = unicode.name_key(title)
+  wanted = title_key(title)
   for (other_id, other) in @ideas_in(poll_id) {
-    if other_id != id and unicode.name_key(other.wording.title) == wanted { return other_id }
+    if other_id != id and title_key(other.wording.title) == wanted { return other_id }
   }
 
   none
 }
 
 pub spec fn State.has_title(self, poll_id: Str, id: Str, title: Str) -> Bool {
-  @ideas.row((poll_id, id)) is some(idea)
-    and unicode.name_key(idea.wording.title) == unicode.name_key(title)
+  @ideas.row((poll_id, id)) is some(idea) and title_key(idea.wording.title) == title_key(title)
 }
 
 pub const database = saved_state.Database<State>.new()
