@@ -39,7 +39,7 @@ pub view PollResults(outcome: Results, my_votes: Votes) {
         <Icon name={icons.download}/>"Download CSV"
       </button>
     </header>
-    <RankingTable standings={outcome.standings} my_votes={if @shows_mine { my_votes } else { none }}/>
+    <RankingTable standings={outcome.standings} my_votes={if @shows_mine { copy my_votes } else { none }}/>
   </section>
 }
 
