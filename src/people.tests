@@ -63,23 +63,41 @@ test "an admin can disable another, even the first, but not themselves" with sce
   })
 }
 
+const list_field = "A name and an address on each line"
+
 test "a manager invites a pasted list, and is left with the lines that failed"
     with scenarios, test_tabs {
   play(() => {
     office = invited("mo", :manager).0.open_tab("/people")
     office.click("Invite a list")
-    field = "A name and an address on each line"
-    office.type(field, "Ann Lee, ann@example.com\nBo\n\nMo mo@example.com\nCy <cy@example.com>")
+    office.type(
+      list_field,
+      "Ann Lee, ann@example.com\nBo\n\nMo mo@example.com\nCy <cy@example.com>",
+    )
     office.click("Invite them")
     expect office.is_visible("Invited 2 people.")
-    expect office.value(field) == "Bo\nMo mo@example.com"
+    expect office.value(list_field) == "Bo\nMo mo@example.com"
     expect office.texts(css("dialog .alert")) == [
       "Bo: Give a name and one address.",
       "Mo mo@example.com: That name or email address already has an account.",
     ]
 
-    office.type(field, "Bo bo@example.com")
+    office.type(list_field, "Bo bo@example.com")
     office.click("Invite them")
     expect office.texts(css("td b")) == ["Admin", "Ann Lee", "Bo", "Cy", "mo"]
+  })
+}
+
+test "pasting the whole office doesn't demote a manager who has yet to accept"
+    with scenarios, test_tabs {
+  play(() => {
+    admin = signed_in("admin")
+    admin.send(Server.people.invite("Mo", "mo@example.com", :manager))
+    office = admin.open_tab("/people")
+    office.click("Invite a list")
+    office.type(list_field, "Ann ann@example.com\nMo mo@example.com")
+    office.click("Invite them")
+    expect admin.send(Server.people.list()).map(it => it.role) == [:admin, :manager, :employee]
+    expect office.has_text(css("dialog .alert"), "already been invited as manager")
   })
 }
