@@ -63,6 +63,25 @@ test "an admin can disable another, even the first, but not themselves" with sce
   })
 }
 
+fn each_role() -> Role { Role.all[each(0..Role.all.size)] }
+
+test "a second invitation takes nothing away, whatever the roles" with scenarios {
+  play(() => {
+    (admin, first, second) = (signed_in("admin"), each_role(), each_role())
+    var since = checkpoint()
+    admin.send(Server.people.invite("Ann", "ann@example.com", first))
+    var code = mailed_code("ann", since)
+
+    since = checkpoint()
+    is_refused = admin.send(Server.people.invite("Ann", "Ann@example.com", second)) fails _
+    expect admin.send(Server.people.list())[1].role.rank() == max(first.rank(), second.rank())
+    expect is_refused == (second.rank() < first.rank())
+
+    if not is_refused { code = mailed_code("ann", since) }
+    anonymous().send(Server.reset.set_password(code, "a-password"))
+  })
+}
+
 const list_field = "A name and an address on each line"
 
 test "a manager invites a pasted list, and is left with the lines that failed"
