@@ -244,6 +244,8 @@ const awkward_titles: List<(Text, Text)> = [
   ("-SUM(A1)", "'-SUM(A1)"),
   ("@SUM(A1)", "'@SUM(A1)"),
   (" =2+2", "'=2+2"),
+  ("\u{a0}=5+5\u{3000}", "'=5+5"),
+  ("Tea; =6+6", "Tea;'=6+6"),
   ("Tea;=3+3", "Tea;'=3+3"),
   ("Tea\n=4+4", "Tea\n'=4+4"),
   ("9-5", "'9-5"),  // This would turn into a date.
