@@ -1,6 +1,7 @@
 import csv
 import tasks
 import test_tabs { BrowserTab, css }
+import unicode
 import server/scenarios { TestClient, anonymous, kill, start, wait }
 import ./account { joined, signed_in }
 import ./main { play }
@@ -262,5 +263,26 @@ test "no title breaks out of its cell in the spreadsheet, or runs as a formula" 
     for i, (_, cell) in awkward_titles {
       expect rows[i + 1] == ["1", cell, "-1", "0", "1", "0", "1", "Unwanted"]
     }
+  })
+}
+
+test "no cell is a formula, whatever a spreadsheet splits on and trims" with test_tabs {
+  sign = each("=", "@", "+", "-")
+  var titles = List<Text>()
+  for opening in ["", "a,", "a;", "a\t", "a\r", "a\n"] {
+    for gap in ["", " ", "\u{a0}", "\u{feff}", " \u{3000}", " \t "] {
+      titles.push("{opening}{gap}{sign}SUM(A{titles.size})")
+    }
+  }
+
+  play(() => {
+    mo = manager()
+    poll = open_poll(mo, titles: titles.map(title => title[..]))
+    poll.close(mo)
+    var text = downloaded_rows(mo, poll).map(cells => cells[1]).join(",")
+    for separator in [";", "\t", "\r", "\n"] { text = text.replace(separator, ",") }
+    formulas = text.split(',').list().filter(cell => cell.contains("{sign}SUM("))
+    expect formulas.size == titles.size
+    expect formulas.count(cell => unicode.trim(cell).starts_with(sign)) == 0
   })
 }
