@@ -3,6 +3,7 @@ import browser
 import csv
 import icons { Icon }
 import locale
+import unicode
 import ../../share/credits { Votes }
 import ../../src/results { Results, Standing }
 import ./mood_chart { MoodChart }
@@ -60,9 +61,7 @@ fn spreadsheet(standings: [Standing]) -> Text {
 
   for standing in standings {
     Standing { rank, wording, net, tally, mood, .. } = standing
-
-    // The writer doesn't see a formula behind a space, which a spreadsheet may trim and then run.
-    title = wording.title.trim()
+    title = with_formulas_exposed(wording.title)
     sheet.write_row([
       "{rank}", title, "{net}", "{tally.votes_for}", "{tally.votes_against}",
       "{tally.people_for}", "{tally.people_against}", mood.label,
@@ -72,3 +71,21 @@ fn spreadsheet(standings: [Standing]) -> Text {
   // Excel needs this mark to read the file as UTF-8.
   "\u{feff}{sheet.take_text()}"
 }
+
+// The writer marks a formula at a cell's start or after a separator, but not one behind a space,
+// which a spreadsheet may trim and then run. So this takes out those spaces.
+fn with_formulas_exposed(title: Str) -> Text {
+  var cell = ""
+  for char in unicode.trim(title).chars {
+    if char is '=' | '@' | '+' | '-' {
+      (before, _) = unicode.split_suffix_where(cell, it => "{it}".is_blank() and not is_separator(it))
+      if before.chars.last() is some(last) and is_separator(last) { cell.truncate(before.size) }
+    }
+
+    cell.push_char(char)
+  }
+
+  cell
+}
+
+fn is_separator(char: Char) -> Bool { char is ',' | ';' | '\t' | '\r' | '\n' }
