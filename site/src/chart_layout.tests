@@ -23,6 +23,17 @@ test "ideas share a dot only if they'd hide each other, and have the same mood" 
 
 expect shortened("Rename the meeting rooms after rivers") == "Rename the meeting rooms af…"
 
+test "a label is cut and given room by its width, in any script" {
+  expect shortened("Тихая комната для работы на этаже") == "Тихая комната для работы на…"
+  expect shortened("静かな部屋をオフィスの三階に作ってほしい") == "静かな部屋をオフィスの三階…"
+  expect label_width("静かな部屋") == label_width("Quiet room")
+}
+
+fn label_width(title: Str) -> Int {
+  area = label_choices(Mark { at: Point { x: 0, y: 0 }, entry: idea(title, 0, 0) })[0].area
+  area.right - area.left
+}
+
 test "every idea is on the chart, and no label covers another" (votes: List<(u8, u8, Mood)>) {
   entries = votes.map(((ups, downs, mood)) => idea("An idea at {ups}", ups, downs, mood))
   plot = Plot.fitting(page_area, entries)
