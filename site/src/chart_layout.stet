@@ -1,10 +1,11 @@
 // Where things go on the chart, in its own units. An idea's votes in all run to the right, and its
 // net votes run upward. The net can't be more than the whole, so the ideas fill a megaphone's
 // shape.
+import unicode
 import ../../share/moods { Mood }
 
 pub const dot_radius = 12
-const max_label_length = 28
+const max_label_width = 28  // A wide character, as in Japanese, counts as two.
 
 // What the chart shows of an idea.
 pub data Entry { title: Text, rank: Int, mood: Mood, votes_for: Int, votes_against: Int }
@@ -82,7 +83,7 @@ fn label_choices(mark: Mark) -> List<Label> {
   Point { x, y } = mark.at
 
   // Text can't be measured here, so this allows a generous width for each character.
-  (half_width, half_height) = (text.char_count() * 7 / 2, 8)
+  (half_width, half_height) = (unicode.display_width(text) * 7 / 2, 8)
   (across, up) = (dot_radius + 5 + half_width, dot_radius + 2 + half_height)
   [
     Label {
@@ -102,8 +103,7 @@ fn label_text(mark: Mark) -> Text {
 }
 
 fn shortened(title: Str) -> Text {
-  if title.char_count() <= max_label_length { return title }
-  "{title.first_bytes(max_label_length - 1).trim()}…"
+  unicode.truncate(unicode.words(title).join(" "), max_label_width)
 }
 
 pub fn around(center: Point, half_width: Int, half_height: Int) -> Area {
