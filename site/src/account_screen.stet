@@ -3,10 +3,14 @@ import ../../src/account
 import ./layout { Field, Shell }
 
 view AccountScreen() at "/account" in Shell {
+  live name = await Server.account.my_name()
   var is_changed = false
 
   <title>"Your account"</title>
-  <h1>"Your account"</h1>
+  <hgroup>
+    <h1>"Your account"</h1>
+    <p>"You're signed in as {@name}."</p>
+  </hgroup>
   <form
     class="card form-card"
     on.submit={
