@@ -40,7 +40,10 @@ pub view PollResults(outcome: Results, my_votes: Votes) {
         <Icon name={icons.download}/>"Download CSV"
       </button>
     </header>
-    <RankingTable standings={outcome.standings} my_votes={if @shows_mine { copy my_votes } else { none }}/>
+    <RankingTable
+      standings={outcome.standings}
+      my_votes={if @shows_mine { copy my_votes } else { none }}
+    />
   </section>
 }
 
@@ -75,17 +78,21 @@ fn spreadsheet(standings: [Standing]) -> Text {
 // The writer marks a formula at a cell's start or after a separator, but not one behind a space,
 // which a spreadsheet may trim and then run. So this takes out those spaces.
 fn with_formulas_exposed(title: Str) -> Text {
-  var cell = ""
-  for char in unicode.trim(title).chars {
+  trimmed = unicode.trim(title)
+  var cell = "", start = 0
+  for (at, char) in unicode.char_indices(trimmed) {
     if char is '=' | '@' | '+' | '-' {
-      (before, _) = unicode.split_suffix_where(cell, it => "{it}".is_blank() and not is_separator(it))
-      if before.chars.last() is some(last) and is_separator(last) { cell.truncate(before.size) }
+      (before, _) = unicode.split_suffix_where(trimmed[..at], is_padding)
+      if before.chars.last() is some(last) and is_separator(last) {
+        cell.add(trimmed[start..before.size])
+        start = at
+      }
     }
-
-    cell.push_char(char)
   }
 
-  cell
+  cell + trimmed[start..]
 }
 
 fn is_separator(char: Char) -> Bool { char is ',' | ';' | '\t' | '\r' | '\n' }
+
+fn is_padding(char: Char) -> Bool { "{char}".is_blank() and not is_separator(char) }
