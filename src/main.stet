@@ -18,6 +18,7 @@ import ./people
 import ./routes
 import ./secrecy  // so that a release has to prove it
 import ./state { database }
+import ./voting
 
 // Nothing else can look inside a saved ballot.
 claim never uses private_rows.read_as except [
@@ -25,6 +26,9 @@ claim never uses private_rows.read_as except [
   counting.close,
   state.State.invariants,
 ]
+
+// Other code could close a copy of the State, and read its totals while voting goes on.
+claim never uses counting.close except [voting.close_early, voting.close_at_deadlines]
 
 fn main() {
   system.private_file_modes()  // so that this machine's other users can't read what it saves
