@@ -10,6 +10,13 @@ pub data Suggestion { key id: Text, wording: Wording }
 pub data ListedIdea { idea: Suggestion, author: Text?, may_change: Bool }
 
 export query list(user: User, db: State, poll_id: Text) -> List<ListedIdea> {
+  // Nobody votes on one idea while reading another's words.
+  claim if succeeds {
+    every listed in result {
+      db.ideas.row((poll_id, listed.idea.id))?.wording == listed.idea.wording
+    }
+  }
+
   poll = access.poll(db, user, poll_id)
   access.ideas(db, user, poll_id).map(((id, idea)) => ListedIdea {
     idea: Suggestion { id, wording: idea.wording },
