@@ -10,16 +10,17 @@ Open http://127.0.0.1:8081, sign in with those, and invite your colleagues under
 **For every change that the server can make** (src/state.stet). Each of these is also checked as a change is saved.
 - A saved ballot never costs more than its poll's allowance, at each idea's votes squared, and only has votes on that poll's ideas.
 - Only I can save my ballot, and only between the opening and the deadline or an early close. It's only removed with its poll, and a deleted poll leaves no ideas or ballots.
-- No idea is added beyond a poll's 40th, or given the title of another in that poll, whatever its case. Voting doesn't open with fewer than two.
+- No idea is added beyond a poll's 40th, or given the title of another in that poll, whatever its case. Seeing through extra spaces and invisible characters is only tested, and look-alike letters aren't caught. Voting doesn't open with fewer than two.
 - Once voting opens, the question, the allowance and the ideas don't change.
 - A new deadline is ahead, by at most 366 days. Once it has passed, the poll can only close. A poll only closes after voting has opened, and is then never changed or deleted.
 - A closed poll has one total for each of its ideas. That counts each of the poll's ballots once and no others, for both the votes and the people on each side (src/recount.stet).
 - Only a manager starts, changes or deletes a poll, apart from its closing once the deadline has come. Only a manager sets someone else's name.
-- Only its author or a manager changes an idea, and nobody suggests one in someone else's name.
+- Only its author or a manager changes an idea, and nobody adds one in someone else's name. One that a manager rewords keeps its author's name.
 
 **Voting and suggesting**
 - While voting is open, every ballot that's within the allowance and on that poll's ideas is accepted, unless I've saved another since my screen last heard. My ballot then has just the votes that I sent, which is what I get back, and no other ballot, poll or idea has changed.
 - While ideas are collected, one with a new title is accepted and saved if there's room.
+- Each idea that's sent for the ballot has its own saved words. That none is left out, and that the screen is sent the right allowance and deadline, is only tested.
 - The sums behind the ballot on the screen are right (site/src/spending.stet): the credits left, and those spent for and against. A vote is on offer just when the ballot would stay within the allowance. Taking it moves that idea alone, by one vote, at the price that was offered. Drawing those figures, and tying the buttons to them, is only tested.
 
 **Results**
@@ -31,16 +32,16 @@ Open http://127.0.0.1:8081, sign in with those, and invite your colleagues under
 **Secrecy** (src/secrecy.stet)
 - No reply or refusal from the five queries about polls changes if someone else's saved ballot says something different, or if a different person cast it. That holds even for an admin. The totals of a closed poll are public, and these proofs hold them fixed.
 - They don't cover the mutations, the queries about accounts, or a query that's added later and isn't listed there. Those are only tested, by playing a scene twice and comparing every route's replies (src/access.tests).
-- The compiler checks that a ballot is only opened for its owner, by the close, or by the rules above.
+- The compiler checks that a ballot is only opened for its owner, by the close, or by the rules above, and that the close is only reached through a manager's early close or the deadline's job.
 
 The proofs take Stet's store, its sign-in and its way of ignoring case on trust. They say nothing of a call that panics, or that the store can't save. Of the rows that another release saved, only the ballots and the closed polls' totals are checked, when the server starts.
 
 ## What's only tested
 All that the page draws, including the ranking, the chart and the spreadsheet. The ballot's screen is compared with a plain list over generated presses. The spreadsheet is read back by a CSV reader, with titles that have commas, quotes, line breaks and formulas, but no test opens it in a spreadsheet program.
 
-So is closing on time, accepting a manager's valid requests and an author's edits, accounts and invitations, and what happens with a screen that's out of date, a race, a lost reply or a crash.
+So is closing on time, accepting a manager's valid requests and an author's edits, accounts and invitations, keeping an idea's author unnamed once voting opens, and what happens with a screen that's out of date, a race, a lost reply or a crash.
 
-Ballots are secret from the app's users, but not from whoever can read the server's data folder or its backups. With very few voters, the published totals can show how someone voted. The turnout is live, so someone who sees it rise as a colleague saves can tell that they voted. Any admin can demote or disable the others.
+Ballots are secret from the app's users, but not from whoever can read the server's data folder or its backups, and its log shows which accounts voted. With very few voters, the published totals can show how someone voted. The turnout is live, so someone who sees it rise as a colleague saves can tell that they voted. Any admin can demote or disable the others.
 
 ## Reading the code
 Start with share/credits.stet, and then src/rows.stet, src/state.stet and src/access.stet. The other files in src/ export what the screens in site/src/ call. The .tests files open the page for several people at once, with the helpers in src/office.tests.
