@@ -1,13 +1,10 @@
 # Notes
 
 ## Open questions
-The brief doesn't settle these. The first four let someone be harmed with every claim still true, so they need the owner's answer before a release.
+The brief doesn't settle these. The first three let someone be harmed with every claim still true, so they need the owner's answer before a release.
 - **Should the results be able to give away a ballot?** They can, since the brief ranks the ideas at every close. A manager who closes just after a colleague's first ballot reads all of it. "Close now" warns if there are fewer than three, but it counts blank ones, and moving the deadline doesn't warn. At any turnout, "8 from 1 person" is one person's votes. We could withhold the results below a set turnout, and leave out the people on each side.
 - **Who counts as an employee?** Whoever a manager has invited, including managers and admins. Nobody can join by themselves, since a second account would be a second allowance. But a manager can invite their own second address, such as mo+2@example.com, and vote twice, or disable someone before they vote. We could fix the voters when voting opens, and show everyone that list.
 - **May a manager reword an idea and leave its author's name on it?** They can replace every word, and it still says "Suggested by Ann". We could add "edited by", or only let a manager remove it.
-- **Is turnout one of the "totals" that stay hidden?** We take "totals" to mean votes. Everyone sees how many ballots are in, since a manager needs that to choose when to close. No user sees whose they are, though the number is live, so watching it rise can suggest who has just voted. We could hide it until the close. The server's log also has the account id and the time of each save, and `audit_before_write: false` would drop that, along with the record of every other signed-in change.
-- **May a manager delete a poll that has ballots?** They may until its deadline, so they can bury one that they expect to lose. We could refuse once anyone has voted.
-- **May one person suggest all 40 ideas?** They may, and nobody else can add one until some are removed. We could give each employee a limit.
 - **Should the chart merge nearby ideas that have different feelings?** It doesn't, so near the line between two feelings, one dot can cover another. Both are still listed beside the chart. A shared dot would have to have a neutral color.
 
 ## Rules that always hold
@@ -39,15 +36,17 @@ Who may see and do what:
 ## Other rules
 - A poll collects ideas, then takes votes, and then is closed.
 - An allowance is from 1 to 1,000 credits. Credits that aren't spent are lost.
-- A poll has at most 40 ideas, and needs two before voting opens. No two may have the same title, whatever their case, the kind or amount of space between their words, or any invisible characters.
-- Voting has a deadline, at most a year away. Until it passes, a manager may move it, close early, or delete the poll with its ballots uncounted. After that the poll can only close, even if the count is late.
+- A poll has at most 40 ideas, and needs two before voting opens. One person may suggest any number of them. No two may have the same title, whatever their case, the kind or amount of space between their words, or any invisible characters.
+- Voting has a deadline, at most a year away. Until it passes, a manager may move it, close early, or delete the poll, even if it has ballots, which then go uncounted. After that the poll can only close, even if the count is late.
 - Votes count only once they're saved. If I've saved another ballot on a second device meanwhile, I'm told before it's replaced.
 - An idea's author is named while ideas are collected, and after that the server doesn't send their name.
 - The results show my own votes, or sort by them, only while I ask, since they may be on a shared screen. An idea is only announced as the winner if its net is above zero.
 - In the spreadsheet, a title loses the spaces around it, and any between a separator, such as a comma, and one of = @ + -. It gets a ' before anything that could run as a formula or turn into a date.
 - The app sends no mail when a poll opens or closes.
+- Everyone sees the live number of ballots, which isn't one of the hidden totals. The results give the number of people on each side of an idea.
+- The server's log has the account id and the time of each signed-in change, including a ballot's save.
 - A ballot with no votes is an abstention, and counts toward turnout.
 - Inviting someone again before they've accepted sends a new link. It's refused if it would lower their role.
-- Someone who is invited while voting is open may vote. A ballot still counts if its owner is disabled later.
+- Joining is by invitation only, and managers and admins vote too. Someone who is invited while voting is open may vote. A ballot still counts if its owner is disabled later.
 - Ideas with the same net votes share a rank, as in 1, 2, 2, 4, and are listed in the order that they were suggested.
 - "Nobody cares" is an idea with no votes, or with fewer than half as many as the poll's average idea, counting both ways. Any other is "Divisive" if its smaller side has at least a third of its votes, and otherwise "Wanted" or "Unwanted".
