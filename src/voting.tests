@@ -1,10 +1,11 @@
 import test_tabs { BrowserTab, open_blank_tab }
-import server/scenarios { kill, move_clock, start, wait }
-import ./account { joined, sign_in_by_form }
+import server/scenarios { TestClient, kill, move_clock, start, wait }
+import ./account { joined, sign_in_by_form, signed_in }
 import ./main { play }
 import ./office {
-  manager, new_poll, open_poll, outline, proposal, shows, suggest, suggestions, today_at,
+  OpenPoll, manager, new_poll, open_poll, outline, proposal, shows, suggest, suggestions, today_at,
 }
+import ./results
 import ./rows { Terms, Wording }
 
 with scenarios
@@ -175,5 +176,87 @@ test "a manager is stopped once if an idea arrives as they're opening voting" wi
     expect shows(tab, "changed") and outline(mo, id).status is :collecting
     tab.click("Open it")
     expect outline(mo, id).status is :voting(_)
+  })
+}
+
+// ## With few ballots
+
+const too_few = "With only one or two ballots in, the results could show how someone voted."
+const warning = "If few people vote, the results could show how someone voted."
+
+fn reschedule(person: TestClient, poll: OpenPoll, to: Moment) {
+  :voting(deadline) = outline(person, poll.id).status else panic("voting is open")
+  _ = person.send(Server.voting.move_deadline(poll.id, Edit.of(deadline, to)))
+}
+
+test "from its first ballot until its third, a poll can be made to end later but not sooner"
+    with test_tabs {
+  play(() => {
+    (mo, ann) = (manager(), joined("ann"))
+    poll = open_poll(mo)
+    (tomorrow, next_week) = (today_at(12) + 24h, today_at(12) + 24h * 7)
+    reschedule(mo, poll, next_week)
+    ann.send(poll.ballot([3, -4]))
+    for person in [mo, signed_in("admin")] {
+      expect poll.close(person) fails e and e.message.starts_with(too_few)
+      expect reschedule(person, poll, tomorrow) fails e and e.message.starts_with(too_few)
+    }
+
+    tab = ann.open_tab("/polls/{poll.id}")
+    expect shows(tab, warning)
+    reschedule(mo, poll, next_week + 24h * 7)
+    expect reschedule(mo, poll, next_week) fails e and e.message.starts_with(too_few)
+
+    for revision in 1..=2 { ann.send(poll.ballot([revision], replacing: revision)) }
+    joined("bo").send(poll.ballot([1]))
+    expect shows(tab, "2 ballots") and shows(tab, warning)
+    expect poll.close(mo) fails e and e.message.starts_with(too_few)
+    expect reschedule(mo, poll, tomorrow) fails e and e.message.starts_with(too_few)
+
+    joined("cy").send(poll.ballot([]))
+    expect shows(tab, "3 ballots") and not tab.screen().contains(warning)
+    reschedule(mo, poll, tomorrow)
+    expect outline(mo, poll.id).status == :voting(tomorrow)
+    poll.close(mo)
+    expect shows(tab, "“Quiet room” comes first, at +3")
+  })
+}
+
+test "a manager is refused, and told why, if a first ballot arrives as they're closing"
+    with test_tabs {
+  play(() => {
+    (mo, ann) = (manager(), joined("ann"))
+    (poll, silent) = (open_poll(mo), open_poll(mo))
+    reschedule(mo, poll, today_at(11))
+    tab = open_in_berlin("mo", poll.id)
+    tab.click("Manage")
+    tab.click("Close now")
+    ann.send(poll.ballot([3, -4]))
+    tab.click("Close voting")
+    expect shows(tab, too_few)
+
+    tab.reload()
+    tab.click("Manage")
+    tab.click("Move deadline")
+    tab.type("Voting closes", "2027-03-01T11:59")
+    tab.click("Save")
+    expect tab.has_text(test_tabs.css("dialog"), too_few)
+    expect outline(mo, poll.id).status == :voting(today_at(11))
+
+    expect shows(ann.open_tab("/polls/{silent.id}"), warning)
+    silent.close(mo)
+    expect outline(mo, silent.id).status is :closed(_)
+  })
+}
+
+test "at its deadline, a poll with one ballot closes and shows its full results" {
+  play(() => {
+    mo = manager()
+    poll = open_poll(mo, allowance: 100, titles: ["Quiet room", "Dog day"])
+    joined("ann").send(poll.ballot([6, -8]))
+    wait(3h)
+    outcome = mo.send(Server.results.of_poll(poll.id)) else panic("it has closed")
+    expect outcome.standings.map(it => "{it.rank}. {it.wording.title} {it.net}")
+      == ["1. Quiet room 6", "2. Dog day -8"]
   })
 }
