@@ -139,6 +139,20 @@ pub State is saved_state.Stored {
     kept_near = tx.keeps_rule("a new deadline is ahead, and within a year", deadline_is_near)
     proved require kept_near
 
+    not_hurried = polls.all_changes(before.polls, (id, old_poll, new_poll) => {
+      some(:voting(deadline)) = old_poll?.stage else return true
+      results_at = match new_poll?.stage {
+        some(:voting(new_deadline)) => new_deadline
+        some(:closed(_)) => tx.now
+        else => return true
+      }
+
+      results_at >= deadline or ballots.count_under(id) is not 1..=2
+    })
+
+    kept_not_hurried = tx.keeps_rule("results of one or two ballots come no sooner", not_hurried)
+    proved require kept_not_hurried
+
     voted_first = polls.all_changes(before.polls, (_, old_poll, new_poll) => {
       new_poll?.stage is not some(:closed(_)) or old_poll?.stage is some(:voting(_))
     })

@@ -111,9 +111,29 @@ test "after its deadline, a poll can only close" {
 test "a new deadline is ahead, and within a year" {
   id = each("new", "open")
   (fine, wrong) = each((start + 1ms, start), (start + 24h * 366, start + 24h * 366 + 1ms))
-  expect refusal("mo", db => db.polls.put(id, poll_at(:voting(fine)))) is none
+  var unvoted = sample_state()
+  unvoted.ballots.remove(("open", "ann"))
+  expect refusal_in(unvoted, "mo", db => db.polls.put(id, poll_at(:voting(fine)))) is none
   expect refusal("mo", db => db.polls.put(id, poll_at(:voting(wrong))))
     == "a new deadline is ahead, and within a year"
+}
+
+test "results of one or two ballots come no sooner" {
+  turnout = each(0..=4)
+  var before = sample_state()
+  before.ballots.remove(("open", "ann"))
+  before.ballots.insert(("open too", "di"), ballot_of("di", []))
+  for i in 0..turnout { before.ballots.insert(("open", "{i}"), ballot_of("{i}", [])) }
+
+  rule: Text? = if turnout is 1 | 2 { "results of one or two ballots come no sooner" } else { none }
+  for sooner in [closed_poll(), closed_poll(deadline), poll_at(:voting(deadline - 1ms))] {
+    expect refusal_in(before, "mo", db => db.polls.put("open", sooner)) == rule
+  }
+
+  later = poll_at(:voting(deadline + 1ms))
+  expect refusal_in(before, "mo", db => db.polls.put("open", later)) is none
+  expect refusal_in(before, "", deadline, db => db.polls.put("open", closed_poll())) is none
+  expect refusal_in(before, "mo", db => delete_poll(edit db, "open")) is none
 }
 
 test "a poll takes votes before it closes" {
