@@ -1,8 +1,7 @@
 # Notes
 
 ## Open questions
-The brief doesn't settle these. The first three let someone be harmed with every claim still true, so they need the owner's answer before a release.
-- **Should the results be able to give away a ballot?** They can, since the brief ranks the ideas at every close. A manager who closes just after a colleague's first ballot reads all of it. "Close now" warns if there are fewer than three, but it counts blank ones, and moving the deadline doesn't warn. At any turnout, "8 from 1 person" is one person's votes. We could withhold the results below a set turnout, and leave out the people on each side.
+The brief doesn't settle these. The first two let someone be harmed with every claim still true, so they need the owner's answer before a release.
 - **Who counts as an employee?** Whoever a manager has invited, including managers and admins. Nobody can join by themselves, since a second account would be a second allowance. But a manager can invite their own second address, such as mo+2@example.com, and vote twice, or disable someone before they vote. We could fix the voters when voting opens, and show everyone that list.
 - **May a manager reword an idea and leave its author's name on it?** They can replace every word, and it still says "Suggested by Ann". We could add "edited by", or only let a manager remove it.
 - **Should the chart merge nearby ideas that have different feelings?** It doesn't, so near the line between two feelings, one dot can cover another. Both are still listed beside the chart. A shared dot would have to have a neutral color.
@@ -17,6 +16,7 @@ From the brief:
 
 So that those can't be got round:
 - Only I can see or save my ballot, even after the close. No other user is told whether I voted.
+- While a poll has one or two ballots, nobody can make its results come sooner, not even an admin.
 - The totals count each of the poll's ballots once, on each of its ideas.
 - A ballot is only saved while voting is open, and only has votes on that poll's ideas.
 - Once voting opens, the question, the ideas and the allowance don't change.
@@ -38,6 +38,8 @@ Who may see and do what:
 - An allowance is from 1 to 1,000 credits. Credits that aren't spent are lost.
 - A poll has at most 40 ideas, and needs two before voting opens. One person may suggest any number of them. No two may have the same title, whatever their case, the kind or amount of space between their words, or any invisible characters.
 - Voting has a deadline, at most a year away. Until it passes, a manager may move it, close early, or delete the poll, even if it has ballots, which then go uncounted. After that the poll can only close, even if the count is late.
+- With one or two ballots, an early close or an earlier deadline is refused with the reason, even if that would only undo a later deadline. Blank ballots count, so a refusal tells nothing of what any ballot says.
+- At its deadline a poll shows its full results, at any turnout. So while fewer than three ballots are in, the ballot's screen warns that they could show how someone voted.
 - Votes count only once they're saved. If I've saved another ballot on a second device meanwhile, I'm told before it's replaced.
 - An idea's author is named while ideas are collected, and after that the server doesn't send their name.
 - The results show my own votes, or sort by them, only while I ask, since they may be on a shared screen. An idea is only announced as the winner if its net is above zero.

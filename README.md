@@ -13,6 +13,7 @@ Open http://127.0.0.1:8081, sign in with those, and invite your colleagues under
 - No idea is added beyond a poll's 40th, or given the title of another in that poll, whatever its case. Seeing through extra spaces and invisible characters is only tested, and look-alike letters aren't caught. Voting doesn't open with fewer than two.
 - Once voting opens, the question, the allowance and the ideas don't change.
 - A new deadline is ahead, by at most 366 days. Once it has passed, the poll can only close. A poll only closes after voting has opened, and is then never changed or deleted.
+- While a poll has one or two ballots, blank or not, it isn't closed before its deadline, and its deadline isn't made earlier.
 - A closed poll has one total for each of its ideas. That counts each of the poll's ballots once and no others, for both the votes and the people on each side (src/recount.stet).
 - Only a manager starts, changes or deletes a poll, apart from its closing once the deadline has come. Only a manager sets someone else's name.
 - Only its author or a manager changes an idea, and nobody adds one in someone else's name. One that a manager rewords keeps its author's name.
@@ -41,7 +42,14 @@ All that the page draws, including the ranking, the chart and the spreadsheet. T
 
 So is closing on time, accepting a manager's valid requests and an author's edits, accounts and invitations, keeping an idea's author unnamed once voting opens, and what happens with a screen that's out of date, a race, a lost reply or a crash.
 
-Ballots are secret from the app's users, but not from whoever can read the server's data folder or its backups, and its log shows which accounts voted. With very few voters, the published totals can show how someone voted. The turnout is live, so someone who sees it rise as a colleague saves can tell that they voted. Any admin can demote or disable the others.
+## What it can't prevent
+- Ballots are secret from the app's users, but not from whoever can read the server's data folder or its backups, and its log shows which accounts voted.
+- The results can show how someone voted, though nobody can hurry those of one or two ballots:
+  - A poll shows its full results at its deadline, however few have voted. A manager can set a near one before the first ballot, or disable employees who have yet to vote.
+  - Three ballots are enough to close early. Anyone who knows all but one of them can work out the last, as can a manager who adds blank ballots from their own account and a second one.
+  - At any turnout, "8 from 1 person" is one person's votes.
+- The turnout is live, so someone who sees it rise as a colleague saves can tell that they voted.
+- Any admin can demote or disable the others.
 
 ## Reading the code
 Start with share/credits.stet, and then src/rows.stet, src/state.stet and src/access.stet. The other files in src/ export what the screens in site/src/ call. The .tests files open the page for several people at once, with the helpers in src/office.tests.

@@ -3,6 +3,7 @@
 import calls
 import server/backend { Staff, User }
 import server/private_rows { Private }
+import ../share/turnout
 import ./roles { Role }
 import ./rows { Ballot, Idea, Poll, Tally }
 import ./state { State }
@@ -84,6 +85,18 @@ pub fn ballot_count(db: State, _user: User, poll_id: Str) -> Int { db.ballots.co
 
 // ## Totals
 // Everyone may see them after the close, and nobody before it, whatever their role.
+
+pub fn check_may_end_sooner(db: State, poll_id: Str) {
+  // The rules would hold if this always refused.
+  claim fails == (1 <= db.ballots.count_in(:under(poll_id)) <= 2)
+
+  count = db.ballots.count_under(poll_id)
+  if count > 0 and turnout.is_low(count) {
+    fail calls.invalid(
+      "With only one or two ballots in, the results could show how someone voted. Voting can't end sooner until there are three."
+    )
+  }
+}
 
 pub fn tallies(db: State, user: User, poll_id: Str) -> List<Tally>? {
   :closed(outcome) = poll(db, user, poll_id).stage else return none

@@ -80,6 +80,7 @@ test "nobody can tell who has voted, before the close or after it, not even an a
     )
     for outsider in [admin, mo, bo] { outsider.send(ongoing.ballot([1, 1, 1])) }
     for outsider in [admin, mo] { keep_deadline(outsider, ongoing) }
+    for outsider in [admin, mo] { outsider.send(ended.ballot([])) }
     ended.close(mo)
   })
 }

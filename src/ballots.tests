@@ -327,6 +327,7 @@ test "a save whose reply never came doesn't hide a newer ballot" with test_tabs 
     ann.send(poll.ballot([2], replacing: 1))
     wait(10s)
     expect tab.texts(css("output")) == ["2 for", "No votes", "No votes"]
+    for abstainer in [mo, joined("bo")] { abstainer.send(poll.ballot([])) }
     poll.close(mo)
     expect shows(tab, "The ranking") and not tab.screen().contains("weren't counted")
   })

@@ -2,7 +2,7 @@
 import calls { ExportCall, Seen }
 import test_tabs { BrowserTab, css }
 import time
-import server/scenarios { TestClient, becomes_true }
+import server/scenarios { TestClient, becomes_true, wait }
 import ../share/credits { Votes }
 import ./ballots
 import ./ideas { Suggestion }
@@ -72,6 +72,9 @@ pub fn OpenPoll.saved_votes(self, person: TestClient) -> List<Int> {
 pub fn OpenPoll.close(self, mo: TestClient) {
   mo.send(Server.voting.close_early(Seen.of(outline(mo, @id))))
 }
+
+// This ends every open poll, even one that has too few ballots to close early.
+pub fn wait_for_deadline() { wait(3h) }
 
 // Waits a little, since someone else's change may be on its way.
 pub fn shows(tab: BrowserTab, text: Str) -> Bool {

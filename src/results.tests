@@ -5,7 +5,7 @@ import unicode
 import server/scenarios { TestClient, anonymous, kill, start, wait }
 import ./account { joined, signed_in }
 import ./main { play }
-import ./office { OpenPoll, manager, open_poll, shows }
+import ./office { OpenPoll, manager, open_poll, shows, wait_for_deadline }
 import ./people { invited }
 
 with scenarios
@@ -58,6 +58,7 @@ test "a ballot that races the close is either counted or refused" {
   play(() => {
     mo = manager()
     poll = open_poll(mo)
+    for abstainer in [mo, signed_in("admin"), joined("di")] { abstainer.send(poll.ballot([])) }
     voters = ["ann", "bo", "cy"].map(name => joined(name))
     accepted = simulate(only: [], () => {
       tasks.map_index(4, i => {
@@ -82,7 +83,7 @@ test "a ballot still counts if its owner has left" {
     ann.send(poll.ballot([0, 2]))
     mo.send(Server.people.set_disabled(ann_id, true))
     expect ann.send(poll.ballot([5], replacing: 1)) fails e and e.kind is :signed_out
-    poll.close(mo)
+    wait_for_deadline()
     expect ranking_lines(mo, poll)[0] == "1. Dog day +2 -0 wanted"
   })
 }
@@ -146,7 +147,7 @@ test "with their votes hidden, two voters see the same results, however they sor
     poll = open_poll(mo)
     mo.send(poll.ballot([5, 0, -2]))
     ann.send(poll.ballot([-1, 2, 1]))
-    poll.close(mo)
+    wait_for_deadline()
     screens = [mo, ann].map(voter => {
       tab = voter.open_tab("/polls/{poll.id}")
       tab.click("Show my votes")
@@ -197,8 +198,8 @@ test "a tie for first names both ideas, and a poll with no ballots has no winner
     mo = manager()
     (tied, silent) = (open_poll(mo), open_poll(mo))
     mo.send(tied.ballot([2, 1, 2]))
-    tied.close(mo)
     silent.close(mo)
+    wait_for_deadline()
     expect shows(mo.open_tab("/polls/{tied.id}"), "“Quiet room” and “Plants” tie for first, at +2")
     expect shows(mo.open_tab("/polls/{silent.id}"), "No idea had more votes for it than against it")
   })
@@ -257,7 +258,7 @@ test "no title breaks out of its cell in the spreadsheet, or runs as a formula" 
     mo = manager()
     poll = open_poll(mo, titles: awkward_titles.map(it => it.0[..]))
     mo.send(poll.ballot(List.filled(awkward_titles.size, -1)))
-    poll.close(mo)
+    wait_for_deadline()
     rows = downloaded_rows(mo, poll)
     expect rows.size == 1 + awkward_titles.size
     for i, (_, cell) in awkward_titles {

@@ -43,8 +43,10 @@ export mutation move_deadline(
   change: Edit<Moment>,
 ) -> Moment {
   poll = access.poll_to_manage(db, manager, id)
-  deadline = change.over(access.check_voting(poll, now))
+  old_deadline = access.check_voting(poll, now)
+  deadline = change.over(old_deadline)
   check_deadline(deadline, now)
+  if deadline < old_deadline { access.check_may_end_sooner(db, id) }
   db.polls.put(id, Poll { ..poll, stage: :voting(deadline) })
   deadline
 }
@@ -59,6 +61,7 @@ export mutation close_early(manager: Staff, edit db: State, now: Now, seen: Seen
   poll = access.poll_to_manage(db, manager, id)
   _ = access.check_voting(poll, now)
   seen.check_unchanged(Outline(id, poll))
+  access.check_may_end_sooner(db, id)
   counting.close(edit db, id, now)
 }
 

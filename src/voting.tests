@@ -1,9 +1,11 @@
-import test_tabs { BrowserTab, open_blank_tab }
+import tasks
+import test_tabs { BrowserTab, css, open_blank_tab }
 import server/scenarios { TestClient, kill, move_clock, start, wait }
 import ./account { joined, sign_in_by_form, signed_in }
 import ./main { play }
 import ./office {
   OpenPoll, manager, new_poll, open_poll, outline, proposal, shows, suggest, suggestions, today_at,
+  wait_for_deadline,
 }
 import ./results
 import ./rows { Terms, Wording }
@@ -240,7 +242,7 @@ test "a manager is refused, and told why, if a first ballot arrives as they're c
     tab.click("Move deadline")
     tab.type("Voting closes", "2027-03-01T11:59")
     tab.click("Save")
-    expect tab.has_text(test_tabs.css("dialog"), too_few)
+    expect tab.has_text(css("dialog"), too_few)
     expect outline(mo, poll.id).status == :voting(today_at(11))
 
     expect shows(ann.open_tab("/polls/{silent.id}"), warning)
@@ -249,12 +251,29 @@ test "a manager is refused, and told why, if a first ballot arrives as they're c
   })
 }
 
+test "a close that races the first ballots never publishes just one or two" {
+  play(() => {
+    mo = manager()
+    poll = open_poll(mo)
+    requests = ["ann", "bo", "cy"].map(name => joined(name).new_call(poll.ballot([1])))
+      + [mo.new_call(Server.voting.close_early(Seen.of(outline(mo, poll.id))))]
+    first = each(0..requests.size)
+    _ = simulate(only: [], () => {
+      tasks.map_index(requests.size, i => requests[(first + i) % requests.size].send())
+    })
+
+    summary = mo.send(Server.polls.one(poll.id))
+    expect summary.ballot_count == 3
+      or (summary.ballot_count == 0 and summary.poll.status is :closed(_))
+  })
+}
+
 test "at its deadline, a poll with one ballot closes and shows its full results" {
   play(() => {
     mo = manager()
     poll = open_poll(mo, allowance: 100, titles: ["Quiet room", "Dog day"])
     joined("ann").send(poll.ballot([6, -8]))
-    wait(3h)
+    wait_for_deadline()
     outcome = mo.send(Server.results.of_poll(poll.id)) else panic("it has closed")
     expect outcome.standings.map(it => "{it.rank}. {it.wording.title} {it.net}")
       == ["1. Quiet room 6", "2. Dog day -8"]

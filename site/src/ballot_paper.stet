@@ -4,6 +4,7 @@ import icons { Icon }
 import locale
 import router
 import ../../share/credits { Allowance, Votes }
+import ../../share/turnout
 import ../../src/ballots { MyBallot }
 import ../../src/ideas { Suggestion }
 import ./ballot_row { BallotRow }
@@ -17,6 +18,7 @@ pub view BallotPaper(
   poll_id: Str,
   allowance: Allowance,
   choices: [Suggestion],
+  ballot_count: Int,
   saved: MyBallot,
   edit unsaved: Unsaved?,
 ) {
@@ -43,6 +45,11 @@ pub view BallotPaper(
     @unsaved = Unsaved { votes: next, began_from: @unsaved?.began_from else saved.revision }
   }
 
+  if turnout.is_low(ballot_count) {
+    <p class="alert warning">
+      "Fewer than three ballots are in. If few people vote, the results could show how someone voted."
+    </p>
+  }
   <div class="with-sidebar">
     <fieldset aria-label="Your votes" disabled={@is_saving}>
       <ul class="cards">

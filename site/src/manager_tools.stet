@@ -5,6 +5,7 @@ import icons { Icon }
 import router
 import widgets/dialog
 import widgets/menus
+import ../../share/turnout
 import ../../src/polls { Outline }
 import ../../src/voting { Proposal }
 import ./deadline_dialogs { MoveDeadlineDialog, OpenVotingDialog }
@@ -71,8 +72,8 @@ view VotingTools(poll: Outline, deadline: Moment, ballot_count: Int) {
 
 fn closing_warning(ballot_count: Int) -> Text {
   warning = "Everyone will see the results, and voting can't be reopened."
-  if ballot_count >= 3 { return warning }
-  "{warning} With fewer than three ballots, the totals may give away how someone voted."
+  if not turnout.is_low(ballot_count) { return warning }
+  "{warning} It can't close early with just one or two ballots, since the totals may give away how someone voted."
 }
 
 expect closing_warning(2).contains("give away") and not closing_warning(3).contains("give away")

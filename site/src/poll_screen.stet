@@ -44,6 +44,7 @@ view PollScreen(id: Text) at "/polls/{id}" in Shell {
         poll_id={id}
         allowance={@terms.allowance}
         choices={@suggestions}
+        ballot_count={@summary.ballot_count}
         saved={@ballot}
         unsaved={edit @unsaved}
       />
