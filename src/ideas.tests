@@ -1,10 +1,11 @@
 import tasks
-import test_tabs { css }
+import test_tabs { BrowserTab, css }
 import server/scenarios
 import ./account { joined }
 import ./main { play }
-import ./office { manager, new_poll, open_poll, shows, suggest, suggestions }
+import ./office { manager, new_poll, open_poll, proposal, shows, suggest, suggestions, today_at }
 import ./people { invited }
+import ./voting
 
 with scenarios
 
@@ -140,6 +141,49 @@ test "an employee edits their idea, and then removes it" with test_tabs {
     tab.click("Remove Cat day")
     tab.click("Remove")
     expect tab.is_visible("0 ideas so far")
+  })
+}
+
+fn edit_by_form(tab: BrowserTab, title: Str? = none, description: Str? = none) {
+  tab.reload()
+  tab.click(css("[aria-label^='Edit ']"))
+  if title is some(text) { tab.type(css("dialog input"), text) }
+  if description is some(text) { tab.type(css("dialog textarea"), text) }
+  tab.click("Save")
+  expect not tab.is_visible("Edit the idea")
+}
+
+fn byline(tab: BrowserTab) -> Text {
+  scenarios.wait(10s)  // Someone else's change may be on its way.
+  tab.texts(css(".idea small")).join("|")
+}
+
+test "an idea says who else last changed it, until voting opens" with test_tabs {
+  play(() => {
+    (mo, ann, bo) = (manager(), joined("ann"), joined("bo"))
+    poll_id = new_poll(mo)
+    _ = suggest(ann, poll_id, "Quiet room")
+    tabs = [mo, ann, bo].map(person => person.open_tab("/polls/{poll_id}"))
+    (mos, anns, bos) = (tabs[0], tabs[1], tabs[2])
+    edit_by_form(mos)
+    expect byline(bos) == "Suggested by ann"
+    edit_by_form(mos, description: "No more home working")
+    expect byline(bos) == "Suggested by ann, edited by mo"
+    edit_by_form(anns)
+    expect byline(bos) == "Suggested by ann, edited by mo"
+    edit_by_form(anns, title: "Silent room")
+    expect byline(bos) == "Suggested by ann"
+    edit_by_form(mos, title: "No more home working")
+    expect byline(bos) == "Suggested by ann, edited by mo"
+
+    _ = suggest(bo, poll_id, "Dog day")
+    mo.send(Server.voting.open(proposal(mo, poll_id), today_at(12)))
+    for person in [mo, ann, bo] {
+      reply = person.post_call(Server.ideas.list(poll_id))
+      expect reply.contains("Dog day")
+        and not reply.contains(`"ann"`)
+        and not reply.contains(`"mo"`)
+    }
   })
 }
 
