@@ -57,7 +57,9 @@ pub fn Tally.volume(self) -> Int {
 }
 
 pub data Wording { title: Title, description: Description = "" }
-pub data Idea { wording: Wording, author_id: Text }
+
+// `editor_id` is whoever last changed the wording, unless that was its author.
+pub data Idea { wording: Wording, author_id: Text, editor_id: Text? = none }
 
 // `revision` goes up with each save.
 pub data Ballot { votes: Votes, revision: Int, saved_at: Moment }

@@ -184,6 +184,15 @@ pub State is saved_state.Stored {
     kept_in_own_name = tx.keeps_rule("nobody suggests an idea in someone else's name", in_own_name)
     proved require kept_in_own_name
 
+    names_editor = ideas.all_changes(before.ideas, (_, old_idea, new_idea) => {
+      idea = new_idea else return true
+      if old_idea is some(was) and was.wording == idea.wording { return idea == was }
+      (idea.editor_id else idea.author_id) == tx.user_id and idea.editor_id != idea.author_id
+    })
+
+    kept_editor = tx.keeps_rule("an idea names whoever last changed its words", names_editor)
+    proved require kept_editor
+
     has_room = ideas.all_changes(before.ideas, (key, old_idea, _) => {
       old_idea is not none or ideas.count_under(key.0) <= max_ideas
     })

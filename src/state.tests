@@ -36,8 +36,8 @@ fn closed_poll(closed_at: Moment = start, tallies: [Tally] = no_votes) -> Poll {
   poll_at(:closed(Outcome { closed_at, tallies }))
 }
 
-fn idea_by(author_id: Str, title: Str = "Dog day") -> Idea {
-  Idea { wording: Wording { title }, author_id }
+fn idea_by(author_id: Str, title: Str = "Dog day", editor_id: Text? = none) -> Idea {
+  Idea { wording: Wording { title }, author_id, editor_id }
 }
 
 fn ballot_of(owner: Str, counts: [(Text, credits.VoteCount)]) -> Private<Ballot> {
@@ -171,7 +171,8 @@ test "only its author or a manager can change an idea" {
   }
 
   key = ("new", "dogs")
-  expect refusal(user_id, db => db.ideas.put(key, idea_by("ann", "Cats"))) == rule
+  reworded = idea_by("ann", "Cats", editor_id: if user_id == "ann" { none } else { user_id })
+  expect refusal(user_id, db => db.ideas.put(key, reworded)) == rule
   expect refusal(user_id, db => db.ideas.remove(key)) == rule
 }
 
@@ -180,6 +181,31 @@ test "nobody suggests an idea in someone else's name" {
   expect refusal("bo", db => db.ideas.put(("new", "cats"), idea_by("bo"))) is none
   key = ("new", each("cats", "dogs"))
   expect refusal(each("ann", "mo"), db => db.ideas.put(key, idea_by("bo"))) == rule
+}
+
+test "an idea names whoever last changed its words" {
+  key = ("new", "dogs")
+  var before = sample_state()
+  before.ideas.put(key, idea_by("ann", "dogs", editor_id: "max"))
+
+  editor_id = each(none, some(Text("ann")), some(Text("mo")), some(Text("max")))
+  saves: List<(Text, Wording, Text?)> = [
+    ("mo", Wording { title: "Dogs" }, "mo"),
+    ("mo", Wording { title: "dogs", description: "Only mine." }, "mo"),
+    ("ann", Wording { title: "Cats" }, none),
+    ("mo", Wording { title: "dogs" }, "max"),
+    ("ann", Wording { title: "dogs" }, "max"),
+  ]
+
+  for (user_id, wording, right_editor) in saves {
+    idea = Idea { wording, author_id: "ann", editor_id }
+    expect refusal_in(before, user_id, db => db.ideas.put(key, idea))
+      == if editor_id == right_editor {
+        none
+      } else {
+        some("an idea names whoever last changed its words")
+      }
+  }
 }
 
 test "a poll has at most 40 ideas, even if they're added all at once" {
