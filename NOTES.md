@@ -1,9 +1,8 @@
 # Notes
 
 ## Open questions
-The brief doesn't settle these. The first two let someone be harmed with every claim still true, so they need the owner's answer before a release.
+The brief doesn't settle these. The first lets someone be harmed with every claim still true, so it needs the owner's answer before a release.
 - **Who counts as an employee?** Whoever a manager has invited, including managers and admins. Nobody can join by themselves, since a second account would be a second allowance. But a manager can invite their own second address, such as mo+2@example.com, and vote twice, or disable someone before they vote. We could fix the voters when voting opens, and show everyone that list.
-- **May a manager reword an idea and leave its author's name on it?** They can replace every word, and it still says "Suggested by Ann". We could add "edited by", or only let a manager remove it.
 - **Should the chart merge nearby ideas that have different feelings?** It doesn't, so near the line between two feelings, one dot can cover another. Both are still listed beside the chart. A shared dot would have to have a neutral color.
 
 ## Rules that always hold
@@ -23,6 +22,7 @@ So that those can't be got round:
 - A closed poll is final. Nobody can reopen it, change it or delete it.
 - Only a manager runs a poll, though it closes by itself at its deadline.
 - Only its author or a manager can change an idea, and nobody can suggest one in someone else's name.
+- An idea that's reworded never shows its author's name alone, unless they made the last change.
 
 Who may see and do what:
 
@@ -41,7 +41,8 @@ Who may see and do what:
 - With one or two ballots, an early close or an earlier deadline is refused with the reason, even if that would only undo a later deadline. Blank ballots count, so a refusal tells nothing of what any ballot says.
 - At its deadline a poll shows its full results, at any turnout. So while fewer than three ballots are in, the ballot's screen warns that they could show how someone voted.
 - Votes count only once they're saved. If I've saved another ballot on a second device meanwhile, I'm told before it's replaced.
-- An idea's author is named while ideas are collected, and after that the server doesn't send their name.
+- If someone else last changed an idea's title or description, it says "Suggested by Ann, edited by Mo". A save that changes nothing isn't a change. An idea that was saved before editors were recorded counts as unedited.
+- An idea's author and editor are named while ideas are collected, and after that the server sends neither name with it.
 - The results show my own votes, or sort by them, only while I ask, since they may be on a shared screen. An idea is only announced as the winner if its net is above zero.
 - In the spreadsheet, a title loses the spaces around it, and any between a separator, such as a comma, and one of = @ + -. It gets a ' before anything that could run as a formula or turn into a date.
 - The app sends no mail when a poll opens or closes.

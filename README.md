@@ -17,10 +17,12 @@ Open http://127.0.0.1:8081, sign in with those, and invite your colleagues under
 - A closed poll has one total for each of its ideas. That counts each of the poll's ballots once and no others, for both the votes and the people on each side (src/recount.stet).
 - Only a manager starts, changes or deletes a poll, apart from its closing once the deadline has come. Only a manager sets someone else's name.
 - Only its author or a manager changes an idea, and nobody adds one in someone else's name. One that a manager rewords keeps its author's name.
+- A change to an idea's title or description records who made it as the editor, or no editor if its author did. A save that changes neither leaves the idea as it was.
 
 **Voting and suggesting**
 - While voting is open, every ballot that's within the allowance and on that poll's ideas is accepted, unless I've saved another since my screen last heard. My ballot then has just the votes that I sent, which is what I get back, and no other ballot, poll or idea has changed.
 - While ideas are collected, one with a new title is accepted and saved if there's room.
+- While ideas are collected, each is listed with its author's name and any editor's. After that, the list has neither.
 - Each idea that's sent for the ballot has its own saved words. That none is left out, and that the screen is sent the right allowance and deadline, is only tested.
 - The sums behind the ballot on the screen are right (site/src/spending.stet): the credits left, and those spent for and against. A vote is on offer just when the ballot would stay within the allowance. Taking it moves that idea alone, by one vote, at the price that was offered. Drawing those figures, and tying the buttons to them, is only tested.
 
@@ -40,7 +42,7 @@ The proofs take Stet's store, its sign-in and its way of ignoring case on trust.
 ## What's only tested
 All that the page draws, including the ranking, the chart and the spreadsheet. The ballot's screen is compared with a plain list over generated presses. The spreadsheet is read back by a CSV reader, with titles that have commas, quotes, line breaks and formulas, but no test opens it in a spreadsheet program.
 
-So is closing on time, accepting a manager's valid requests and an author's edits, accounts and invitations, keeping an idea's author unnamed once voting opens, and what happens with a screen that's out of date, a race, a lost reply or a crash.
+So is closing on time, accepting a manager's valid requests and an author's edits, accounts and invitations, that no other route gives away an idea's author or editor once voting opens, and what happens with a screen that's out of date, a race, a lost reply or a crash.
 
 ## What it can't prevent
 - Ballots are secret from the app's users, but not from whoever can read the server's data folder or its backups, and its log shows which accounts voted.

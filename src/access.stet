@@ -47,9 +47,13 @@ pub fn ideas(db: State, user: User, poll_id: Str) -> List<(Text, Idea)> {
   db.ideas_in(poll_id)
 }
 
-// An author is only named while ideas are collected, so that people vote on the idea.
+// An author or an editor is only named while ideas are collected, so that people vote on the idea.
 pub fn author_id(poll: Poll, idea: Idea) -> Text? {
   if poll.stage is :collecting { idea.author_id } else { none }
+}
+
+pub fn editor_id(poll: Poll, idea: Idea) -> Text? {
+  if poll.stage is :collecting { idea.editor_id } else { none }
 }
 
 pub fn may_change_idea(user: User, idea: Idea) -> Bool {

@@ -90,7 +90,7 @@ fn vote_in_both(voter: TestClient, first: OpenPoll, second: OpenPoll) -> scenari
   voter.post_call(second.ballot([0, 3, -4]))
 }
 
-test "once voting opens, nobody can find out who suggested an idea, not even an admin"
+test "once voting opens, nobody can find out who suggested or edited an idea, not even an admin"
     with scenarios {
   set_time_limit(5m)
   two_worlds.run(play, worlds => {
@@ -100,8 +100,8 @@ test "once voting opens, nobody can find out who suggested an idea, not even an 
     _ = worlds.secretly_either(
       owner: ann,
       outsiders: [admin, bo, anonymous()],
-      () => put_to_the_vote(ann, mo, poll_ids),
-      () => put_to_the_vote(cy, mo, poll_ids),
+      () => put_to_the_vote(ann, mo, mo, poll_ids),
+      () => put_to_the_vote(cy, cy, mo, poll_ids),
     )
     ongoing = OpenPoll { id: poll_ids[0], idea_ids: [] }
     for outsider in [admin, bo] { outsider.send(ongoing.ballot([])) }
@@ -110,9 +110,16 @@ test "once voting opens, nobody can find out who suggested an idea, not even an 
   })
 }
 
-fn put_to_the_vote(author: TestClient, mo: TestClient, poll_ids: [Text]) -> scenarios.Reply {
+fn put_to_the_vote(
+  author: TestClient,
+  editor: TestClient,
+  mo: TestClient,
+  poll_ids: [Text],
+) -> scenarios.Reply {
   for id in poll_ids {
-    for title in ["Dog day", "Plants"] { _ = suggest(author, id, title) }
+    (dogs, _) = (suggest(author, id, "Dogs"), suggest(author, id, "Plants"))
+    change = Edit.of(Wording { title: "Dogs" }, Wording { title: "Dog day" })
+    _ = editor.send(Server.ideas.update(id, dogs, change))
     mo.send(Server.voting.open(office.proposal(mo, id), today_at(12)))
   }
 

@@ -7,7 +7,7 @@ import ./rows { Idea, Wording }
 import ./state { max_ideas, State }
 
 pub data Suggestion { key id: Text, wording: Wording }
-pub data ListedIdea { idea: Suggestion, author: Text?, may_change: Bool }
+pub data ListedIdea { idea: Suggestion, author: Text?, editor: Text?, may_change: Bool }
 
 export query list(user: User, db: State, poll_id: Text) -> List<ListedIdea> {
   // Nobody votes on one idea while reading another's words.
@@ -17,10 +17,24 @@ export query list(user: User, db: State, poll_id: Text) -> List<ListedIdea> {
     }
   }
 
+  // An author's name never goes without the editor's, and once voting opens, neither is sent.
+  claim if succeeds {
+    every listed in result {
+      if db.polls.row(poll_id)?.stage is some(:collecting) {
+        db.ideas.row((poll_id, listed.idea.id)) is some(saved)
+          and listed.author == account.name_of(db, saved.author_id)
+          and listed.editor == saved.editor_id.map(id => account.name_of(db, id))
+      } else {
+        listed.author is none and listed.editor is none
+      }
+    }
+  }
+
   poll = access.poll(db, user, poll_id)
   access.ideas(db, user, poll_id).map(((id, idea)) => ListedIdea {
     idea: Suggestion { id, wording: idea.wording },
     author: access.author_id(poll, idea).map(author_id => account.name_of(db, author_id)),
+    editor: access.editor_id(poll, idea).map(editor_id => account.name_of(db, editor_id)),
     may_change: access.may_change_idea(user, idea),
   })
 }
@@ -56,11 +70,15 @@ export mutation update(
   id: Text,
   change: Edit<Wording>,
 ) -> Wording {
-  var idea = access.idea_to_change(db, user, poll_id, id)
-  idea.wording = change.over(idea.wording)
-  check_title_is_free(db, poll_id, id, idea.wording.title)
-  db.ideas.put((poll_id, id), idea)
-  idea.wording
+  idea = access.idea_to_change(db, user, poll_id, id)
+  wording = change.over(idea.wording)
+  check_title_is_free(db, poll_id, id, wording.title)
+  if wording != idea.wording {
+    editor_id: Text? = if user.id == idea.author_id { none } else { user.id }
+    db.ideas.put((poll_id, id), Idea { ..idea, wording, editor_id })
+  }
+
+  wording
 }
 
 export mutation remove(user: User, edit db: State, poll_id: Text, seen: Seen<Suggestion>) {

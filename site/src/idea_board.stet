@@ -58,7 +58,12 @@ view IdeaCard(poll_id: Str, listed: ListedIdea) {
   <li class="card idea">
     <div>
       <IdeaText wording={listed.idea.wording}/>
-      if listed.author is some(author) { <small class="muted">"Suggested by {author}"</small> }
+      if listed.author is some(author) {
+        <small class="muted">
+          "Suggested by {author}"
+          if listed.editor is some(editor) { ", edited by {editor}" }
+        </small>
+      }
     </div>
     if listed.may_change {
       <button class="ghost icon" aria-label="Edit {@title}" on.click={@is_editing = true}>
