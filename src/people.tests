@@ -1,7 +1,8 @@
-import test_tabs { css }
-import server/scenarios { TestClient, anonymous, checkpoint }
+import test_tabs { BrowserTab, css }
+import server/scenarios { TestClient, anonymous, checkpoint, wait }
 import ./account { mailed_code, signed_in }
 import ./main { play }
+import ./office { open_poll }
 import ./people
 import ./reset
 import ./roles { Role }
@@ -118,5 +119,39 @@ test "pasting the whole office doesn't demote a manager who has yet to accept"
     office.click("Invite them")
     expect admin.send(Server.people.list()).map(it => it.role) == [:admin, :manager, :employee]
     expect office.has_text(css("dialog .alert"), "already been invited as manager")
+  })
+}
+
+// ## What an employee sees
+
+fn roster_on(tab: BrowserTab) -> List<Text> {
+  wait(10s)  // Someone else's change may be on its way.
+  tab.texts(css("tbody td"))
+}
+
+test "an employee sees a manager's second account, but not that it has voted"
+    with scenarios, test_tabs {
+  play(() => {
+    ((mo, _), (ann, _)) = (invited("mo", :manager), invited("ann"))
+    (poll, since) = (open_poll(mo), checkpoint())
+    mo.send(Server.people.invite("Sam", "mo+2@example.com", :employee))
+    tab = ann.open_tab("/")
+    tab.click("People")
+    others: List<Text> = ["Admin", "Active", "ann", "Active", "mo", "Active"]
+    expect roster_on(tab) == others + ["Sam", "Invited"]
+
+    anonymous().send(Server.reset.set_password(mailed_code("mo+2", since), "a-password"))
+    expect roster_on(tab) == others + ["Sam", "Active"]
+    signed_in("mo+2").send(poll.ballot([5]))
+    expect roster_on(tab) == others + ["Sam", "Active"]
+
+    disabling = Server.people.set_disabled(id_of(mo, "mo+2"), true)
+    expect ann.send(disabling) fails e and e.kind is :forbidden
+    expect ann.send(Server.people.invite("Di", "di@example.com", :employee)) fails e
+      and e.kind is :forbidden
+    mo.send(disabling)
+    expect roster_on(tab) == others + ["Sam", "Disabled"]
+    expect tab.count(css("main form")) == 0 and tab.count(css("tbody button")) == 0
+    expect not tab.is_visible("Invite a list")
   })
 }
