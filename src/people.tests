@@ -155,3 +155,51 @@ test "an employee sees a manager's second account, but not that it has voted"
     expect not tab.is_visible("Invite a list")
   })
 }
+
+type Step = invite | accept | disable | enable | withdraw | promote
+type History = List<Step> where it.size <= 6
+
+// The second account has the manager's own name, so it mustn't be merged with theirs.
+test "an employee sees an account as it is, whatever has been done to it" (history: History)
+    with scenarios, test_tabs {
+  set_time_limit(5m)
+  play(() => {
+    (admin, (mo, _)) = (signed_in("admin"), invited("mo", :manager))
+    (tab, since) = (invited("ann").0.open_tab("/people"), checkpoint())
+    var id = "", is_withdrawn = false, is_invited = true, is_disabled = false
+    for step in [Step.invite] + history {
+      reply = match step {
+        :invite => mo.post_call(Server.people.invite("mo", "mo+2@example.com", :employee))
+        :accept =>
+          anonymous().post_call(Server.reset.set_password(mailed_code("mo+2", since), "a-password"))
+        :disable | :enable => mo.post_call(Server.people.set_disabled(id, step is :disable))
+        :withdraw => mo.post_call(Server.people.withdraw(id))
+        :promote => admin.post_call(Server.people.set_role(id, :manager))
+      }
+
+      if reply.status() == 200 {
+        match step {
+          :invite => (id, is_withdrawn) = (id_of(mo, "mo+2"), false)
+          :accept => is_invited = false
+          :disable | :enable => is_disabled = step is :disable
+          :withdraw => (is_withdrawn, is_disabled) = (true, false)
+          :promote => {}
+        }
+      }
+
+      // An account that could ever have voted never leaves the list.
+      expect is_invited or not is_withdrawn
+
+      var expected: List<Text> = ["Admin", "Active", "ann", "Active", "mo", "Active"]
+      if not is_withdrawn { expected += ["mo", status_text(is_invited, is_disabled)] }
+      expect roster_on(tab) == expected
+    }
+  })
+}
+
+table status_text(is_invited: Bool, is_disabled: Bool) -> Text {
+  false | false => "Active"
+  true  | false => "Invited"
+  false | true  => "Disabled"
+  true  | true  => "Invited Disabled"
+}
