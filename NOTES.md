@@ -1,8 +1,6 @@
 # Notes
 
 ## Open questions
-The brief doesn't settle these. The first lets someone be harmed with every claim still true, so it needs the owner's answer before a release.
-- **Who counts as an employee?** Whoever a manager has invited, including managers and admins. Nobody can join by themselves, since a second account would be a second allowance. But a manager can invite their own second address, such as mo+2@example.com, and vote twice, or disable someone before they vote. We could fix the voters when voting opens, and show everyone that list.
 - **Should the chart merge nearby ideas that have different feelings?** It doesn't, so near the line between two feelings, one dot can cover another. Both are still listed beside the chart. A shared dot would have to have a neutral color.
 
 ## Rules that always hold
@@ -29,8 +27,8 @@ Who may see and do what:
 | | Sees | Does |
 |-|-|-|
 | A visitor | The sign-in screen | Signs in, or resets a password |
-| An employee | Every poll and its ideas, how many ballots are in, their own ballot, and the results of closed polls | Suggests ideas, edits or removes their own, and votes |
-| A manager | The same, and everyone's name, address and role | The same. Also starts, edits, opens, closes and deletes any poll, moves its deadline, edits or removes any idea, and invites or disables employees |
+| An employee | Every poll and its ideas, how many ballots are in, their own ballot, the results of closed polls, and each account's name and whether it's invited or disabled | Suggests ideas, edits or removes their own, and votes |
+| A manager | The same, and everyone's address and role | The same. Also starts, edits, opens, closes and deletes any poll, moves its deadline, edits or removes any idea, and invites or disables employees |
 | An admin | The same as a manager | The same as a manager. Also gives roles, and can demote or disable another admin |
 
 ## Other rules

@@ -42,7 +42,7 @@ The proofs take Stet's store, its sign-in and its way of ignoring case on trust.
 ## What's only tested
 All that the page draws, including the ranking, the chart and the spreadsheet. The ballot's screen is compared with a plain list over generated presses. The spreadsheet is read back by a CSV reader, with titles that have commas, quotes, line breaks and formulas, but no test opens it in a spreadsheet program.
 
-So is closing on time, accepting a manager's valid requests and an author's edits, accounts and invitations, that no other route gives away an idea's author or editor once voting opens, and what happens with a screen that's out of date, a race, a lost reply or a crash.
+So is closing on time, accepting a manager's valid requests and an author's edits, accounts and invitations, that People shows an employee every account but no address, role or sign of who voted, that no other route gives away an idea's author or editor once voting opens, and what happens with a screen that's out of date, a race, a lost reply or a crash.
 
 ## What it can't prevent
 - Ballots are secret from the app's users, but not from whoever can read the server's data folder or its backups, and its log shows which accounts voted.
@@ -50,6 +50,7 @@ So is closing on time, accepting a manager's valid requests and an author's edit
   - A poll shows its full results at its deadline, however few have voted. A manager can set a near one before the first ballot, or disable employees who have yet to vote.
   - Three ballots are enough to close early. Anyone who knows all but one of them can work out the last, as can a manager who adds blank ballots from their own account and a second one.
   - At any turnout, "8 from 1 person" is one person's votes.
+- A manager can invite their own second address and vote twice, since the app can't tell that two addresses are one person. Everyone can see each account's name under People, so a colleague may notice, but the manager chooses that name. The list doesn't say who invited it or whether it voted, and its ballot still counts if it's disabled.
 - The turnout is live, so someone who sees it rise as a colleague saves can tell that they voted.
 - Any admin can demote or disable the others.
 

@@ -1,12 +1,12 @@
-// What staff and admins do to other people's accounts. Each can change those of a lower rank, and
-// admins can also demote or disable each other. Nobody can change their own, so an admin is always
-// left.
+// Who has an account, and what staff and admins do to other people's. Each can change those of a
+// lower rank, and admins can also demote or disable each other. Nobody can change their own, so an
+// admin is always left.
 //
 // Nothing here sets a password or an address, since whoever can do that can sign in as anyone, and
 // read what's private to them. People choose their own passwords, by a link that's mailed to them.
 import calls
 import fields
-import server/backend { After, Staff, Tx }
+import server/backend { After, Staff, Tx, User }
 import server/members
 import server/password_reset
 import ./account
@@ -50,6 +50,23 @@ export query list(staff: Staff) -> List<Person> {
     is_disabled: member.disabled,
     may_change: member.role < staff.role
       or (member.role == staff.role and staff.role >= Role.admin.rank() and member.id != staff.id),
+  })
+}
+
+// What everyone may know of an account. `number` is only its place in the list, since its id would
+// put a name to the ballots in the server's log.
+pub data Colleague { key number: Int, name: Text, is_invited: Bool, is_disabled: Bool }
+
+pub Colleague is fields.Fields
+
+// The app can't tell whether two addresses are one person, so this lets colleagues notice.
+export query roster(_: User) -> List<Colleague> {
+  everyone = database.members().list().items
+  List.filled_by(everyone.size, i => Colleague {
+    number: i + 1,
+    name: account.name_of(database.state(), everyone[i].id),
+    is_invited: everyone[i].invited,
+    is_disabled: everyone[i].disabled,
   })
 }
 

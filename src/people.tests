@@ -156,6 +156,29 @@ test "an employee sees a manager's second account, but not that it has voted"
   })
 }
 
+test "an employee is sent no address, role or id, and a visitor is refused" with scenarios {
+  play(() => {
+    (ann, _) = invited("ann")
+    signed_in("admin")
+      .send(Server.people.invite("Sam", each("a@example.com", "z@example.com"), each_role()))
+    expect ann.post_call(Server.people.roster()).json_at("2")
+      == `{"number":3,"name":"Sam","is_invited":true,"is_disabled":false}`
+    expect anonymous().send(Server.people.roster()) fails e and e.kind is :signed_out
+  })
+}
+
+test "a manager who is demoted with People open is left with an employee's list"
+    with scenarios, test_tabs {
+  play(() => {
+    (mo, mo_id) = invited("mo", :manager)
+    tab = mo.open_tab("/people")
+    expect tab.is_visible("admin@example.com")
+    signed_in("admin").send(Server.people.set_role(mo_id, :employee))
+    expect roster_on(tab) == ["Admin", "Active", "mo", "Active"]
+    expect not tab.screen().contains("example.com") and not tab.screen().contains("permission")
+  })
+}
+
 type Step = invite | accept | disable | enable | withdraw | promote
 type History = List<Step> where it.size <= 6
 

@@ -26,7 +26,6 @@ pub view Lobby(children: view()) in Layout { <main class="flow lobby">children()
 // Goes around the screens that need an account.
 pub view Shell(children: view()) in Layout {
   live name = await Server.account.my_name()
-  live is_manager = await Server.account.is_manager()
   live section = router.segments().first() else "polls"
 
   task live { await Server.follow_changes() }
@@ -38,11 +37,9 @@ pub view Shell(children: view()) in Layout {
         <a href="/" aria-current={if @section is "polls" | "new-poll" { "page" }}>
           <Icon name={icons.vote}/>"Polls"
         </a>
-        if @is_manager {
-          <a href="/people" aria-current={if @section == "people" { "page" }}>
-            <Icon name={icons.users}/>"People"
-          </a>
-        }
+        <a href="/people" aria-current={if @section == "people" { "page" }}>
+          <Icon name={icons.users}/>"People"
+        </a>
         <a href="/account" aria-current={if @section == "account" { "page" }}>
           <Icon name={icons.key_round}/>"Account"
         </a>

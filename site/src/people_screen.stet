@@ -1,5 +1,4 @@
-// The managers' list of accounts. For anyone else the query is refused, and they get the error
-// page.
+// The list of accounts. Only a manager gets their addresses and roles, and can change them.
 import avatar { Avatar }
 import icons { Icon }
 import extra/data_table
@@ -9,13 +8,20 @@ import ../../src/people { Person }
 import ../../src/roles { Role }
 import ./invitations { InvitationForm, InviteListDialog }
 import ./layout { Shell }
+import ./roster { AccountBadges, Roster }
 
 view PeopleScreen() at "/people" in Shell {
-  live everyone = await Server.people.list()
+  live is_manager = await Server.account.is_manager()
   live is_admin = await Server.account.is_admin()
-  var is_pasting = false
 
   <title>"People"</title>
+  if @is_manager { <ManagePeople is_admin={@is_admin}/> } else { <Roster/> }
+}
+
+view ManagePeople(is_admin: Bool) {
+  live everyone = Server.people.list()
+  var is_pasting = false
+
   <header>
     <hgroup>
       <h1>"People"</h1>
@@ -27,12 +33,12 @@ view PeopleScreen() at "/people" in Shell {
   </header>
   if @is_pasting { <InviteListDialog on.close={@is_pasting = false}/> }
   <div class="with-sidebar">
-    <aside><InvitationForm is_admin={@is_admin}/></aside>
-    <PeopleTable everyone={@everyone} is_admin={@is_admin}/>
+    <aside><InvitationForm is_admin={is_admin}/></aside>
+    <PeopleTable everyone={@everyone} is_admin={is_admin}/>
   </div>
 }
 
-view PeopleTable(everyone: List<Person>, is_admin: Bool) {
+view PeopleTable(everyone: List<Person>?, is_admin: Bool) {
   live columns = [
     data_table.column("name", "Name", also_shows: ["email"]),
     data_table.column("role", "Role"),
@@ -49,8 +55,7 @@ view PeopleTable(everyone: List<Person>, is_admin: Bool) {
           "name" => <NameAndAddress person={person}/>
           "role" => {
             {person.role.name}
-            if person.is_invited { " " <span class="badge warning">"Invited"</span> }
-            if person.is_disabled { " " <span class="badge">"Disabled"</span> }
+            <AccountBadges is_invited={person.is_invited} is_disabled={person.is_disabled}/>
           }
           else => if person.may_change { <PersonMenu person={person} is_admin={is_admin}/> }
         }
