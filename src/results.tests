@@ -193,6 +193,33 @@ fn dot_position(tab: BrowserTab, label: Str) -> Text {
   "{tab.attribute(circle, "cx") else ""},{tab.attribute(circle, "cy") else ""}"
 }
 
+test "two close ideas with different feelings share a neutral dot, which is explained"
+    with test_tabs {
+  play(() => {
+    mo = manager()
+    poll = open_poll(mo, allowance: 1_000, titles: ["Quiet room", "Plants", "Dog day"])
+    joined("ann").send(poll.ballot([25, 11, 10]))
+    joined("bo").send(poll.ballot([25, 10, 10]))
+    joined("cy").send(poll.ballot([25, -10, -10]))
+    poll.close(mo)
+    tab = mo.open_tab("/polls/{poll.id}")
+    for (width, chart) in [(390, ".narrow-only"), (1280, ".wide-only")] {
+      tab.resize(width, 800)
+      expect tab.texts(css("{chart} .dot")) == ["1", "×2"]
+      expect tab.texts(css("{chart} .dot.wanted")) == ["1"]
+      expect tab.attribute(css("{chart} .dot.mixed"), "aria-label")
+        == "Plants: 21 for, 10 against; Dog day: 20 for, 10 against"
+      expect tab.has_text(css("{chart} .sharing"), "“×2” means that two ideas")
+    }
+
+    expect tab.texts(css(".group.wanted li")) == ["1 Quiet room", "2 Plants"]
+    expect tab.texts(css(".group.divisive li")) == ["3 Dog day"]
+    expect tab.texts(css(".placing b")) == ["Quiet room", "Plants", "Dog day"]
+    expect tab.texts(css(".net")) == ["+75", "+11", "+10"]
+    expect tab.texts(css("td .mood")) == ["Wanted", "Wanted", "Divisive"]
+  })
+}
+
 test "a tie for first names both ideas, and a poll with no ballots has no winner" with test_tabs {
   play(() => {
     mo = manager()
