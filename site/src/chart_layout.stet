@@ -42,6 +42,16 @@ pub fn Plot.point(self, volume: Int, net: Int) -> Point {
 pub data Mark { at: Point, entry: Entry, others: List<Entry> = [] }
 
 pub fn Plot.marks(self, entries: [Entry]) -> List<Mark> {
+  // Each idea is in exactly one dot.
+  claim every idea: Entry {
+    result.sum(mark => mark.times_shown(idea)) == entries.count(entry => entry == idea)
+  }
+
+  // No dot covers any of another.
+  claim every i in 0..result.size {
+    every j in 0..i { not dots_touch(result[j].at, result[i].at) }
+  }
+
   var marks = List<Mark>()
   for entry in entries {
     at = @point(entry.volume(), entry.votes_for - entry.votes_against)
@@ -52,6 +62,14 @@ pub fn Plot.marks(self, entries: [Entry]) -> List<Mark> {
   }
 
   marks
+}
+
+spec fn Mark.times_shown(self, idea: Entry) -> Int {
+  (if @entry == idea { 1 } else { 0 }) + @others.count(other => other == idea)
+}
+
+spec fn dots_touch(a: Point, b: Point) -> Bool {
+  (a.x - b.x) * (a.x - b.x) + (a.y - b.y) * (a.y - b.y) <= 4 * dot_radius * dot_radius
 }
 
 fn is_near(a: Point, b: Point) -> Bool {
