@@ -1,8 +1,5 @@
 # Notes
 
-## Open questions
-- **Should the chart merge nearby ideas that have different feelings?** It doesn't, so near the line between two feelings, one dot can cover another. Both are still listed beside the chart. A shared dot would have to have a neutral color.
-
 ## Rules that always hold
 From the brief:
 - My votes on an idea cost their number squared, whether they're for it or against it.
@@ -21,6 +18,7 @@ So that those can't be got round:
 - Only a manager runs a poll, though it closes by itself at its deadline.
 - Only its author or a manager can change an idea, and nobody can suggest one in someone else's name.
 - An idea that's reworded never shows its author's name alone, unless they made the last change.
+- On the chart, each idea is in exactly one dot, and no two dots overlap.
 
 Who may see and do what:
 
@@ -51,3 +49,4 @@ Who may see and do what:
 - Joining is by invitation only, and managers and admins vote too. Someone who is invited while voting is open may vote. A ballot still counts if its owner is disabled later.
 - Ideas with the same net votes share a rank, as in 1, 2, 2, 4, and are listed in the order that they were suggested.
 - "Nobody cares" is an idea with no votes, or with fewer than half as many as the poll's average idea, counting both ways. Any other is "Divisive" if its smaller side has at least a third of its votes, and otherwise "Wanted" or "Unwanted".
+- Ideas whose dots would overlap share one, which is drawn where the best ranked of them belongs. It shows their number, as in "×2", and a note under the chart then explains that. It's a neutral color if their feelings differ, though each keeps its own in the lists and the ranking. A phone's chart is smaller, so it may have more shared dots.

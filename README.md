@@ -30,6 +30,7 @@ Open http://127.0.0.1:8081, sign in with those, and invite your colleagues under
 - The results query gives totals for a closed poll, and for no other, whoever asks. They're the ones that were saved at the close, each once and beside its own idea.
 - They're in order of net votes. Ties share a rank, as in 1, 2, 2, 4, and keep the order of the poll's ideas.
 - An idea is "Nobody cares" just when it has no votes, or fewer than half as many as the average idea. Any other is "Divisive" just when neither side has over twice the other's votes, and otherwise "Wanted" or "Unwanted", as its larger side says.
+- The chart's layout puts each idea in exactly one dot, and no two dots touch, at any width (site/src/chart_layout.stet). That only close ideas share a dot, its color, and the drawing itself are only tested.
 - The turnout that's sent for a poll's screen is the number of its saved ballots.
 
 **Secrecy** (src/secrecy.stet)

@@ -220,6 +220,19 @@ test "two close ideas with different feelings share a neutral dot, which is expl
   })
 }
 
+test "a shared dot is only explained at a width that has one" with test_tabs {
+  play(() => {
+    mo = manager()
+    poll = open_poll(mo, allowance: 1_000)
+    mo.send(poll.ballot([18, 17, -9]))
+    wait_for_deadline()
+    tab = mo.open_tab("/polls/{poll.id}")
+    expect tab.texts(css(".dot")) == ["1", "2", "3"] and not tab.screen().contains("×2")
+    tab.resize(390, 800)
+    expect tab.texts(css(".dot.wanted")) == ["×2"] and shows(tab, "“×2” means")
+  })
+}
+
 test "a tie for first names both ideas, and a poll with no ballots has no winner" with test_tabs {
   play(() => {
     mo = manager()

@@ -5,7 +5,8 @@ import unicode
 import ../../share/moods { Mood }
 
 pub const dot_radius = 12
-const max_label_width = 28  // A wide character, as in Japanese, counts as two.
+const dot_spacing = 2 * dot_radius + 2  // This leaves room for the dots' outlines.
+const max_label_width = 28              // A wide character, as in Japanese, counts as two.
 
 // What the chart shows of an idea.
 pub data Entry { title: Text, rank: Int, mood: Mood, votes_for: Int, votes_against: Int }
@@ -38,8 +39,13 @@ pub fn Plot.point(self, volume: Int, net: Int) -> Point {
   }
 }
 
-// One dot. `others` are ideas of the same mood that it would hide, if they had dots of their own.
+// One dot. `others` are the ideas that it would overlap, if they had dots of their own.
 pub data Mark { at: Point, entry: Entry, others: List<Entry> = [] }
+
+// Gives none if its ideas' moods differ.
+pub fn Mark.mood(self) -> Mood? {
+  if @others.all(other => other.mood == @entry.mood) { @entry.mood } else { none }
+}
 
 pub fn Plot.marks(self, entries: [Entry]) -> List<Mark> {
   // Each idea is in exactly one dot.
@@ -55,7 +61,7 @@ pub fn Plot.marks(self, entries: [Entry]) -> List<Mark> {
   var marks = List<Mark>()
   for entry in entries {
     at = @point(entry.volume(), entry.votes_for - entry.votes_against)
-    match marks.find_where(mark => mark.entry.mood == entry.mood and is_near(mark.at, at)) {
+    match marks.find_where(mark => is_near(mark.at, at)) {
       some(i) => marks[i].others.push(entry)
       none => marks.push(Mark { at, entry })
     }
@@ -73,7 +79,8 @@ spec fn dots_touch(a: Point, b: Point) -> Bool {
 }
 
 fn is_near(a: Point, b: Point) -> Bool {
-  max((a.x - b.x).abs(), (a.y - b.y).abs()) < dot_radius * 3 / 2
+  (across, up) = (a.x - b.x, a.y - b.y)
+  across * across + up * up < dot_spacing * dot_spacing
 }
 
 pub data Label { text: Text, area: Area, anchor: Anchor }

@@ -15,10 +15,18 @@ test "silence is at the tip, a quarrel at the mouth, and agreement along the edg
     == [(0, 200), (540, 200), (300, 100), (150, 250)]
 }
 
-test "ideas share a dot only if they'd hide each other, and have the same mood" {
+test "ideas share a dot only if they'd overlap, and it only has a mood that they all have" {
   entries = [idea("a", 90, 0), idea("b", 91, 0), idea("c", 89, 0, :ignored), idea("d", 50, 0)]
   plot = Plot.fitting(page_area, entries)
-  expect plot.marks(entries).map(label_text) == ["a and 1 more", "c", "d"]
+  expect plot.marks(entries).map(label_text) == ["a and 2 more", "d"]
+  expect plot.marks(entries).map(mark => mark.mood()) == [none, some(:wanted)]
+  expect plot.marks(entries[..2]).map(mark => mark.mood()) == [some(:wanted)]
+}
+
+test "dots whose outlines are clear of each other stay apart" {
+  plot = Plot { area: Area { left: 0, top: 0, right: 100, bottom: 200 }, scale: 100 }
+  (ups, downs, dots) = each((13, 12, 1), (13, 13, 2), (18, 0, 1), (19, 0, 2))
+  expect plot.marks([idea("a", 0, 0), idea("b", ups, downs)]).size == dots
 }
 
 expect shortened("Rename the meeting rooms after rivers") == "Rename the meeting rooms af…"

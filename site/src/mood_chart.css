@@ -18,8 +18,10 @@ text { dominant-baseline: central; fill: var(--foreground) }
 .volume-tick { text-anchor: middle }
 
 .dot { cursor: default }
+.dot.mixed { --tone: var(--foreground) }  /* Gray would say that nobody cares. */
 .dot circle { fill: var(--tone); stroke: var(--background); stroke-width: 1.5 }
 .dot text { fill: var(--card); font-size: 12px; font-weight: 700; text-anchor: middle }
+.sharing { margin: 0.5rem 0 0; font-size: 0.875em }
 
 .legend { display: grid; gap: 1rem; grid-template-columns: repeat(auto-fit, minmax(17rem, 1fr)) }
 .group h3 { margin: 0 0 0.4rem; color: var(--tone) }

@@ -80,6 +80,11 @@ view Megaphone(entries: [Entry], quiet_below: Int, width: Int, height: Int, has_
     }
     for mark in @marks key mark.entry.title { <Dot mark={mark}/> }
   </svg>
+  if @marks.any(mark => not mark.others.is_empty()) {
+    <p class="sharing muted">
+      "“×2” means that two ideas are so close that they share a dot, “×3” three, and so on. The dot is a neutral color if their feelings differ."
+    </p>
+  }
 }
 
 // An idea is divisive if its net is within a third of its votes, so the three loud moods each have
@@ -127,7 +132,7 @@ view Dot(mark: Mark) {
   live details = ([mark.entry] + mark.others).map(describe).join("; ")
 
   <g
-    class="dot {mark.entry.mood.name}"
+    class="dot {mark.mood()?.name else "mixed"}"
     tabindex="0"
     role="img"
     aria-label={@details}
