@@ -1,9 +1,14 @@
 // Scenes run the real main on a simulated network, disk and clock.
+import test_tabs { css }
 import server/scenarios
 import ./account { joined }  // so that stet eval has it
+import ./account { signed_in }
+import ./office { proposal, today_at, wait_for_deadline }
+import ./polls
+import ./results
 
 // Starts the server and runs a scene. Put any settings that the server needs here, as in "LIMIT=5".
-pub fn play(scene: fn()) {
+pub fn play(files: [(Str, [u8])] = [], scene: fn()) {
   settings: [Str] = [
     "ADMIN_EMAIL=admin@example.com",
     "ADMIN_PASSWORD=a-password",
@@ -12,5 +17,56 @@ pub fn play(scene: fn()) {
     "SITE_URL=https://app.example",
   ]
 
-  scenarios.run(main, settings: settings, scene)
+  scenarios.run(main, settings: settings, files: files, scene)
+}
+
+// ## Old data
+// A scene saved these files with the types in saved/0001. Ann's name is just U+200E. She and the
+// admin have voted in a poll that's open until noon. A newer one is collecting ideas, and the admin
+// has reworded hers. Its question is U+200E, and so is the first title in each.
+const old_header: [u8] = embed "../test/first_release/state.0"
+const old_journal: [u8] = embed "../test/first_release/state.1"
+const old_end: [u8] = embed "../test/first_release/state.end"
+
+fn play_on_old_data(scene: fn()) {
+  play(
+    files: [
+      ("data/state.0", old_header),
+      ("data/state.1", old_journal),
+      ("data/state.end", old_end),
+    ],
+    scene,
+  )
+}
+
+test "old data opens with an invisible title, and all of its poll's ballots" with scenarios {
+  play_on_old_data(() => {
+    ann = signed_in("ann")
+    expect ann.send(Server.people.roster()).map(it => it.name) == ["Admin", "\u{200e}"]
+    voted = copy ann.send(Server.polls.list())[1]
+    expect voted.ballot_count == 2 and voted.has_voted
+    wait_for_deadline()
+    outcome = ann.send(Server.results.of_poll(voted.poll.id)) else panic("it has closed")
+    expect outcome.standings.map(it => "{it.wording.title} {it.net}")
+      == ["\u{200e} 5", "Dog day -5"]
+  })
+}
+
+test "old ideas count as unedited, and an invisible one can be renamed or put to the vote"
+    with scenarios, test_tabs {
+  play_on_old_data(() => {
+    admin = signed_in("admin")
+    poll = copy admin.send(Server.polls.list())[0].poll
+    expect poll.terms.question == "\u{200e}"
+    tab = admin.open_tab("/polls/{poll.id}")
+    expect tab.texts(css(".idea small")) == ["Suggested by Admin", "Suggested by \u{200e}"]
+    if each(true, false) {
+      tab.click("Edit \u{200e}")
+      tab.type(css("dialog input"), "Plants")
+      tab.click("Save")
+      expect tab.texts(css(".idea h3")) == ["Plants", "Loud room"]
+    }
+
+    admin.send(Server.voting.open(proposal(admin, poll.id), today_at(12)))
+  })
 }
