@@ -3,7 +3,10 @@ import test_tabs { BrowserTab, css }
 import server/scenarios
 import ./account { joined }
 import ./main { play }
-import ./office { manager, new_poll, open_poll, proposal, shows, suggest, suggestions, today_at }
+import ./office {
+  each_invisible_text, manager, new_poll, open_poll, proposal, shows, suggest, suggestions,
+  today_at,
+}
 import ./people { invited }
 import ./voting
 
@@ -49,6 +52,18 @@ test "an extra space or an invisible character doesn't make a title new" {
     _ = suggest(mo, poll_id, "Dog day")
     expect suggest(mo, poll_id, each("Dog  day", "Dog\u{a0}day", "Dog day\u{200b}")) fails e
       and e.message.contains("already been suggested")
+  })
+}
+
+test "an invisible title is refused as blank" {
+  play(() => {
+    (mo, title) = (manager(), each_invisible_text())
+    poll_id = new_poll(mo)
+    expect suggest(mo, poll_id, title) fails e and e.message == "Enter from 1 to 80 characters."
+    id = suggest(mo, poll_id, "Dog day\u{200e}")
+    change = Edit.of(Wording { title: "Dog day\u{200e}" }, Wording { title })
+    expect mo.send(Server.ideas.update(poll_id, id, change)) fails e
+      and e.message == "Enter from 1 to 80 characters."
   })
 }
 

@@ -80,3 +80,5 @@ pub fn wait_for_deadline() { wait(3h) }
 pub fn shows(tab: BrowserTab, text: Str) -> Bool {
   becomes_true(10s, () => tab.has_text(css("body"), text))
 }
+
+pub fn each_invisible_text() -> Text { each("\u{200e}", "\u{ad}", "\u{200e} \u{200f}") }

@@ -2,7 +2,7 @@ import test_tabs { BrowserTab, css }
 import server/scenarios { TestClient, anonymous, checkpoint, wait }
 import ./account { mailed_code, signed_in }
 import ./main { play }
-import ./office { open_poll }
+import ./office { each_invisible_text, open_poll }
 import ./people
 import ./reset
 import ./roles { Role }
@@ -119,6 +119,25 @@ test "pasting the whole office doesn't demote a manager who has yet to accept"
     office.click("Invite them")
     expect admin.send(Server.people.list()).map(it => it.role) == [:admin, :manager, :employee]
     expect office.has_text(css("dialog .alert"), "already been invited as manager")
+  })
+}
+
+test "an invisible name is refused as blank, even in a pasted list" with scenarios, test_tabs {
+  play(() => {
+    (admin, name) = (signed_in("admin"), each_invisible_text())
+    expect admin.send(Server.people.invite(name, "ann@example.com", :employee)) fails e
+      and e.message == "Enter a name of up to 100 characters."
+
+    tab = admin.open_tab("/people")
+    tab.click("Invite a list")
+    tab.type(
+      list_field,
+      "{name} ann@example.com\n\u{200b} bo@example.com\nCy\u{200e} cy@example.com",
+    )
+    tab.click("Invite them")
+    expect tab.is_visible("Invited 1 person.")
+    expect tab.texts(css("dialog .alert")).count(it => it.ends_with("Give a name and one address."))
+      == 2
   })
 }
 

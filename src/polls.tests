@@ -2,7 +2,7 @@ import test_tabs { css }
 import server/scenarios { anonymous }
 import ./account { joined }
 import ./main { play }
-import ./office { manager, new_poll, open_poll, outline, shows }
+import ./office { each_invisible_text, manager, new_poll, open_poll, outline, shows }
 
 with scenarios
 
@@ -61,6 +61,21 @@ test "a manager edits a poll, and then deletes it" with test_tabs {
     tab.click("Delete poll")
     tab.click("Delete")
     expect tab.address() == "/" and shows(ann, "It may have been deleted.")
+  })
+}
+
+test "an invisible question is refused as blank" with test_tabs {
+  play(() => {
+    (mo, question) = (manager(), each_invisible_text())
+    tab = mo.open_tab("/new-poll")
+    tab.type("Question", question)
+    tab.click("Start collecting ideas")
+    expect tab.is_visible("Enter from 1 to 80 characters.")
+    expect tab.attribute("Question", "aria-invalid") == "true"
+
+    poll = outline(mo, new_poll(mo, question: "What next?\u{200e}"))
+    expect mo.send(Server.polls.update(poll.id, Edit.of(poll.terms, Terms { question }))) fails e
+      and e.message == "Enter from 1 to 80 characters."
   })
 }
 
