@@ -4,6 +4,7 @@ import server/members
 import server/private_rows { Private }
 import server/saved_state
 import server/store
+import ../share/blanks { looks_blank }
 import ../share/credits
 import ./recount
 import ./roles { Role }
@@ -95,6 +96,14 @@ pub State is saved_state.Stored {
       only_own_name or tx.role >= Role.manager.rank(),
     )
     proved require kept_names
+
+    // This isn't in their types, since some that are already saved break it.
+    can_be_seen = names.all_new_values(before.names, name => name, name => not looks_blank(name))
+      and polls.all_new_values(before.polls, it => it.terms.question, it => not looks_blank(it))
+      and ideas.all_new_values(before.ideas, it => it.wording.title, it => not looks_blank(it))
+
+    kept_seen = tx.keeps_rule("a new name, question or title can be seen", can_be_seen)
+    proved require kept_seen
 
     is_manager = tx.role >= Role.manager.rank()
     only_managers = polls.all_changes(before.polls, (_, old_poll, new_poll) => {

@@ -266,6 +266,26 @@ test "two titles clash just when they read the same" (paddings: Paddings) {
   }
 }
 
+test "a new name, question or title can be seen" (paddings: Paddings, has_letter: Bool) {
+  unseen = gaps + invisibles
+  text = paddings.map(it => unseen[Int(it.1) % unseen.size]).join("")
+    + if has_letter { "a\u{200f}" } else { "\u{200f}" }
+
+  rule: Text? = if has_letter { none } else { "a new name, question or title can be seen" }
+  poll = Poll { terms: Terms { question: text } }
+  expect refusal("mo", db => db.names.put("ann", text)) == rule
+  expect refusal("mo", db => db.polls.put("new", poll)) == rule
+  expect refusal("ann", db => db.ideas.put(("new", "dogs"), idea_by("ann", text))) == rule
+}
+
+test "a character looks blank just when titles are compared without it" {
+  set_time_limit(2m)
+  for code in 0..=0x10ffff {
+    char = Char.of(code) else continue
+    expect looks_blank("{char}") == title_key("{char}").is_empty()
+  }
+}
+
 test "voting needs two ideas" {
   expect refusal("mo", db => db.polls.put("new", poll_at(:voting(deadline)))) is none
 
