@@ -33,6 +33,7 @@ Who may see and do what:
 - A poll collects ideas, then takes votes, and then is closed.
 - An allowance is from 1 to 1,000 credits. Credits that aren't spent are lost.
 - A poll has at most 40 ideas, and needs two before voting opens. One person may suggest any number of them. No two may have the same title, whatever their case, the kind or amount of space between their words, or any invisible characters.
+- An idea's title, a poll's question or a person's name is refused as blank if it has only spaces and those invisible characters. One that's already saved stays, but editing that idea or poll takes a new title or question.
 - Voting has a deadline, at most a year away. Until it passes, a manager may move it, close early, or delete the poll, even if it has ballots, which then go uncounted. After that the poll can only close, even if the count is late.
 - With one or two ballots, an early close or an earlier deadline is refused with the reason, even if that would only undo a later deadline. Blank ballots count, so a refusal tells nothing of what any ballot says.
 - At its deadline a poll shows its full results, at any turnout. So while fewer than three ballots are in, the ballot's screen warns that they could show how someone voted.

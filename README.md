@@ -11,6 +11,7 @@ Open http://127.0.0.1:8081, sign in with those, and invite your colleagues under
 - A saved ballot never costs more than its poll's allowance, at each idea's votes squared, and only has votes on that poll's ideas.
 - Only I can save my ballot, and only between the opening and the deadline or an early close. It's only removed with its poll, and a deleted poll leaves no ideas or ballots.
 - No idea is added beyond a poll's 40th, or given the title of another in that poll, whatever its case. Seeing through extra spaces and invisible characters is only tested, and look-alike letters aren't caught. Voting doesn't open with fewer than two.
+- No new title, question or name has only spaces and invisible characters. That those are the ones ignored in comparing titles is only tested, on every character. Others that draw nothing, such as the blank Braille cell, aren't caught.
 - Once voting opens, the question, the allowance and the ideas don't change.
 - A new deadline is ahead, by at most 366 days. Once it has passed, the poll can only close. A poll only closes after voting has opened, and is then never changed or deleted.
 - While a poll has one or two ballots, blank or not, it isn't closed before its deadline, and its deadline isn't made earlier.
@@ -21,7 +22,7 @@ Open http://127.0.0.1:8081, sign in with those, and invite your colleagues under
 
 **Voting and suggesting**
 - While voting is open, every ballot that's within the allowance and on that poll's ideas is accepted, unless I've saved another since my screen last heard. My ballot then has just the votes that I sent, which is what I get back, and no other ballot, poll or idea has changed.
-- While ideas are collected, one with a new title is accepted and saved if there's room.
+- While ideas are collected, one with a new title that isn't blank is accepted and saved if there's room.
 - While ideas are collected, each is listed with its author's name and any editor's. After that, the list has neither.
 - Each idea that's sent for the ballot has its own saved words. That none is left out, and that the screen is sent the right allowance and deadline, is only tested.
 - The sums behind the ballot on the screen are right (site/src/spending.stet): the credits left, and those spent for and against. A vote is on offer just when the ballot would stay within the allowance. Taking it moves that idea alone, by one vote, at the price that was offered. Drawing those figures, and tying the buttons to them, is only tested.
@@ -43,7 +44,7 @@ The proofs take Stet's store, its sign-in and its way of ignoring case on trust.
 ## What's only tested
 All that the page draws, including the ranking, the chart and the spreadsheet. The ballot's screen is compared with a plain list over generated presses. The spreadsheet is read back by a CSV reader, with titles that have commas, quotes, line breaks and formulas, but no test opens it in a spreadsheet program.
 
-So is closing on time, accepting a manager's valid requests and an author's edits, accounts and invitations, that People shows an employee every account but no address, role or sign of who voted, that no other route gives away an idea's author or editor once voting opens, and what happens with a screen that's out of date, a race, a lost reply or a crash.
+So is closing on time, accepting a manager's valid requests and an author's edits, accounts and invitations, that People shows an employee every account but no address, role or sign of who voted, that no other route gives away an idea's author or editor once voting opens, opening the data of an earlier release, and what happens with a screen that's out of date, a race, a lost reply or a crash.
 
 ## What it can't prevent
 - Ballots are secret from the app's users, but not from whoever can read the server's data folder or its backups, and its log shows which accounts voted.

@@ -1,6 +1,7 @@
 // Joining, signing in, and a user's own account.
 import calls
 import server/backend { Password, Session, User }
+import ../share/blanks { looks_blank }
 import ../share/joining { anyone_may_join }
 import ./access
 import ./account_mail
@@ -8,6 +9,13 @@ import ./roles { Role }
 import ./state { database, State }
 
 pub type UserName = state.UserName
+
+// The type can't refuse an invisible name, since one may already be saved.
+pub fn check_name_shows(name: UserName) {
+  if looks_blank(name) {
+    fail calls.invalid("Enter a name of up to 100 characters.", field: "name")
+  }
+}
 
 pub fn name_of(db: State, user_id: Str) -> Text { db.names.get(user_id) else "" }
 
@@ -30,8 +38,10 @@ export mutation join(
   safe to repeat
 
   if not anyone_may_join { fail calls.forbidden("You need an invitation to join.") }
+  check_name_shows(name)
   account_mail.check_can_send()
   backend.sign_up_with_code(edit session, email, password, code, database, (draft, user) => {
+    if looks_blank(name) { panic("that was refused above") }  // The rules' proof starts here.
     draft.state.names.insert(user.id, name)
   })
 }

@@ -1,9 +1,10 @@
 // Suggesting ideas for a poll.
 import calls { Edit, Seen }
 import server/backend { Tx, User }
+import ../share/blanks { looks_blank }
 import ./access
 import ./account
-import ./rows { Idea, Wording }
+import ./rows { check_title_shows, Idea, Wording }
 import ./state { max_ideas, State }
 
 pub data Suggestion { key id: Text, wording: Wording }
@@ -49,7 +50,8 @@ export mutation add(
   // The rules would hold if every idea were refused, so this says that a new one that fits isn't.
   spec is_new = every id: Text { not (old db).has_title(poll_id, id, wording.title) }
   spec is_collecting = (old db).polls.row(poll_id)?.stage is some(:collecting)
-  claim if is_new and is_collecting and (old db).ideas.count_in(:under(poll_id)) < 40 { succeeds }
+  spec has_room = (old db).ideas.count_in(:under(poll_id)) < 40
+  claim if is_new and not looks_blank(wording.title) and is_collecting and has_room { succeeds }
   claim if succeeds { db.ideas.row((poll_id, result))?.wording == wording }
 
   access.check_collecting(access.poll(db, user, poll_id))
@@ -58,6 +60,7 @@ export mutation add(
   }
 
   id = tx.new_id()
+  check_title_shows(wording.title, "title")
   check_title_is_free(db, poll_id, id, wording.title)
   db.ideas.insert((poll_id, id), Idea { wording, author_id: user.id })
   id
@@ -72,6 +75,7 @@ export mutation update(
 ) -> Wording {
   idea = access.idea_to_change(db, user, poll_id, id)
   wording = change.over(idea.wording)
+  check_title_shows(wording.title, "title")
   check_title_is_free(db, poll_id, id, wording.title)
   if wording != idea.wording {
     editor_id: Text? = if user.id == idea.author_id { none } else { user.id }

@@ -83,6 +83,7 @@ data Invitation { name: UserName, email: Text, role: Role }
 Invitation is backend.Change {
   fn save(self, staff: Staff, edit db: State, edit tx: Tx) {
     if @role is not :employee { roles.check_at_least(staff.role, :admin) }
+    account.check_name_shows(@name)
     member = password_reset.invite(edit tx, @email, members.as_staff(staff), database)
 
     // The form starts at employee and a pasted list has no roles, so a lower one may not be meant.

@@ -1,9 +1,18 @@
 // The rows that the server saves. A form shows the message that follows each `where`.
+import calls
 import unicode
+import ../share/blanks { looks_blank }
 import ../share/credits { Allowance, Votes }
 
 pub type Title = Text
   where not it.is_blank() and it.char_count() <= 80, "Enter from 1 to 80 characters."
+
+// The type can't refuse an invisible title, since one may already be saved.
+pub fn check_title_shows(title: Title, field: Str) {
+  if looks_blank(title) {
+    fail calls.invalid("Enter from 1 to 80 characters.", field: field)
+  }
+}
 
 // Titles have the same key if they differ only in case, in the kind or amount of space around their
 // words, or in invisible characters.

@@ -1,5 +1,6 @@
 // Reading a list of people that's pasted from a spreadsheet or a mail program.
 import unicode
+import ../../share/blanks { looks_blank }
 
 pub data Invitee { name: Text, email: Text }
 
@@ -10,7 +11,7 @@ pub fn parse(line: Str) -> Invitee? {
   words = unicode.words(spaced)
   [email] = words.filter(word => word.has('@')) else return none
   name = words.filter(word => not word.has('@')).join(" ")
-  if name.is_empty() { none } else { Invitee { name, email } }
+  if looks_blank(name) { none } else { Invitee { name, email } }
 }
 
 test "a line has a name and one address" {
