@@ -8,7 +8,9 @@ import ./polls
 import ./results
 
 // Starts the server and runs a scene. Put any settings that the server needs here, as in "LIMIT=5".
-pub fn play(files: [(Str, [u8])] = [], scene: fn()) {
+pub fn play(scene: fn()) { play_on([], scene) }
+
+fn play_on(files: [(Str, [u8])], scene: fn()) {
   settings: [Str] = [
     "ADMIN_EMAIL=admin@example.com",
     "ADMIN_PASSWORD=a-password",
@@ -28,19 +30,14 @@ const old_header: [u8] = embed "../test/first_release/state.0"
 const old_journal: [u8] = embed "../test/first_release/state.1"
 const old_end: [u8] = embed "../test/first_release/state.end"
 
-fn play_on_old_data(scene: fn()) {
-  play(
-    files: [
-      ("data/state.0", old_header),
-      ("data/state.1", old_journal),
-      ("data/state.end", old_end),
-    ],
-    scene,
-  )
-}
+const old_data: [(Str, [u8])] = [
+  ("data/state.0", old_header),
+  ("data/state.1", old_journal),
+  ("data/state.end", old_end),
+]
 
 test "old data opens with an invisible title, and all of its poll's ballots" with scenarios {
-  play_on_old_data(() => {
+  play_on(old_data, () => {
     ann = signed_in("ann")
     expect ann.send(Server.people.roster()).map(it => it.name) == ["Admin", "\u{200e}"]
     voted = copy ann.send(Server.polls.list())[1]
@@ -54,7 +51,7 @@ test "old data opens with an invisible title, and all of its poll's ballots" wit
 
 test "old ideas count as unedited, and an invisible one can be renamed or put to the vote"
     with scenarios, test_tabs {
-  play_on_old_data(() => {
+  play_on(old_data, () => {
     admin = signed_in("admin")
     poll = copy admin.send(Server.polls.list())[0].poll
     expect poll.terms.question == "\u{200e}"
