@@ -18,12 +18,12 @@ Open http://127.0.0.1:8081, sign in with those, and invite your colleagues under
 - A closed poll has one total for each of its ideas. That counts each of the poll's ballots once and no others, for both the votes and the people on each side (src/recount.stet).
 - Only a manager starts, changes or deletes a poll, apart from its closing once the deadline has come. Only a manager sets someone else's name.
 - Only its author or a manager changes an idea, and nobody adds one in someone else's name. One that a manager rewords keeps its author's name.
-- A change to an idea's title or description records who made it as the editor, or no editor if its author did. A save that changes neither leaves the idea as it was.
+- A change to an idea's title or description records who made it as the editor, or no editor if its author did. A save that changes neither leaves the idea as it was. Edits from before editors were recorded aren't known.
 
 **Voting and suggesting**
 - While voting is open, every ballot that's within the allowance and on that poll's ideas is accepted, unless I've saved another since my screen last heard. My ballot then has just the votes that I sent, which is what I get back, and no other ballot, poll or idea has changed.
 - While ideas are collected, one with a new title that isn't blank is accepted and saved if there's room.
-- While ideas are collected, each is listed with its author's name and any editor's. After that, the list has neither.
+- While ideas are collected, each that's listed has its author's saved name, and any editor's. After that, the list has neither.
 - Each idea that's sent for the ballot has its own saved words. That none is left out, and that the screen is sent the right allowance and deadline, is only tested.
 - The sums behind the ballot on the screen are right (site/src/spending.stet): the credits left, and those spent for and against. A vote is on offer just when the ballot would stay within the allowance. Taking it moves that idea alone, by one vote, at the price that was offered. Drawing those figures, and tying the buttons to them, is only tested.
 
@@ -62,7 +62,7 @@ Start with share/credits.stet, and then src/rows.stet, src/state.stet and src/ac
 The page uses Stet's look, data table, dialogs, menus, toasts, tooltips and icons. The chart is drawn by hand, since there's no part for one. Two parts that might fit were left: tabs, since the chart and the ranking are read and printed together, and MultiSelect, since a pasted invitation is a whole line with a name and an address, and not a chip.
 
 ## Putting it online
-Stet's pages are experimental. Run `stet accept` whenever the saved types change.
+Stet's pages are experimental. Run `stet accept` whenever the saved types change. Once an idea has an editor, a release from before those were recorded won't start on the data, so take a backup before you upgrade.
 
 For a hosting service, run `stet release --verify --target x86_64-linux-gnu` and then `stet deploy docker`, which adds a Dockerfile and out/backup. Ship everything in out/, and give it these settings. `stet doc DEPLOY BACKUPS` has the rest.
 - HOST=0.0.0.0 serves other machines, and PORT is 8080 by default. HOSTS lists the names that people call it by, separated by commas, such as notes.example.com or a router's nas.lan or nas.fritz.box. The server refuses any other, apart from an address or a local name such as localhost.

@@ -17,7 +17,12 @@ pub fn check_name_shows(name: UserName) {
   }
 }
 
-pub fn name_of(db: State, user_id: Str) -> Text { db.names.get(user_id) else "" }
+pub fn name_of(db: State, user_id: Str) -> Text {
+  // The claim about an idea's names calls this, so only this one would notice a mistake in it.
+  claim if db.names.row(user_id) is some(saved) { result == saved }
+
+  db.names.get(user_id) else ""
+}
 
 export query my_name(user: User, db: State) -> Text { name_of(db, user.id) }
 
