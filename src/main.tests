@@ -3,6 +3,8 @@ import test_tabs { css }
 import server/scenarios
 import ./account { joined }  // so that stet eval has it
 import ./account { signed_in }
+import ./ballots
+import ./ideas
 import ./office { proposal, today_at, wait_for_deadline }
 import ./polls
 import ./results
@@ -65,5 +67,32 @@ test "old ideas count as unedited, and an invisible one can be renamed or put to
     }
 
     admin.send(Server.voting.open(proposal(admin, poll.id), today_at(12)))
+  })
+}
+
+// A scene saved these with the types in saved/0002, before there were budgets. It has a poll at
+// each stage, with three ballots in the closed one and Ann's in the open one.
+const unbudgeted_header: [u8] = embed "../test/second_release/state.0"
+const unbudgeted_journal: [u8] = embed "../test/second_release/state.1"
+const unbudgeted_end: [u8] = embed "../test/second_release/state.end"
+
+const unbudgeted_data: [(Str, [u8])] = [
+  ("data/state.0", unbudgeted_header),
+  ("data/state.1", unbudgeted_journal),
+  ("data/state.end", unbudgeted_end),
+]
+
+test "data from before there were budgets opens with its ideas, ballots and totals" with scenarios {
+  play_on(unbudgeted_data, () => {
+    ann = signed_in("ann")
+    listed = ann.send(Server.polls.list())
+    expect listed.map(it => "{it.poll.terms.question} {it.ballot_count}")
+      == ["Collecting 0", "Open 1", "Closed 3"]
+    expect ann.send(Server.ideas.list(listed[0].poll.id))[0].editor == "mo"
+    expect ann.send(Server.ballots.mine(listed[1].poll.id)).votes.values() == [3, -2]
+    expect ann.send(Server.ballots.mine(listed[2].poll.id)).votes.values() == [6, 5, -6]
+    outcome = ann.send(Server.results.of_poll(listed[2].poll.id)) else panic("it has closed")
+    expect outcome.standings.map(it => "{it.wording.title} {it.net}")
+      == ["Quiet room 20", "Nursing room 5", "Plants 1", "Hot desks -20"]
   })
 }
