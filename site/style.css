@@ -8,6 +8,7 @@
 .for, .wanted { --tone: light-dark(#0b7a70, #45d0bf) }
 .against, .unwanted { --tone: light-dark(#b93d0a, #fb9a5b) }
 .divisive { --tone: var(--primary-text) }
+.fervent { --tone: light-dark(#b0176f, #f78fc7) }
 .ignored { --tone: var(--muted-foreground) }
 
 .credit-square { fill: var(--tone) }

@@ -1,4 +1,5 @@
 // What a closed poll's totals mean: how its ideas rank, and how people feel about each.
+import ../share/credits { Allowance }
 import ../share/moods { Mood }
 import ./rows { Tally }
 
@@ -44,7 +45,7 @@ spec fn is_quiet(volume: Int, tallies: [Tally]) -> Bool {
   volume == 0 or 2 * tallies.size * volume < tallies.sum(tally => tally.volume())
 }
 
-// An idea is ignored if it has fewer votes than this, counting both ways. It's half of what the
+// An idea is quiet if it has fewer votes than this, counting both ways. It's half of what the
 // average idea has, so it suits any size of office or allowance.
 pub fn quiet_limit(tallies: [Tally]) -> Int {
   claim result >= 1
@@ -63,10 +64,23 @@ pub fn quiet_limit(tallies: [Tally]) -> Int {
   max(1, tallies.sum(tally => tally.volume()).ceil_div(2 * tallies.size))
 }
 
-pub fn mood(tally: Tally, quiet_below: Int) -> Mood {
+pub fn mood(tally: Tally, quiet_below: Int, allowance: Allowance) -> Mood {
   require quiet_below >= 1
 
-  claim (result is :ignored) == (tally.volume() < quiet_below)
+  claim (result is :ignored | :fervent) == (tally.volume() < quiet_below)
+  claim (result is :fervent)
+    == (tally.volume() < quiet_below
+      and (is_strong(tally.votes_for, tally.people_for, allowance)
+        or is_strong(tally.votes_against, tally.people_against, allowance)))
+
+  // Nobody who stood alone, and spent a quarter of their credits, is told that nobody cares.
+  claim if result is :ignored and tally.people_for == 1 {
+    4 * tally.votes_for * tally.votes_for < allowance
+  }
+
+  claim if result is :ignored and tally.people_against == 1 {
+    4 * tally.votes_against * tally.votes_against < allowance
+  }
 
   // Neither side of a divisive idea has over twice the other's votes.
   claim if result is :divisive {
@@ -80,7 +94,21 @@ pub fn mood(tally: Tally, quiet_below: Int) -> Mood {
   claim if result is :wanted { tally.votes_for > 2 * tally.votes_against }
   claim if result is :unwanted { tally.votes_against > 2 * tally.votes_for }
 
-  if tally.volume() < quiet_below { return :ignored }
+  if tally.volume() < quiet_below {
+    if is_strong(tally.votes_for, tally.people_for, allowance) { return :fervent }
+    if is_strong(tally.votes_against, tally.people_against, allowance) { return :fervent }
+    return :ignored
+  }
+
   if 3 * min(tally.votes_for, tally.votes_against) >= tally.volume() { return :divisive }
   if tally.net() > 0 { :wanted } else { :unwanted }
+}
+
+// Whether one side's average votes, squared, are at least a quarter of the allowance. That's
+// multiplied out, so nothing is rounded.
+fn is_strong(votes: Size, people: Size, allowance: Allowance) -> Bool {
+  // The moods' claims call this too, so only this one would notice a mistake in it.
+  claim result == (people > 0 and (2 * votes) * (2 * votes) >= allowance * (people * people))
+
+  people > 0 and 4 * votes * votes >= allowance * people * people
 }

@@ -8,7 +8,7 @@ import ./state { State }
 
 pub data Standing { key id: Text, wording: Wording, rank: Int, net: Int, mood: Mood, tally: Tally }
 
-// The best idea is first. One with fewer votes than `quiet_below` is ignored.
+// The best idea is first. One with fewer votes than `quiet_below` is in the chart's gray area.
 pub data Results { standings: List<Standing>, quiet_below: Int }
 
 // Gives none until the close.
@@ -29,7 +29,8 @@ export query of_poll(user: User, db: State, poll_id: Text) -> Results? {
   claim if succeeds and result is some(sent) {
     every standing in sent.standings {
       standing.net == standing.tally.votes_for - standing.tally.votes_against
-        and standing.mood == ranking.mood(standing.tally, sent.quiet_below)
+        and db.polls.row(poll_id) is some(poll)
+        and standing.mood == ranking.mood(standing.tally, sent.quiet_below, poll.terms.allowance)
     }
   }
 
@@ -42,6 +43,7 @@ export query of_poll(user: User, db: State, poll_id: Text) -> Results? {
   }
 
   tallies = try access.tallies(db, user, poll_id)
+  terms = access.poll(db, user, poll_id).terms
   quiet_below = ranking.quiet_limit(tallies)
   standings = ranking.rank(tallies).map(placing => {
     tally = placing.tally
@@ -51,7 +53,7 @@ export query of_poll(user: User, db: State, poll_id: Text) -> Results? {
       wording: idea.wording,
       rank: placing.rank,
       net: tally.net(),
-      mood: ranking.mood(tally, quiet_below),
+      mood: ranking.mood(tally, quiet_below, terms.allowance),
       tally,
     }
   })

@@ -245,6 +245,34 @@ test "a tie for first names both ideas, and a poll with no ballots has no winner
   })
 }
 
+// Ten people back the first two ideas, and five of them also vote on one of the others.
+fn lopsided_poll(mo: TestClient) -> OpenPoll {
+  titles: [Str] = ["Quiet room", "Coffee machine", "Nursing room", "Plants", "Music"]
+  poll = open_poll(mo, allowance: 100, titles: titles)
+  others: List<List<Int>> = [[6], [4], [0, 5], [0, 4], [0, 0, -7], [], [], [], [], []]
+  for i, rest in others { joined("voter{i}").send(poll.ballot([5, 5] + rest)) }
+  poll.close(mo)
+  poll
+}
+
+test "an idea that a few care a lot about has its own label, color and list" with test_tabs {
+  play(() => {
+    mo = manager()
+    poll = lopsided_poll(mo)
+    tab = mo.open_tab("/polls/{poll.id}")
+    feelings: List<Text> = [
+      "Wanted", "Wanted", "A few care a lot", "Nobody cares", "A few care a lot",
+    ]
+    expect tab.texts(css(".net")) == ["+50", "+50", "+10", "+9", "−7"]
+    expect tab.texts(css("td .mood")) == feelings
+    expect tab.texts(css(".group.fervent li")) == ["3 Nursing room", "5 Music"]
+    expect tab.texts(css(".group.ignored li")) == ["4 Plants"]
+    expect tab.texts(css(".wide-only .dot.fervent")) == ["5"]
+    expect tab.texts(css(".wide-only .zone-name.ignored")) == ["Few votes"]
+    expect downloaded_rows(mo, poll)[1..].map(cells => cells[7]) == feelings
+  })
+}
+
 // ## The spreadsheet
 
 fn downloaded_rows(person: TestClient, poll: OpenPoll) -> List<List<Text>> {

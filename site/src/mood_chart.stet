@@ -72,7 +72,7 @@ view Megaphone(entries: [Entry], quiet_below: Int, width: Int, height: Int, has_
   >
     <Zones plot={@plot} quiet_below={quiet_below}/>
     <Axes plot={@plot}/>
-    <text class="zone-name ignored" x={@quiet_name.x} y={@quiet_name.y}>{Mood.ignored.label}</text>
+    <text class="zone-name ignored" x={@quiet_name.x} y={@quiet_name.y}>"Few votes"</text>
     if has_labels {
       for i, label in @plot.labels(@marks, chart_layout.around(@quiet_name, 48, 8)) key i {
         <DotLabel label={label}/>
