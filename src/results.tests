@@ -273,6 +273,19 @@ test "an idea that a few care a lot about has its own label, color and list" wit
   })
 }
 
+test "on a phone, the bars have the row's width, and their words stay on one line" with test_tabs {
+  play(() => {
+    mo = manager()
+    tab = mo.open_tab("/polls/{lopsided_poll(mo).id}")
+    tab.resize(each(320, 390), 800)
+    row = "tbody tr:first-child"
+    expect tab.bounding_box(css("{row} .sides")).width == tab.bounding_box(css(row)).width
+    expect tab.texts(css("{row} .side small")) == ["0", "50 from 10 people"]
+    heights = tab.bounding_boxes(css("{row} .side small")).map(box => box.height)
+    expect heights[0] == heights[1]
+  })
+}
+
 // ## The spreadsheet
 
 fn downloaded_rows(person: TestClient, poll: OpenPoll) -> List<List<Text>> {

@@ -11,6 +11,12 @@ small { color: var(--muted-foreground) }
 .side small { padding-inline: 0.3rem }
 .side b { color: var(--tone) }
 
+/* On a phone's card, they go under the cell's label and not beside it. */
+@media (width < 56rem) {
+  .ranking :global(td:has(.sides)) { padding-inline: 0 }
+  .ranking :global(td:has(.sides))::before { display: block; position: static }
+}
+
 @media (width >= 56rem) {
   .ranking :global(th:first-child) { width: 40% }
   .ranking :global(th:nth-child(3)) { width: 32%; text-align: center }
