@@ -4,6 +4,7 @@ import test_tabs { BrowserTab, css }
 import time
 import server/scenarios { TestClient, becomes_true, wait }
 import ../share/credits { Votes }
+import ../share/money { Budget }
 import ./ballots
 import ./ideas { Suggestion }
 import ./people { invited }
@@ -14,8 +15,8 @@ import ./voting { Proposal }
 // Mo is a manager, but not an admin.
 pub fn manager() -> TestClient { invited("mo", :manager).0 }
 
-pub fn new_poll(mo: TestClient, allowance: Int = 30, question: Str = "What next?") -> Text {
-  mo.send(Server.polls.create(Terms { question, allowance }))
+pub fn new_poll(mo: TestClient, allowance: Int = 30, question: Str = "What next?", budget: Budget? = none) -> Text {
+  mo.send(Server.polls.create(Terms { question, allowance, budget }))
 }
 
 pub fn outline(person: TestClient, poll_id: Str) -> Outline {

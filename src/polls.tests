@@ -64,6 +64,28 @@ test "a manager edits a poll, and then deletes it" with test_tabs {
   })
 }
 
+test "a manager gives a poll a budget, which everyone sees, and then removes it" with test_tabs {
+  play(() => {
+    (mo, ann) = (manager().open_tab("/new-poll"), joined("ann").open_tab("/"))
+    mo.type("Question", "What next?")
+    for wrong in ["0", "10000001"] {
+      mo.type("Budget (optional)", wrong)
+      mo.click("Start collecting ideas")
+      expect mo.is_visible("Choose a budget from 1 to 10,000,000.")
+    }
+
+    mo.type("Budget (optional)", "10000000")
+    mo.click("Start collecting ideas")
+    expect shows(ann, "Budget 10,000,000")
+
+    mo.click("Manage")
+    mo.click("Edit poll")
+    mo.type("Budget (optional)", "")
+    mo.click("Save")
+    expect scenarios.becomes_true(10s, () => not ann.screen().contains("Budget"))
+  })
+}
+
 test "an invisible question is refused as blank" with test_tabs {
   play(() => {
     (mo, question) = (manager(), each_invisible_text())

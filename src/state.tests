@@ -1,5 +1,6 @@
 // These tests break each rule on purpose. The mutations never do, so nothing else would notice if
 // a rule were weakened or removed. Each names its rule, since another may refuse the same change.
+import ../share/money { Budget }
 import ./rows { Outcome, Stage, Tally, Terms, Wording }
 
 const start = Moment.epoch()
@@ -21,8 +22,8 @@ fn sample_state() -> State {
   sample
 }
 
-fn poll_at(stage: Stage, allowance: Int = 10) -> Poll {
-  Poll { terms: Terms { question: "What next?", allowance }, stage }
+fn poll_at(stage: Stage, allowance: Int = 10, budget: Budget? = none) -> Poll {
+  Poll { terms: Terms { question: "What next?", allowance, budget }, stage }
 }
 
 const no_votes: List<Tally> = [Tally { idea_id: "dogs" }, Tally { idea_id: "plants" }]
@@ -91,6 +92,7 @@ test "once voting opens, a poll's terms are fixed" {
   expect refusal("mo", db => db.polls.put("new", poll_at(:collecting, 5))) is none
   expect refusal("mo", db => db.polls.put("open", poll_at(:voting(deadline + 1h)))) is none
   expect refusal("mo", db => db.polls.put("open", poll_at(:voting(deadline), 5))) == rule
+  expect refusal("mo", db => db.polls.put("open", poll_at(:voting(deadline), budget: 5))) == rule
   expect refusal("mo", db => db.polls.put("open", poll_at(:collecting))) == rule
 }
 

@@ -54,4 +54,8 @@ pub view TermsFields(edit terms: Draft<Terms>) {
       "That buys at most {allowance.isqrt().with_noun("vote", "votes")} on one idea."
     </small>
   }
+  <Field label="Budget (optional)" type="number" value={edit @terms.budget}/>
+  <small class="muted">
+    "This is money, and not credits. With a budget, each idea needs a price before voting opens."
+  </small>
 }

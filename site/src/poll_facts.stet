@@ -20,6 +20,9 @@ pub view PollFacts(summary: Summary) {
     }
     <li><Icon name={icons.lightbulb}/>{summary.idea_count.with_noun("idea", "ideas")}</li>
     <li><Icon name={icons.coins}/>"{@poll.terms.allowance.with_noun("credit", "credits")} each"</li>
+    if @poll.terms.budget is some(budget) {
+      <li><Icon name={icons.banknote}/>"Budget {budget.with_commas()}"</li>
+    }
     if @poll.status is not :collecting {
       <li><Icon name={icons.vote}/>{summary.ballot_count.with_noun("ballot", "ballots")}</li>
     }

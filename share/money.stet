@@ -1,0 +1,3 @@
+// Money is in whole units, with no currency. It has nothing to do with credits.
+
+pub type Budget = Int where 1 <= it <= 10_000_000, "Choose a budget from 1 to 10,000,000."
