@@ -3,6 +3,7 @@
 import calls
 import server/backend { Staff, User }
 import server/private_rows { Private }
+import ../share/money { Price }
 import ../share/turnout
 import ./roles { Role }
 import ./rows { Ballot, Idea, Poll, Tally }
@@ -40,7 +41,8 @@ pub fn check_voting(poll: Poll, now: Moment) -> Moment {
 }
 
 // ## Ideas
-// Everyone may see every idea, but only its author or a manager may change it.
+// Everyone may see every idea, but only its author or a manager may change it, and only a manager
+// may price it.
 
 pub fn ideas(db: State, user: User, poll_id: Str) -> List<(Text, Idea)> {
   _ = poll(db, user, poll_id)
@@ -60,9 +62,28 @@ pub fn may_change_idea(user: User, idea: Idea) -> Bool {
   idea.author_id == user.id or is_manager(user)
 }
 
+// A manager priced the old words, so an employee's new ones don't get that price.
+pub fn price_once_reworded(user: User, idea: Idea) -> Price? {
+  if is_manager(user) { idea.price } else { none }
+}
+
+pub fn idea_to_price(db: State, manager: Staff, poll_id: Str, id: Str) -> Idea {
+  poll = poll_to_manage(db, manager, poll_id)
+  check_collecting(poll)
+  if poll.terms.budget is none {
+    fail calls.invalid("This poll has no budget, so its ideas have no prices.")
+  }
+
+  find_idea(db, poll_id, id)
+}
+
+fn find_idea(db: State, poll_id: Str, id: Str) -> Idea {
+  db.ideas.get((poll_id, id)) else fail calls.not_found("That idea has been removed.")
+}
+
 pub fn idea_to_change(db: State, user: User, poll_id: Str, id: Str) -> Idea {
   check_collecting(poll(db, user, poll_id))
-  idea = db.ideas.get((poll_id, id)) else fail calls.not_found("That idea has been removed.")
+  idea = find_idea(db, poll_id, id)
   if not may_change_idea(user, idea) {
     fail calls.forbidden("Only its author or a manager can change an idea.")
   }

@@ -4,7 +4,7 @@ import server/scenarios { TestClient, anonymous }
 import server/two_worlds
 import ./account { joined, signed_in }
 import ./main { play }
-import ./office { OpenPoll, manager, new_poll, open_poll, suggest, suggestions, today_at }
+import ./office { OpenPoll, manager, new_poll, open_poll, price_at, suggest, suggestions, today_at }
 import ./people { invited }
 import ./rows { Wording }
 import ./ideas
@@ -145,12 +145,15 @@ fn set_up_users(name: Str) -> Customer {
   ((clerk, _), (leaver, leaver_id)) =
     (invited("clerk-{name}", :manager), invited("left-{name}", :manager))
   add_an_idea(user, name, new_poll(admin))
+  budgeted = new_poll(admin, budget: 5_000)
+  price_at(admin, budgeted, suggest(user, budgeted, "A wish of {name}"), 200)
   user.send(open_poll(admin).ballot([3, -2, 1]))
   Customer {
     people: [user],
     staff: [copy admin, copy clerk],  // They may see every user's data.
     staff_only: [
       "/_calls/voting/*",
+      "/_calls/ideas/set_price",
       "/_calls/people/* except /_calls/people/roster",
       "/_calls/polls/* except /_calls/polls/list /_calls/polls/one",
     ],

@@ -1,20 +1,28 @@
-// Suggesting ideas for a poll.
+// Suggesting ideas for a poll, and pricing them.
 import calls { Edit, Seen }
-import server/backend { Tx, User }
+import server/backend { Staff, Tx, User }
 import ../share/blanks { looks_blank }
+import ../share/money { Price }
 import ./access
 import ./account
 import ./rows { check_title_shows, Idea, Wording }
 import ./state { max_ideas, State }
 
-pub data Suggestion { key id: Text, wording: Wording }
+pub data Suggestion { key id: Text, wording: Wording, price: Price? }
+
+pub fn Suggestion.new(id: Str, idea: Idea) -> Suggestion {
+  Suggestion { id, wording: idea.wording, price: idea.price }
+}
+
 pub data ListedIdea { idea: Suggestion, author: Text?, editor: Text?, may_change: Bool }
 
 export query list(user: User, db: State, poll_id: Text) -> List<ListedIdea> {
-  // Nobody votes on one idea while reading another's words.
+  // Nobody votes on one idea while reading another's words or price.
   claim if succeeds {
     every listed in result {
-      db.ideas.row((poll_id, listed.idea.id))?.wording == listed.idea.wording
+      db.ideas.row((poll_id, listed.idea.id)) is some(saved)
+        and saved.wording == listed.idea.wording
+        and saved.price == listed.idea.price
     }
   }
 
@@ -33,7 +41,7 @@ export query list(user: User, db: State, poll_id: Text) -> List<ListedIdea> {
 
   poll = access.poll(db, user, poll_id)
   access.ideas(db, user, poll_id).map(((id, idea)) => ListedIdea {
-    idea: Suggestion { id, wording: idea.wording },
+    idea: Suggestion(id, idea),
     author: access.author_id(poll, idea).map(author_id => account.name_of(db, author_id)),
     editor: access.editor_id(poll, idea).map(editor_id => account.name_of(db, editor_id)),
     may_change: access.may_change_idea(user, idea),
@@ -79,16 +87,32 @@ export mutation update(
   check_title_is_free(db, poll_id, id, wording.title)
   if wording != idea.wording {
     editor_id: Text? = if user.id == idea.author_id { none } else { user.id }
-    db.ideas.put((poll_id, id), Idea { ..idea, wording, editor_id })
+    price = access.price_once_reworded(user, idea)
+    db.ideas.put((poll_id, id), Idea { ..idea, wording, editor_id, price })
   }
 
   wording
 }
 
+// This goes by the whole idea as the manager saw it, so a price never lands on words that they
+// haven't read.
+export mutation set_price(
+  manager: Staff,
+  edit db: State,
+  poll_id: Text,
+  seen: Seen<Suggestion>,
+  price: Price?,
+) {
+  id = seen.value.id
+  idea = access.idea_to_price(db, manager, poll_id, id)
+  seen.check_unchanged(Suggestion(id, idea))
+  db.ideas.put((poll_id, id), Idea { ..idea, price })
+}
+
 export mutation remove(user: User, edit db: State, poll_id: Text, seen: Seen<Suggestion>) {
   id = seen.value.id
   idea = access.idea_to_change(db, user, poll_id, id)
-  seen.check_unchanged(Suggestion { id, wording: idea.wording })
+  seen.check_unchanged(Suggestion(id, idea))
   db.ideas.remove((poll_id, id))
 }
 

@@ -1,13 +1,15 @@
 import tasks
 import test_tabs { BrowserTab, css }
-import server/scenarios
+import server/scenarios { Call }
 import ./account { joined }
 import ./main { play }
 import ./office {
-  each_invisible_text, manager, new_poll, open_poll, proposal, shows, suggest, suggestions,
-  today_at,
+  each_invisible_text, manager, new_poll, open_poll, price_at, proposal, set_budget, shows, suggest,
+  suggestion, suggestions, today_at,
 }
 import ./people { invited }
+import ./polls
+import ./rows { Terms }
 import ./voting
 
 with scenarios
@@ -104,6 +106,85 @@ test "once voting opens, the server no longer sends an idea's author" {
     if each(true, false) { poll.close(author) }
     reply = joined("ann").post_call(Server.ideas.list(poll.id))
     expect reply.contains("Dog day") and not reply.contains("zebedee")
+  })
+}
+
+// ## Prices
+
+test "only a manager prices an idea, and the price stays until an employee rewords it" {
+  play(() => {
+    (mo, ann, bo) = (manager(), joined("ann"), joined("bo"))
+    poll_id = new_poll(mo, budget: 5_000)
+    id = suggest(ann, poll_id, "Plants")
+    expect price_at(ann, poll_id, id, 200) fails e and e.kind is :forbidden
+    price_at(mo, poll_id, id, 200)
+    listed = copy bo.send(Server.ideas.list(poll_id))[0]
+    expect listed.idea.price == 200 and listed.author == "ann" and listed.editor is none
+
+    (plain, described) = (listed.idea.wording, Wording { title: "Plants", description: "Ferns" })
+    _ = ann.send(Server.ideas.update(poll_id, id, Edit.of(plain, plain)))
+    expect suggestion(bo, poll_id, id).price == 200
+    _ = mo.send(Server.ideas.update(poll_id, id, Edit.of(plain, described)))
+    expect suggestion(bo, poll_id, id).price == 200
+
+    reworded = each(
+      Wording { ..described, title: "Roof garden" },
+      Wording { ..described, description: "Oaks" },
+    )
+    _ = ann.send(Server.ideas.update(poll_id, id, Edit.of(described, reworded)))
+    expect suggestion(bo, poll_id, id).price is none
+  })
+}
+
+test "a price or a budget that's out of range is refused, and so is a price with no budget" {
+  play(() => {
+    mo = manager()
+    (poll_id, unbudgeted) = (new_poll(mo, budget: 5_000), new_poll(mo))
+    seen = Seen.of(suggestion(mo, poll_id, suggest(mo, poll_id, "Plants")))
+    pricing = mo.new_call(Server.ideas.set_price(poll_id, seen, 10_000_000))
+    for wrong in ["-1", "1.5", "10000001"] { expect status_with(pricing, wrong) == 400 }
+    expect status_with(pricing, "0") == 200
+
+    creating = mo.new_call(Server.polls.create(Terms { question: "Why?", budget: 10_000_000 }))
+    for wrong in ["0", "1.5", "10000001"] { expect status_with(creating, wrong) == 400 }
+    expect status_with(creating, "1") == 200
+
+    expect price_at(mo, unbudgeted, suggest(mo, unbudgeted, "Plants"), 200) fails e
+      and e.message == "This poll has no budget, so its ideas have no prices."
+  })
+}
+
+// Sends a number that the call's types may not hold, in place of its 10,000,000.
+fn status_with(call: Call, number: Str) -> Int {
+  Call { ..call, body: call.body.replace(":10000000", ":{number}") }.send().status()
+}
+
+test "a price isn't put on words that the manager hasn't seen" {
+  play(() => {
+    (mo, ann) = (manager(), joined("ann"))
+    poll_id = new_poll(mo, budget: 5_000)
+    seen = suggestion(mo, poll_id, suggest(ann, poll_id, "Plants"))
+    change = Edit.of(seen.wording, Wording { title: "Roof garden" })
+    _ = ann.send(Server.ideas.update(poll_id, seen.id, change))
+    expect mo.send(Server.ideas.set_price(poll_id, Seen.of(seen), 200)) fails e
+      and e.code == "changed_elsewhere"
+  })
+}
+
+test "removing a budget removes that poll's prices, and lowering it removes none" {
+  play(() => {
+    (mo, ann) = (manager(), joined("ann"))
+    (poll_id, other) = (new_poll(mo, budget: 5_000), new_poll(mo, budget: 5_000))
+    for id in [poll_id, other] {
+      for title in ["Plants", "Gym"] { price_at(mo, id, suggest(ann, id, title), 200) }
+    }
+
+    set_budget(mo, poll_id, 100)
+    expect suggestions(ann, poll_id).count(it => it.price == 200) == 2
+    set_budget(mo, poll_id, none)
+    set_budget(mo, poll_id, 5_000)
+    expect suggestions(ann, poll_id).count(it => it.price is none) == 2
+    expect suggestions(ann, other).count(it => it.price == 200) == 2
   })
 }
 

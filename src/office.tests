@@ -1,10 +1,10 @@
 // What the scenes share.
-import calls { ExportCall, Seen }
+import calls { Edit, ExportCall, Seen }
 import test_tabs { BrowserTab, css }
 import time
 import server/scenarios { TestClient, becomes_true, wait }
 import ../share/credits { Votes }
-import ../share/money { Budget }
+import ../share/money { Budget, Price }
 import ./ballots
 import ./ideas { Suggestion }
 import ./people { invited }
@@ -15,7 +15,12 @@ import ./voting { Proposal }
 // Mo is a manager, but not an admin.
 pub fn manager() -> TestClient { invited("mo", :manager).0 }
 
-pub fn new_poll(mo: TestClient, allowance: Int = 30, question: Str = "What next?", budget: Budget? = none) -> Text {
+pub fn new_poll(
+  mo: TestClient,
+  allowance: Int = 30,
+  question: Str = "What next?",
+  budget: Budget? = none,
+) -> Text {
   mo.send(Server.polls.create(Terms { question, allowance, budget }))
 }
 
@@ -29,6 +34,19 @@ pub fn suggest(person: TestClient, poll_id: Str, title: Str) -> Text {
 
 pub fn suggestions(person: TestClient, poll_id: Str) -> List<Suggestion> {
   person.send(Server.ideas.list(poll_id)).map(listed => listed.idea)
+}
+
+pub fn suggestion(person: TestClient, poll_id: Str, id: Str) -> Suggestion {
+  copy (suggestions(person, poll_id).first_where(it => it.id == id) else panic("it's listed"))
+}
+
+pub fn price_at(person: TestClient, poll_id: Str, id: Str, price: Price?) {
+  person.send(Server.ideas.set_price(poll_id, Seen.of(suggestion(person, poll_id, id)), price))
+}
+
+pub fn set_budget(person: TestClient, poll_id: Str, budget: Budget?) {
+  terms = outline(person, poll_id).terms
+  _ = person.send(Server.polls.update(poll_id, Edit.of(terms, Terms { ..terms, budget })))
 }
 
 // A scene starts just after 09:00 on this day.

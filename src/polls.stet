@@ -66,7 +66,14 @@ export mutation update(manager: Staff, edit db: State, id: Text, change: Edit<Te
   poll.terms = change.over(poll.terms)
   check_title_shows(poll.terms.question, "question")
   db.polls.put(id, poll)
+  if poll.terms.budget is none { remove_prices(edit db, id) }
   poll.terms
+}
+
+fn remove_prices(edit db: State, poll_id: Str) {
+  for key in db.ideas.keys_in(:under(poll_id)) {
+    _ = db.ideas.update(key, idea => { idea.price = none })
+  }
 }
 
 export mutation delete(manager: Staff, edit db: State, now: Now, seen: Seen<Outline>) {

@@ -3,7 +3,7 @@ import calls
 import unicode
 import ../share/blanks { looks_blank }
 import ../share/credits { Allowance, Votes }
-import ../share/money { Budget }
+import ../share/money { Budget, Price }
 
 pub type Title = Text
   where not it.is_blank() and it.char_count() <= 80, "Enter from 1 to 80 characters."
@@ -35,7 +35,12 @@ pub proof fn case_never_makes_a_title_new(one: Str, other: Str) {
 pub type Description = Text where it.char_count() <= 500, "Keep this to 500 characters."
 
 // What a manager chooses for a poll. It has one allowance, so that's the same for everyone.
-pub data Terms { question: Title, description: Description = "", allowance: Allowance = 100, budget: Budget? = none }
+pub data Terms {
+  question: Title,
+  description: Description = "",
+  allowance: Allowance = 100,
+  budget: Budget? = none,
+}
 
 // Only a closed poll has anywhere to keep totals.
 pub type Stage = collecting | voting(deadline: Moment) | closed(Outcome)
@@ -69,7 +74,7 @@ pub fn Tally.volume(self) -> Int {
 pub data Wording { title: Title, description: Description = "" }
 
 // `editor_id` is whoever last changed the wording, unless that was its author.
-pub data Idea { wording: Wording, author_id: Text, editor_id: Text? = none }
+pub data Idea { wording: Wording, author_id: Text, editor_id: Text? = none, price: Price? = none }
 
 // `revision` goes up with each save.
 pub data Ballot { votes: Votes, revision: Int, saved_at: Moment }

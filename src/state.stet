@@ -195,12 +195,39 @@ pub State is saved_state.Stored {
 
     names_editor = ideas.all_changes(before.ideas, (_, old_idea, new_idea) => {
       idea = new_idea else return true
-      if old_idea is some(was) and was.wording == idea.wording { return idea == was }
+      if old_idea is some(was) and was.wording == idea.wording {
+        return idea == Idea { ..was, price: idea.price }
+      }
+
       (idea.editor_id else idea.author_id) == tx.user_id and idea.editor_id != idea.author_id
     })
 
     kept_editor = tx.keeps_rule("an idea names whoever last changed its words", names_editor)
     proved require kept_editor
+
+    managers_price = ideas.all_changes(before.ideas, (_, old_idea, new_idea) => {
+      idea = new_idea else return true
+      if is_manager { return true }
+      if old_idea is some(was) and was.wording == idea.wording { return idea.price == was.price }
+      idea.price is none
+    })
+
+    kept_pricing = tx.keeps_rule("only a manager puts a price on an idea's words", managers_price)
+    proved require kept_pricing
+
+    has_budget = ideas.all_changes(before.ideas, (key, old_idea, new_idea) => {
+      price = new_idea?.price else return true
+      old_idea?.price == price or polls.get(key.0)?.terms.budget is not none
+    })
+
+    prices_go_too = polls.all_changes(before.polls, (id, old_poll, new_poll) => {
+      is_removed = old_poll?.terms.budget is not none and new_poll?.terms.budget is none
+      not is_removed or after.ideas_in(id).all(((_, idea)) => idea.price is none)
+    })
+
+    kept_budget =
+      tx.keeps_rule("only a poll with a budget has prices", has_budget and prices_go_too)
+    proved require kept_budget
 
     has_room = ideas.all_changes(before.ideas, (key, old_idea, _) => {
       old_idea is not none or ideas.count_under(key.0) <= max_ideas
@@ -209,9 +236,9 @@ pub State is saved_state.Stored {
     kept_room = tx.keeps_rule("a poll has at most 40 ideas", has_room)
     proved require kept_room
 
-    titles_differ = ideas.all_changes(before.ideas, (key, _, new_idea) => {
+    titles_differ = ideas.all_changes(before.ideas, (key, old_idea, new_idea) => {
       idea = new_idea else return true
-      after.namesake(key.0, key.1, idea.wording.title) is none
+      old_idea?.wording == idea.wording or after.namesake(key.0, key.1, idea.wording.title) is none
     })
 
     kept_titles = tx.keeps_rule("a poll's ideas have different titles", titles_differ)

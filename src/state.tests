@@ -1,6 +1,6 @@
 // These tests break each rule on purpose. The mutations never do, so nothing else would notice if
 // a rule were weakened or removed. Each names its rule, since another may refuse the same change.
-import ../share/money { Budget }
+import ../share/money { Budget, Price }
 import ./rows { Outcome, Stage, Tally, Terms, Wording }
 
 const start = Moment.epoch()
@@ -208,6 +208,37 @@ test "an idea names whoever last changed its words" {
         some("an idea names whoever last changed its words")
       }
   }
+}
+
+// The poll that's collecting ideas has a budget of 100, and these prices.
+fn priced_state(dogs: Price?, plants: Price?) -> State {
+  var sample = sample_state()
+  sample.polls.put("new", poll_at(:collecting, budget: 100))
+  sample.ideas.put(("new", "dogs"), priced("dogs", dogs))
+  sample.ideas.put(("new", "plants"), priced("plants", plants))
+  sample
+}
+
+fn priced(title: Str, price: Price?) -> Idea { Idea { ..idea_by("ann", title), price } }
+
+test "only a manager puts a price on an idea's words" {
+  rule = "only a manager puts a price on an idea's words"
+  before = priced_state(5, none)
+  key = ("new", "dogs")
+  repriced = priced("dogs", each(none, some(Price(6))))
+  expect refusal_in(before, "mo", db => db.ideas.put(key, repriced)) is none
+  expect refusal_in(before, "ann", db => db.ideas.put(key, repriced)) == rule
+  expect refusal_in(before, "ann", db => db.ideas.put(key, priced("Cats", none))) is none
+  expect refusal_in(before, "ann", db => db.ideas.put(key, priced("Cats", 5))) == rule
+  expect refusal_in(before, "ann", db => db.ideas.put(("new", "cats"), priced("Cats", 5))) == rule
+}
+
+test "only a poll with a budget has prices" {
+  rule = "only a poll with a budget has prices"
+  expect refusal("mo", db => db.ideas.put(("new", "dogs"), priced("dogs", 0))) == rule
+  unbudgeted = poll_at(:collecting)
+  expect refusal_in(priced_state(none, 0), "mo", db => db.polls.put("new", unbudgeted)) == rule
+  expect refusal_in(priced_state(none, none), "mo", db => db.polls.put("new", unbudgeted)) is none
 }
 
 test "a poll has at most 40 ideas, even if they're added all at once" {

@@ -23,8 +23,7 @@ export mutation open(
   id = seen.value.poll.id
   poll = access.poll_to_manage(db, manager, id)
   access.check_collecting(poll)
-  suggestions =
-    db.ideas_in(id).map(((idea_id, idea)) => Suggestion { id: idea_id, wording: idea.wording })
+  suggestions = db.ideas_in(id).map(((idea_id, idea)) => Suggestion(idea_id, idea))
   seen.check_unchanged(
     Proposal { poll: Outline(id, poll), ideas: suggestions },
     message: "The poll or its ideas have just changed. Look them over, and try again.",
