@@ -13,6 +13,7 @@
 
 .credit-square { fill: var(--tone) }
 .badge.mood { color: var(--tone); background: color-mix(in srgb, var(--tone) 10%, var(--card)) }
+.price-tag { width: fit-content; white-space: normal }
 
 .rank {
   flex: none;

@@ -283,6 +283,57 @@ test "an idea says who else last changed it, until voting opens" with test_tabs 
   })
 }
 
+test "everyone sees the price that a manager sets, until the idea's author rewords it"
+    with test_tabs {
+  play(() => {
+    (mo, ann) = (manager(), joined("ann"))
+    poll_id = new_poll(mo, budget: 5_000)
+    _ = suggest(ann, poll_id, "Plants")
+    (mos, anns) = (mo.open_tab("/polls/{poll_id}"), ann.open_tab("/polls/{poll_id}"))
+    expect shows(anns, "Budget 5,000") and shows(anns, "No price yet")
+    expect not anns.is_visible("Set price of Plants")
+    for (typed, tag) in [
+      ("5001", "Price 5,001, over the budget"),
+      ("", "No price yet"),
+      ("200", "Price 200"),
+    ] {
+      mos.click("Set price of Plants")
+      mos.type("Price", typed)
+      mos.click("Save")
+      expect byline(anns) == "Suggested by ann" and anns.texts(css(".price-tag")) == [tag]
+    }
+
+    anns.click("Edit Plants")
+    expect shows(anns, "a manager will have to price it again")
+    edit_by_form(anns, title: "Roof garden")
+    expect shows(mos, "No price yet")
+  })
+}
+
+test "a manager is stopped by a wrong price, and once if the idea is reworded meanwhile"
+    with test_tabs {
+  play(() => {
+    (mo, ann) = (manager(), joined("ann"))
+    poll_id = new_poll(mo, budget: 5_000)
+    id = suggest(ann, poll_id, "Plants")
+    tab = mo.open_tab("/polls/{poll_id}")
+    tab.click("Set price of Plants")
+    for wrong in ["-1", "1.5", "10000001"] {
+      tab.type("Price", wrong)
+      tab.click("Save")
+      expect tab.attribute("Price", "aria-invalid") == "true"
+    }
+
+    tab.type("Price", "200")
+    edit_by_form(ann.open_tab("/polls/{poll_id}"), title: "Roof garden")
+    expect shows(tab, "Price “Roof garden”")
+    tab.click("Save")
+    expect shows(tab, "changed") and suggestion(mo, poll_id, id).price is none
+    tab.click("Save")
+    expect suggestion(mo, poll_id, id).price == 200
+  })
+}
+
 test "an idea is added once, whatever the network does" with test_tabs {
   play(() => {
     mo = manager()

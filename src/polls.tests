@@ -81,6 +81,7 @@ test "a manager gives a poll a budget, which everyone sees, and then removes it"
     mo.click("Manage")
     mo.click("Edit poll")
     mo.type("Budget (optional)", "")
+    expect mo.is_visible("Removing the budget removes all prices.")
     mo.click("Save")
     expect scenarios.becomes_true(10s, () => not ann.screen().contains("Budget"))
   })

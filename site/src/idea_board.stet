@@ -3,11 +3,13 @@ import calls
 import editing { Draft }
 import icons { Icon }
 import widgets/dialog
+import ../../share/money { Budget }
 import ../../src/ideas { ListedIdea, Suggestion }
 import ../../src/rows { Wording }
 import ./layout { Field }
+import ./pricing { PriceDialog, PriceTag }
 
-pub view IdeaBoard(poll_id: Str, listed_ideas: [ListedIdea]) {
+pub view IdeaBoard(poll_id: Str, listed_ideas: [ListedIdea], budget: Budget?, may_manage: Bool) {
   <div class="with-sidebar">
     <aside><SuggestionForm poll_id={poll_id}/></aside>
     <div class="stack">
@@ -17,7 +19,7 @@ pub view IdeaBoard(poll_id: Str, listed_ideas: [ListedIdea]) {
       }
       <ul class="cards ideas" tabindex="-1">
         for listed in listed_ideas key listed.idea.id {
-          <IdeaCard poll_id={poll_id} listed={listed}/>
+          <IdeaCard poll_id={poll_id} listed={listed} budget={budget} may_manage={may_manage}/>
         }
       </ul>
     </div>
@@ -42,10 +44,11 @@ view SuggestionForm(poll_id: Str) {
   </form>
 }
 
-view IdeaCard(poll_id: Str, listed: ListedIdea) {
+view IdeaCard(poll_id: Str, listed: ListedIdea, budget: Budget?, may_manage: Bool) {
   live title = listed.idea.wording.title
   live decision = calls.deciding_on(listed.idea)
   var is_editing = false
+  var is_pricing = false
 
   action remove() {
     skip if running
@@ -64,6 +67,16 @@ view IdeaCard(poll_id: Str, listed: ListedIdea) {
           if listed.editor is some(editor) { ", edited by {editor}" }
         </small>
       }
+      if budget is some(limit) {
+        <div class="row">
+          <PriceTag price={listed.idea.price} budget={limit}/>
+          if may_manage {
+            <button class="small" aria-label="Set price of {@title}" on.click={@is_pricing = true}>
+              "Set price"
+            </button>
+          }
+        </div>
+      }
     </div>
     if listed.may_change {
       <button class="ghost icon" aria-label="Edit {@title}" on.click={@is_editing = true}>
@@ -74,7 +87,20 @@ view IdeaCard(poll_id: Str, listed: ListedIdea) {
       </button>
     }
     if @is_editing {
-      <IdeaEditor poll_id={poll_id} idea={listed.idea} on.close={@is_editing = false}/>
+      <IdeaEditor
+        poll_id={poll_id}
+        idea={listed.idea}
+        loses_price={listed.idea.price is not none and not may_manage}
+        on.close={@is_editing = false}
+      />
+    }
+    if @is_pricing and budget is some(limit) {
+      <PriceDialog
+        poll_id={poll_id}
+        idea={listed.idea}
+        budget={limit}
+        on.close={@is_pricing = false}
+      />
     }
   </li>
 }
@@ -84,7 +110,7 @@ pub view IdeaText(wording: Wording) {
   if not wording.description.is_blank() { <p class="description">{wording.description}</p> }
 }
 
-view IdeaEditor(poll_id: Str, idea: Suggestion, on.close) {
+view IdeaEditor(poll_id: Str, idea: Suggestion, loses_price: Bool, on.close) {
   var draft = Draft.of(idea.wording)
 
   <dialog.AlertDialog aria-label="Edit the idea" on.close={on.close()}>
@@ -98,6 +124,9 @@ view IdeaEditor(poll_id: Str, idea: Suggestion, on.close) {
     >
       <h2>"Edit the idea"</h2>
       <WordingFields wording={edit @draft}/>
+      if loses_price {
+        <p class="muted">"If you change its words, a manager will have to price it again."</p>
+      }
       <footer>
         <button type="button" on.click={on.close()}>"Cancel"</button>
         <button class="primary">"Save"</button>

@@ -113,6 +113,9 @@ view TermsEditor(poll: Outline, on.close) {
     >
       <h2>"Edit the poll"</h2>
       <TermsFields terms={edit @draft}/>
+      if poll.terms.budget is not none and @draft.budget.text().is_blank() {
+        <p class="alert warning">"Removing the budget removes all prices."</p>
+      }
       <footer>
         <button type="button" on.click={on.close()}>"Cancel"</button>
         <button class="primary">"Save"</button>

@@ -38,7 +38,12 @@ view PollScreen(id: Text) at "/polls/{id}" in Shell {
   </header>
   <PollFacts summary={@summary}/>
   match @poll.status {
-    :collecting => <IdeaBoard poll_id={id} listed_ideas={@listed_ideas}/>
+    :collecting => <IdeaBoard
+      poll_id={id}
+      listed_ideas={@listed_ideas}
+      budget={@terms.budget}
+      may_manage={@summary.may_manage}
+    />
     :voting(_) => {
       <BallotPaper
         poll_id={id}
