@@ -252,6 +252,16 @@ pub State is saved_state.Stored {
     kept_choice = tx.keeps_rule("voting needs two ideas", has_a_choice)
     proved require kept_choice
 
+    all_are_priced = polls.all_changes(before.polls, (id, old_poll, new_poll) => {
+      budget = new_poll?.terms.budget else return true
+      is_opening = new_poll?.stage is some(:voting(_)) and old_poll?.stage is not some(:voting(_))
+      not is_opening
+        or after.ideas_in(id).all(((_, idea)) => idea.price is some(price) and price <= budget)
+    })
+
+    kept_priced = tx.keeps_rule("voting needs every price to be within the budget", all_are_priced)
+    proved require kept_priced
+
     only_voters = ballots.all_changes(before.ballots, (key, _, new_ballot) => {
       ballot = new_ballot else return not polls.has(key.0)
       is_open = before.polls.get(key.0)?.stage is some(:voting(deadline)) and tx.now < deadline

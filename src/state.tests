@@ -329,6 +329,14 @@ test "voting needs two ideas" {
     == "voting needs two ideas"
 }
 
+test "voting needs every price to be within the budget" {
+  opened = poll_at(:voting(deadline), budget: 100)
+  expect refusal_in(priced_state(100, 0), "mo", db => db.polls.put("new", opened)) is none
+  unready = priced_state(100, each(none, some(Price(101))))
+  expect refusal_in(unready, "mo", db => db.polls.put("new", opened))
+    == "voting needs every price to be within the budget"
+}
+
 test "only I can save my ballot, while voting is open" {
   rule = "only I can save my ballot, while voting is open"
   anns = ballot_of("ann", [("dogs", 2)])

@@ -2,6 +2,7 @@
 import calls { Edit, Seen }
 import server/backend { Now, Staff, Tx }
 import server/jobs
+import ../share/money { Budget }
 import ./access
 import ./counting
 import ./ideas { Suggestion }
@@ -9,8 +10,8 @@ import ./polls { Outline }
 import ./rows { Poll }
 import ./state { database, State }
 
-// What a manager is about to put to the vote. If someone has added or edited an idea since they
-// looked, voting isn't opened.
+// What a manager is about to put to the vote. If someone has changed its terms, or added, edited or
+// priced an idea since they looked, voting isn't opened.
 pub data Proposal { poll: Outline, ideas: List<Suggestion> }
 
 export mutation open(
@@ -30,8 +31,19 @@ export mutation open(
   )
 
   if suggestions.size < 2 { fail calls.invalid("A poll needs at least two ideas.") }
+  if poll.terms.budget is some(budget) { check_prices(suggestions, budget) }
   check_deadline(deadline, now)
   db.polls.put(id, Poll { ..poll, stage: :voting(deadline) })
+}
+
+fn check_prices(suggestions: [Suggestion], budget: Budget) {
+  // The rules would hold if this always refused.
+  claim succeeds == every idea in suggestions { idea.price is some(price) and price <= budget }
+
+  unready = suggestions.filter(idea => not (idea.price is some(price) and price <= budget))
+  if unready.is_empty() { return }
+  titles = unready.map(idea => "“{idea.wording.title}”").join(", ")
+  fail calls.invalid("Every idea needs a price within the budget. These don't have one: {titles}.")
 }
 
 export mutation move_deadline(

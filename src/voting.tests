@@ -4,8 +4,8 @@ import server/scenarios { TestClient, kill, move_clock, start, wait }
 import ./account { joined, sign_in_by_form, signed_in }
 import ./main { play }
 import ./office {
-  OpenPoll, manager, new_poll, open_poll, outline, proposal, shows, suggest, suggestions, today_at,
-  wait_for_deadline,
+  OpenPoll, manager, new_poll, open_poll, outline, price_at, proposal, set_budget, shows, suggest,
+  suggestion, suggestions, today_at, wait_for_deadline,
 }
 import ./results
 import ./rows { Terms, Wording }
@@ -178,6 +178,72 @@ test "a manager is stopped once if an idea arrives as they're opening voting" wi
     expect shows(tab, "changed") and outline(mo, id).status is :collecting
     tab.click("Open it")
     expect outline(mo, id).status is :voting(_)
+  })
+}
+
+// ## With a budget
+
+test "voting opens once every price is within the budget, and the manager has seen them" {
+  play(() => {
+    (mo, admin) = (manager(), signed_in("admin"))
+    id = new_poll(mo, budget: 5_000)
+    (room, gym, plants) =
+      (suggest(mo, id, "Quiet room"), suggest(mo, id, "Gym"), suggest(mo, id, "Plants"))
+    price_at(mo, id, room, 5_000)
+    price_at(mo, id, gym, 5_001)
+    expect mo.send(Server.voting.open(proposal(mo, id), today_at(12))) fails e
+      and e.message
+        == "Every idea needs a price within the budget. These don't have one: “Gym”, “Plants”."
+
+    mo.send(Server.ideas.remove(id, Seen.of(suggestion(mo, id, gym))))
+    price_at(mo, id, plants, 0)
+    seen = proposal(mo, id)
+    if each(true, false) { price_at(admin, id, plants, 200) } else { set_budget(admin, id, 6_000) }
+    expect mo.send(Server.voting.open(seen, today_at(12))) fails e and e.code == "changed_elsewhere"
+    mo.send(Server.voting.open(proposal(mo, id), today_at(12)))
+
+    for person in [mo, admin] {
+      expect price_at(person, id, plants, 1) fails e and e.message.starts_with("Voting has opened")
+      for budget in [none, some(Budget(7_000))] {
+        expect set_budget(person, id, budget) fails e and e.message.starts_with("Voting has opened")
+      }
+    }
+  })
+}
+
+test "a refusal to open names all 40 ideas, however long their titles" with test_tabs {
+  play(() => {
+    mo = manager()
+    id = new_poll(mo, budget: 5_000)
+    titles = List.filled_by(40, i => "{i.zero_pad(2)}{"🪴".repeat(78)}")
+    for title in titles { _ = suggest(mo, id, title) }
+    tab = mo.open_tab("/polls/{id}")
+    tab.click("Open voting")
+    tab.click("Open it")
+    expect titles.all(title => tab.has_text(css("dialog"), title))
+  })
+}
+
+test "the ballot shows the budget and the prices, which don't change what votes cost"
+    with test_tabs {
+  play(() => {
+    mo = manager()
+    id = new_poll(mo, allowance: 100, budget: 5_000)
+    price_at(mo, id, suggest(mo, id, "Quiet room"), 5_000)
+    price_at(mo, id, suggest(mo, id, "Plants"), 200)
+    mos = mo.open_tab("/polls/{id}")
+    mos.click("Open voting")
+    expect shows(mos, "The budget of 5,000 and the prices will be fixed too.")
+    mos.click("Open it")
+
+    tab = joined("ann").open_tab("/polls/{id}")
+    expect tab.is_visible("Budget 5,000")
+    expect tab.texts(css(".price-tag")) == ["Price 5,000", "Price 200"]
+    for title in ["Quiet room", "Plants"] {
+      for _ in 0..3 { tab.click("Vote for {title}") }
+    }
+
+    expect tab.texts(css(".price small")) == ["9 credits", "9 credits"]
   })
 }
 

@@ -4,6 +4,7 @@ import icons { Icon }
 import locale
 import router
 import ../../share/credits { Allowance, Votes }
+import ../../share/money { Budget }
 import ../../share/turnout
 import ../../src/ballots { MyBallot }
 import ../../src/ideas { Suggestion }
@@ -17,6 +18,7 @@ pub data Unsaved { votes: Votes, began_from: Int }
 pub view BallotPaper(
   poll_id: Str,
   allowance: Allowance,
+  budget: Budget?,
   choices: [Suggestion],
   ballot_count: Int,
   saved: MyBallot,
@@ -50,6 +52,11 @@ pub view BallotPaper(
       "Fewer than three ballots are in. If few people vote, the results could show how someone voted."
     </p>
   }
+  if budget is some(limit) {
+    <p class="muted">
+      "Prices are money, from the budget of {limit.with_commas()}. Votes cost credits, whatever an idea's price."
+    </p>
+  }
   <div class="with-sidebar">
     <fieldset aria-label="Your votes" disabled={@is_saving}>
       <ul class="cards">
@@ -58,6 +65,7 @@ pub view BallotPaper(
             idea={idea}
             votes={@votes}
             allowance={allowance}
+            budget={budget}
             on.step={step(idea.id, value)}
           />
         }

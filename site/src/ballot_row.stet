@@ -1,17 +1,28 @@
 // One idea on a ballot, with the buttons that vote on it.
 import icons { Icon }
 import ../../share/credits { Allowance, Votes }
+import ../../share/money { Budget }
 import ../../src/ideas { Suggestion }
 import ./credit_square { CreditSquare }
 import ./idea_board { IdeaText }
+import ./pricing { PriceTag }
 import ./spending { Direction, Offer }
 import ./vote_text { describe_votes }
 
-pub view BallotRow(idea: Suggestion, votes: Votes, allowance: Allowance, on.step: Direction) {
+pub view BallotRow(
+  idea: Suggestion,
+  votes: Votes,
+  allowance: Allowance,
+  budget: Budget?,
+  on.step: Direction,
+) {
   live count = votes.get(idea.id) else 0
 
   <li class="card ballot-row" class.for={@count > 0} class.against={@count < 0}>
-    <div class="text"><IdeaText wording={idea.wording}/></div>
+    <div class="text">
+      <IdeaText wording={idea.wording}/>
+      if budget is some(limit) { <PriceTag price={idea.price} budget={limit}/> }
+    </div>
     <div class="stepper">
       <Step
         label="Vote against {idea.wording.title}"

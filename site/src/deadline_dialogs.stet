@@ -21,6 +21,9 @@ pub view OpenVotingDialog(proposal: Proposal, on.open: Moment, on.close) {
         "Everyone gets {@credits} to spend on {proposal.ideas.size.with_noun("idea", "ideas")}. "
         "After this, nobody can change the ideas or the allowance."
       </p>
+      if proposal.poll.terms.budget is some(budget) {
+        <p>"The budget of {budget.with_commas()} and the prices will be fixed too."</p>
+      }
       <Field
         label="Voting closes"
         name="deadline"

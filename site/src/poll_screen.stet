@@ -48,6 +48,7 @@ view PollScreen(id: Text) at "/polls/{id}" in Shell {
       <BallotPaper
         poll_id={id}
         allowance={@terms.allowance}
+        budget={@terms.budget}
         choices={@suggestions}
         ballot_count={@summary.ballot_count}
         saved={@ballot}
