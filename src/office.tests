@@ -5,6 +5,7 @@ import time
 import server/scenarios { TestClient, becomes_true, wait }
 import ../share/credits { Votes }
 import ../share/money { Budget, Price }
+import ./account { joined }
 import ./ballots
 import ./ideas { Suggestion }
 import ./people { invited }
@@ -90,6 +91,28 @@ pub fn OpenPoll.saved_votes(self, person: TestClient) -> List<Int> {
 
 pub fn OpenPoll.close(self, mo: TestClient) {
   mo.send(Server.voting.close_early(Seen.of(outline(mo, @id))))
+}
+
+const priced_ideas: List<(Text, Price)> = [
+  ("Quiet room", 3_000),
+  ("Standing desks", 2_500),
+  ("Coffee machine", 1_500),
+  ("Bike rack", 800),
+  ("Dog day", 0),
+  ("Plants", 200),
+  ("Hot desks", 0),
+]
+
+// An open poll with a budget of 5,000. Its three ballots pick Quiet room, Bike rack and Dog day.
+pub fn budgeted_poll(mo: TestClient, ann: TestClient) -> OpenPoll {
+  id = new_poll(mo, allowance: 100, budget: 5_000)
+  poll = OpenPoll { id, idea_ids: priced_ideas.map(((title, _)) => suggest(ann, id, title)) }
+  for i, (_, price) in priced_ideas { price_at(mo, id, poll.idea_ids[i], price) }
+  mo.send(Server.voting.open(proposal(mo, id), today_at(12)))
+  ann.send(poll.ballot([5, 3, 2, 2, 4, 0, -2]))
+  joined("bo").send(poll.ballot([4, 3, 2, 2, -3, 1, -2]))
+  joined("cy").send(poll.ballot([3, 3, 2, 2, 1, -1, -1]))
+  poll
 }
 
 // This ends every open poll, even one that has too few ballots to close early.

@@ -1,15 +1,28 @@
 // What everyone sees once a poll has closed.
 import server/backend { User }
+import ../share/money { Budget, Price }
 import ../share/moods { Mood }
+import ../share/plan { Pick }
 import ./access
+import ./picks
 import ./ranking { Placing }
 import ./rows { Tally, Wording }
 import ./state { State }
 
-pub data Standing { key id: Text, wording: Wording, rank: Int, net: Int, mood: Mood, tally: Tally }
+// It has a price and a pick if its poll has a budget.
+pub data Standing {
+  key id: Text,
+  wording: Wording,
+  rank: Int,
+  net: Int,
+  mood: Mood,
+  tally: Tally,
+  price: Price?,
+  pick: Pick?,
+}
 
 // The best idea is first. One with fewer votes than `quiet_below` is in the chart's gray area.
-pub data Results { standings: List<Standing>, quiet_below: Int }
+pub data Results { standings: List<Standing>, quiet_below: Int, budget: Budget?, picked_total: Int }
 
 // Gives none until the close.
 export query of_poll(user: User, db: State, poll_id: Text) -> Results? {
@@ -42,9 +55,21 @@ export query of_poll(user: User, db: State, poll_id: Text) -> Results? {
     }
   }
 
+  // Each idea has its own price and pick, and the picks' total is within the budget.
+  claim if succeeds and result is some(sent) {
+    sent.budget == db.polls.row(poll_id)?.terms.budget
+      and sent.picked_total == picks.total(picks.of_poll(db, poll_id))
+      and sent.picked_total <= (sent.budget else 0)
+      and every standing in sent.standings {
+        standing.price == db.ideas.row((poll_id, standing.id))?.price
+          and standing.pick == picks.pick_for(picks.of_poll(db, poll_id), standing.id)
+      }
+  }
+
   tallies = try access.tallies(db, user, poll_id)
   terms = access.poll(db, user, poll_id).terms
   quiet_below = ranking.quiet_limit(tallies)
+  choices = picks.of_poll(db, poll_id)
   standings = ranking.rank(tallies).map(placing => {
     tally = placing.tally
     idea = db.ideas.get((poll_id, tally.idea_id)) else panic("a closed poll keeps its ideas")
@@ -55,8 +80,10 @@ export query of_poll(user: User, db: State, poll_id: Text) -> Results? {
       net: tally.net(),
       mood: ranking.mood(tally, quiet_below, terms.allowance),
       tally,
+      price: idea.price,
+      pick: picks.pick_for(choices, tally.idea_id),
     }
   })
 
-  Results { standings, quiet_below }
+  Results { standings, quiet_below, budget: terms.budget, picked_total: picks.total(choices) }
 }

@@ -5,8 +5,9 @@ import unicode
 import server/scenarios { TestClient, anonymous, kill, start, wait }
 import ./account { joined, signed_in }
 import ./main { play }
-import ./office { OpenPoll, manager, open_poll, shows, wait_for_deadline }
+import ./office { OpenPoll, budgeted_poll, manager, open_poll, shows, wait_for_deadline }
 import ./people { invited }
+import ./ideas
 
 with scenarios
 
@@ -119,6 +120,32 @@ test "at the close, a ballot on the screen gives way to the ranking" with test_t
     tab.click("Download CSV")
     lines = tab.downloads()[0].text().replace("\"", "").lines().map(line => Text(line))
     expect lines.size == 6 and lines[5] == "5,Hot desks,-9,1,10,1,2,Unwanted"
+  })
+}
+
+test "nobody is sent a pick before the close, and then the ranking has each price and pick"
+    with test_tabs {
+  play(() => {
+    (mo, ann) = (manager(), joined("ann"))
+    poll = budgeted_poll(mo, ann)
+    for person in [mo, signed_in("admin")] {
+      expect person.send(Server.results.of_poll(poll.id)) is none
+      expect not person.post_call(Server.ideas.list(poll.id)).contains("pick")
+    }
+
+    poll.close(mo)
+    tab = ann.open_tab("/polls/{poll.id}")
+    columns = [".placing", ".net", ".money", ".pick"].map(cell => tab.texts(css(".ranking {cell}")))
+    expect List.filled_by(7, row => columns.map(cells => cells[row]).join("|")) == [
+      "1 Quiet room|+12|3,000|Picked",
+      "2 Standing desks|+9|2,500|Doesn't fit",
+      "3 Coffee machine|+6|1,500|Doesn't fit",
+      "3 Bike rack|+6|800|Picked",
+      "5 Dog day|+2|0|Picked",
+      "6 Plants|0|200|Not backed",
+      "7 Hot desks|−5|0|Not backed",
+    ]
+    expect tab.texts(css(".stats div")) == ["Budget 5,000", "The vote's picks 3,800"]
   })
 }
 

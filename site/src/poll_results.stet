@@ -18,6 +18,12 @@ pub view PollResults(outcome: Results, my_votes: Votes) {
     <Icon name={icons.trophy}/>
     <h2>{verdict(outcome.standings)}</h2>
   </div>
+  if outcome.budget is some(budget) {
+    <dl class="stats">
+      <div><dt>"Budget"</dt><dd>{budget.with_commas()}</dd></div>
+      <div><dt>"The vote's picks"</dt><dd>{outcome.picked_total.with_commas()}</dd></div>
+    </dl>
+  }
   <section>
     <hgroup>
       <h2>"A shrug or a fight?"</h2>
@@ -40,6 +46,11 @@ pub view PollResults(outcome: Results, my_votes: Votes) {
         <Icon name={icons.download}/>"Download CSV"
       </button>
     </header>
+    if outcome.budget is not none {
+      <p class="muted">
+        "From the top, an idea is picked if its net is above zero and its price fits what's left of the budget. In a tie, the cheaper goes first."
+      </p>
+    }
     <RankingTable
       standings={outcome.standings}
       my_votes={if @shows_mine { copy my_votes } else { none }}

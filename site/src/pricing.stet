@@ -3,6 +3,7 @@ import calls
 import icons { Icon }
 import widgets/dialog
 import ../../share/money { Budget, Price }
+import ../../share/plan { Pick }
 import ../../src/ideas { Suggestion }
 import ./layout { Field }
 
@@ -13,6 +14,12 @@ pub view PriceTag(price: Price?, budget: Budget) {
     <Icon name={icons.tag}/>
     if price is some(amount) { "Price {amount.with_commas()}" } else { "No price yet" }
     if @is_over { ", over the budget" }
+  </span>
+}
+
+pub view PickBadge(pick: Pick) {
+  <span class="badge pick" class.success={pick is :picked} class.warning={pick is :does_not_fit}>
+    {pick.label}
   </span>
 }
 

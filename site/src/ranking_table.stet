@@ -2,8 +2,11 @@
 import fields
 import extra/data_table { Query }
 import ../../share/credits { Votes }
+import ../../share/money { Price }
 import ../../share/moods { Mood }
+import ../../share/plan { Pick }
 import ../../src/results { Standing }
+import ./pricing { PickBadge }
 import ./vote_text { describe_votes, signed }
 
 data Side { votes: Int, people: Int }
@@ -18,13 +21,15 @@ data Row {
   against: Side,
   support: Side,
   mood: Mood,
+  price: Price?,
+  pick: Pick?,
   mine: Int,
 }
 
 Row is fields.Fields
 
 fn Row.new(standing: Standing, my_votes: Votes?) -> Row {
-  Standing { id, wording, rank, net, mood, tally } = standing
+  Standing { id, wording, rank, net, mood, tally, price, pick } = standing
   Row {
     id,
     rank,
@@ -34,6 +39,8 @@ fn Row.new(standing: Standing, my_votes: Votes?) -> Row {
     against: Side { votes: tally.votes_against, people: tally.people_against },
     support: Side { votes: tally.votes_for, people: tally.people_for },
     mood,
+    price,
+    pick,
     mine: my_votes?.get(id) else 0,
   }
 }
@@ -43,11 +50,14 @@ pub view RankingTable(standings: [Standing], my_votes: Votes?) {
   var query = Query { page_size: max(1, standings.size) }
   live ranked = standings.map(standing => Row(standing, my_votes))
   live longest = @ranked.map(row => max(row.against.votes, row.support.votes)).max() else 0
+  live has_prices = standings.any(standing => standing.price is not none)
   live columns = [
     data_table.column("title", "Idea", cell_class: "wrap"),
     data_table.column("net", "Net votes", cell_class: "card-top"),
     data_table.column("sides", "Against and for", has_data: false),
     data_table.column("mood", "Feeling"),
+    data_table.column("price", "Price", hidden: not @has_prices),
+    data_table.column("pick", "Pick", hidden: not @has_prices),
     data_table.column("mine", "Your votes", hidden: my_votes is none),
   ]
 
@@ -72,6 +82,8 @@ pub view RankingTable(standings: [Standing], my_votes: Votes?) {
           </div>
         }
         "mood" => <span class="badge mood {row.mood.name}">{row.mood.label}</span>
+        "price" => <span class="money">{row.price?.with_commas() else ""}</span>
+        "pick" => if row.pick is some(pick) { <PickBadge pick={pick}/> }
         else => <span class="mine" class.muted={row.mine == 0}>{describe_votes(row.mine)}</span>
       }
     }
