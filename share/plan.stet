@@ -6,3 +6,11 @@ pub table Pick | label: Str {
   does_not_fit | "Doesn't fit"
   not_backed   | "Not backed"
 }
+
+// What a manager makes of it.
+pub table Progress | label: Str {
+  undecided        | "Undecided"
+  going_ahead      | "Going ahead"
+  done             | "Done"
+  declined         | "Declined"
+}

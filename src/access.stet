@@ -6,7 +6,7 @@ import server/private_rows { Private }
 import ../share/money { Price }
 import ../share/turnout
 import ./roles { Role }
-import ./rows { Ballot, Idea, Poll, Tally }
+import ./rows { Ballot, Decision, Idea, Poll, Tally }
 import ./state { State }
 
 pub fn is_manager(user: User) -> Bool { user.role >= Role.manager.rank() }
@@ -126,4 +126,20 @@ pub fn check_may_end_sooner(db: State, poll_id: Str) {
 pub fn tallies(db: State, user: User, poll_id: Str) -> List<Tally>? {
   :closed(outcome) = poll(db, user, poll_id).stage else return none
   outcome.tallies
+}
+
+// ## Decisions
+// Everyone may see them all. Only a manager may make one, and only after the close.
+
+// Gives the oldest first.
+pub fn decisions(db: State, _user: User, poll_id: Str, idea_id: Str) -> List<Decision> {
+  db.decisions.all().under((poll_id, idea_id)).values()
+}
+
+pub fn check_may_decide(db: State, manager: Staff, poll_id: Str, idea_id: Str) {
+  if poll_to_manage(db, manager, poll_id).stage is not :closed(_) {
+    fail calls.invalid("Decisions have to wait until the poll has closed.")
+  }
+
+  _ = find_idea(db, poll_id, idea_id)
 }

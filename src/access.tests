@@ -6,7 +6,7 @@ import ./account { joined, signed_in }
 import ./main { play }
 import ./office { OpenPoll, manager, new_poll, open_poll, price_at, suggest, suggestions, today_at }
 import ./people { invited }
-import ./rows { Wording }
+import ./rows { Ruling, Wording }
 import ./ideas
 import ./voting
 
@@ -18,7 +18,7 @@ test "each route keeps users apart" with scenarios {
     :shared("/_calls/account/join"),
     :shared("/_calls/reset/*"),
     :shared("/_calls/polls/list /_calls/polls/one /_calls/results/of_poll"),
-    :shared("/_calls/ideas/list /_calls/ideas/add"),
+    :shared("/_calls/ideas/list /_calls/ideas/add /_calls/decisions/of_poll"),
     :shared("/_calls/people/roster"),
     :shared_input("/_calls/ballots/save", "poll_id"),
     :shared_input("/_calls/ballots/save", "votes"),
@@ -41,6 +41,7 @@ test "only managers can tell what someone's email address is" with scenarios {
     bo.send(poll.ballot([1]))
     expect keep_deadline(bo, poll) fails _
     expect poll.close(bo) fails _
+    expect price_at(bo, poll.id, poll.idea_ids[0], 200) fails _
   })
 }
 
@@ -60,6 +61,7 @@ test "before the close, nobody can tell what another's ballot says, not even an 
       )
       for outsider in [admin, mo, bo] { outsider.send(poll.ballot([1, 1, 1])) }
       for outsider in [admin, mo] { keep_deadline(outsider, poll) }
+      for outsider in [admin, mo] { price_something(outsider) }
     },
     except: ["POST /_calls/voting/close_early"],
   )
@@ -81,6 +83,7 @@ test "nobody can tell who has voted, before the close or after it, not even an a
     )
     for outsider in [admin, mo, bo] { outsider.send(ongoing.ballot([1, 1, 1])) }
     for outsider in [admin, mo] { keep_deadline(outsider, ongoing) }
+    for outsider in [admin, mo] { price_something(outsider) }
     for outsider in [admin, mo] { outsider.send(ended.ballot([])) }
     ended.close(mo)
   })
@@ -107,6 +110,7 @@ test "once voting opens, nobody can find out who suggested or edited an idea, no
     ongoing = OpenPoll { id: poll_ids[0], idea_ids: [] }
     for outsider in [admin, bo] { outsider.send(ongoing.ballot([])) }
     keep_deadline(admin, ongoing)
+    price_something(admin)
     OpenPoll { ..ongoing, id: poll_ids[1] }.close(admin)
   })
 }
@@ -125,6 +129,17 @@ fn put_to_the_vote(
   }
 
   author.post_call(Server.ideas.list(poll_ids[0]))
+}
+
+fn price_something(person: TestClient) {
+  id = new_poll(person, budget: 5_000)
+  price_at(person, id, suggest(person, id, "Gym"), 200)
+}
+
+fn decide_something(person: TestClient) {
+  poll = open_poll(person)
+  poll.close(person)
+  poll.decide(person, 0, Ruling { progress: :done })
 }
 
 fn keep_deadline(person: TestClient, poll: OpenPoll) {
@@ -148,12 +163,13 @@ fn set_up_users(name: Str) -> Customer {
   budgeted = new_poll(admin, budget: 5_000)
   price_at(admin, budgeted, suggest(user, budgeted, "A wish of {name}"), 200)
   user.send(open_poll(admin).ballot([3, -2, 1]))
+  decide_something(admin)
   Customer {
     people: [user],
     staff: [copy admin, copy clerk],  // They may see every user's data.
     staff_only: [
       "/_calls/voting/*",
-      "/_calls/ideas/set_price",
+      "/_calls/ideas/set_price /_calls/decisions/record",
       "/_calls/people/* except /_calls/people/roster",
       "/_calls/polls/* except /_calls/polls/list /_calls/polls/one",
     ],

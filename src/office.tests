@@ -7,10 +7,11 @@ import ../share/credits { Votes }
 import ../share/money { Budget, Price }
 import ./account { joined }
 import ./ballots
+import ./decisions
 import ./ideas { Suggestion }
 import ./people { invited }
 import ./polls { Outline }
-import ./rows { Terms, Wording }
+import ./rows { Ruling, Terms, Wording }
 import ./voting { Proposal }
 
 // Mo is a manager, but not an admin.
@@ -91,6 +92,16 @@ pub fn OpenPoll.saved_votes(self, person: TestClient) -> List<Int> {
 
 pub fn OpenPoll.close(self, mo: TestClient) {
   mo.send(Server.voting.close_early(Seen.of(outline(mo, @id))))
+}
+
+// `idea` is its position in the poll. This goes by the decisions that the person can see now.
+pub fn OpenPoll.decision(self, person: TestClient, idea: Int, ruling: Ruling) -> ExportCall<()> {
+  count = person.send(Server.decisions.of_poll(@id)).histories[idea].decisions.size
+  Server.decisions.record(@id, @idea_ids[idea], Seen.of(Int(count)), ruling)
+}
+
+pub fn OpenPoll.decide(self, person: TestClient, idea: Int, ruling: Ruling) {
+  person.send(@decision(person, idea, ruling))
 }
 
 const priced_ideas: List<(Text, Price)> = [

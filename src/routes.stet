@@ -4,6 +4,7 @@ import server/http
 import ./account
 import ./account_mail
 import ./ballots
+import ./decisions
 import ./ideas
 import ./people
 import ./polls
@@ -23,6 +24,7 @@ pub fn config() -> http.Config {
 pub fn add(edit router: backend.Router) {
   account.add_routes(edit router)
   ballots.add_routes(edit router)
+  decisions.add_routes(edit router)
   ideas.add_routes(edit router)
   people.add_routes(edit router)
   polls.add_routes(edit router)

@@ -4,6 +4,7 @@ import unicode
 import ../share/blanks { looks_blank }
 import ../share/credits { Allowance, Votes }
 import ../share/money { Budget, Price }
+import ../share/plan { Progress }
 
 pub type Title = Text
   where not it.is_blank() and it.char_count() <= 80, "Enter from 1 to 80 characters."
@@ -78,3 +79,8 @@ pub data Idea { wording: Wording, author_id: Text, editor_id: Text? = none, pric
 
 // `revision` goes up with each save.
 pub data Ballot { votes: Votes, revision: Int, saved_at: Moment }
+
+// What a manager says of an idea after the close. Until one does, it has the defaults.
+pub data Ruling { progress: Progress = :undecided, note: Description = "" }
+
+pub data Decision { ruling: Ruling, manager_id: Text, made_at: Moment }

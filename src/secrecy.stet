@@ -3,6 +3,7 @@
 import server/backend { User }
 import server/private_rows { Private }
 import ./ballots { MyBallot }
+import ./decisions { Plan }
 import ./ideas { ListedIdea }
 import ./polls { Summary }
 import ./results { Results }
@@ -52,7 +53,7 @@ pub fn keeps_voters_secret(
   proof_only(identical(before, after))
 }
 
-pub type Question = list | poll | ideas | ballot | results
+pub type Question = list | poll | ideas | ballot | results | decisions
 
 type Answer =
   | list(List<Summary>)
@@ -60,6 +61,7 @@ type Answer =
   | ideas(List<ListedIdea>)
   | ballot(MyBallot)
   | results(Results?)
+  | decisions(Plan)
 
 fn ask(db: State, user: User, question: Question, id: Text) -> Answer {
   match question {
@@ -68,6 +70,7 @@ fn ask(db: State, user: User, question: Question, id: Text) -> Answer {
     :ideas => :ideas(ideas.list(user, db, id))
     :ballot => :ballot(ballots.mine(user, db, id))
     :results => :results(results.of_poll(user, db, id))
+    :decisions => :decisions(decisions.of_poll(user, db, id))
   }
 }
 

@@ -8,7 +8,7 @@ import ../share/blanks { looks_blank }
 import ../share/credits
 import ./recount
 import ./roles { Role }
-import ./rows { Ballot, Idea, Poll, title_key }
+import ./rows { Ballot, Decision, Idea, Poll, Ruling, title_key }
 
 // A form shows the message that follows each `where`.
 pub type UserName = Text
@@ -37,6 +37,9 @@ pub type State {
 
   // By poll id and user id, so nobody has two in one poll.
   pub ballots: store.Table<(Text, Text), Private<Ballot>> = store.Table(),
+
+  // By poll id, idea id and a number, which counts that idea's decisions from 1.
+  pub decisions: store.Table<(Text, Text, Int), Decision> = store.Table(),
 }
 
 pub State is store.Tables
@@ -66,6 +69,15 @@ pub spec fn State.has_title(self, poll_id: Str, id: Str, title: Str) -> Bool {
   @ideas.row((poll_id, id)) is some(idea) and title_key(idea.wording.title) == title_key(title)
 }
 
+pub fn State.decision_count(self, poll_id: Str, idea_id: Str) -> Int {
+  @decisions.count_under((poll_id, idea_id))
+}
+
+// Gives what an idea's latest decision says, which is the only one that counts.
+pub fn State.ruling_on(self, poll_id: Str, idea_id: Str) -> Ruling {
+  @decisions.get((poll_id, idea_id, @decision_count(poll_id, idea_id)))?.ruling else Ruling {}
+}
+
 pub const database = saved_state.Database<State>.new()
 
 // Users sign in with an email address that they've shown is theirs. Their session is in a cookie.
@@ -88,7 +100,7 @@ pub State is saved_state.Stored {
   // nothing is saved.
   fn rules(before: State, after: State, edit tx: saved_state.Tx) {
     // A new table won't compile until it's listed here. Give it a rule, or write `name: _`.
-    State { names, polls, ideas, ballots } = after
+    State { names, polls, ideas, ballots, decisions } = after
 
     only_own_name = names.all_changes(before.names, (member_id, _, _) => member_id == tx.user_id)
     kept_names = tx.keeps_rule(
@@ -270,6 +282,36 @@ pub State is saved_state.Stored {
 
     kept_only_voters = tx.keeps_rule("only I can save my ballot, while voting is open", only_voters)
     proved require kept_only_voters
+
+    record_stays = decisions.all_old_rows(before.decisions, _ => false)
+    kept_record = tx.keeps_rule("a decision is never altered or removed", record_stays)
+    proved require kept_record
+
+    managers_decide = decisions.all_changes(before.decisions, (key, _, _) => {
+      is_closed = before.polls.get(key.0)?.stage is some(:closed(_))
+      is_manager and is_closed and ideas.has((key.0, key.1))
+    })
+
+    kept_deciders =
+      tx.keeps_rule("only a manager decides, on a closed poll's idea", managers_decide)
+    proved require kept_deciders
+
+    is_signed = decisions.all_changes(before.decisions, (_, _, new_decision) => {
+      decision = new_decision else return true
+      decision.manager_id == tx.user_id and decision.made_at == tx.now
+    })
+
+    kept_signed = tx.keeps_rule("a decision says who made it, and when", is_signed)
+    proved require kept_signed
+
+    is_next = decisions.all_changes(before.decisions, (key, _, new_decision) => {
+      decision = new_decision else return true
+      key.2 == before.decision_count(key.0, key.1) + 1
+        and decision.ruling != before.ruling_on(key.0, key.1)
+    })
+
+    kept_next = tx.keeps_rule("a decision follows its idea's last, and differs from it", is_next)
+    proved require kept_next
   }
 
   // These run after every change too, and a new release tests them on the rows that it starts with.

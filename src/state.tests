@@ -1,6 +1,7 @@
 // These tests break each rule on purpose. The mutations never do, so nothing else would notice if
 // a rule were weakened or removed. Each names its rule, since another may refuse the same change.
 import ../share/money { Budget, Price }
+import ../share/plan { Progress }
 import ./rows { Outcome, Stage, Tally, Terms, Wording }
 
 const start = Moment.epoch()
@@ -390,4 +391,61 @@ test "a closed poll's totals count each ballot once" {
   expect count_refusal([dogs]) == rule
   expect count_refusal([plants, dogs]) == rule
   expect count_refusal([dogs, plants, plants]) == rule
+}
+
+// ## Decisions
+
+fn decision_by(manager_id: Str, progress: Progress = :done) -> Decision {
+  Decision { ruling: Ruling { progress }, manager_id, made_at: start }
+}
+
+fn decided_state() -> State {
+  var sample = sample_state()
+  sample.decisions.insert(("over", "dogs", 1), decision_by("mo"))
+  sample
+}
+
+test "a decision is never altered or removed" {
+  rule = "a decision is never altered or removed"
+  key = ("over", "dogs", 1)
+  expect refusal_in(
+    decided_state(),
+    "mo",
+    db => db.decisions.put(key, decision_by("mo", :declined)),
+  ) == rule
+  expect refusal_in(decided_state(), "mo", db => db.decisions.remove(key)) == rule
+}
+
+test "only a manager decides, on a closed poll's idea" {
+  expect refusal("mo", db => db.decisions.put(("over", "dogs", 1), decision_by("mo"))) is none
+  (user_id, poll_id, idea_id) = each(
+    ("ann", "over", "dogs"),
+    ("", "over", "dogs"),
+    ("mo", "new", "dogs"),
+    ("mo", "open", "dogs"),
+    ("mo", "over", "cats"),
+  )
+  expect refusal(user_id, db => db.decisions.put((poll_id, idea_id, 1), decision_by(user_id)))
+    == "only a manager decides, on a closed poll's idea"
+}
+
+test "a decision says who made it, and when" {
+  forged = each(decision_by("max"), Decision { ..decision_by("mo"), made_at: deadline })
+  expect refusal("mo", db => db.decisions.put(("over", "dogs", 1), forged))
+    == "a decision says who made it, and when"
+}
+
+test "a decision follows its idea's last, and differs from it" {
+  (number, progress) = (each(0, 2, 3), each(Progress.done, Progress.undecided))
+  found = refusal_in(decided_state(), "mo", db => {
+    db.decisions.put(("over", "dogs", number), decision_by("mo", progress))
+  })
+
+  is_next = number == 2 and progress is :undecided
+  expect found
+    == if is_next {
+      none
+    } else {
+      some("a decision follows its idea's last, and differs from it")
+    }
 }
