@@ -14,3 +14,13 @@ pub table Progress | label: Str {
   done             | "Done"
   declined         | "Declined"
 }
+
+// Whether it takes an amount, in a poll with a budget.
+pub fn Progress.commits(self) -> Bool { self is :going_ahead | :done }
+
+// A manager who goes against the vote has to say why.
+pub table needs_note(pick: Pick, progress: Progress) -> Bool {
+  :picked                      | :declined             => true
+  :does_not_fit or :not_backed | :going_ahead or :done => true
+  _                            | _                     => false
+}

@@ -136,10 +136,12 @@ pub fn decisions(db: State, _user: User, poll_id: Str, idea_id: Str) -> List<Dec
   db.decisions.all().under((poll_id, idea_id)).values()
 }
 
-pub fn check_may_decide(db: State, manager: Staff, poll_id: Str, idea_id: Str) {
-  if poll_to_manage(db, manager, poll_id).stage is not :closed(_) {
+pub fn poll_to_decide_in(db: State, manager: Staff, poll_id: Str, idea_id: Str) -> Poll {
+  poll = poll_to_manage(db, manager, poll_id)
+  if poll.stage is not :closed(_) {
     fail calls.invalid("Decisions have to wait until the poll has closed.")
   }
 
   _ = find_idea(db, poll_id, idea_id)
+  poll
 }

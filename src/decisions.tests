@@ -1,11 +1,21 @@
-import server/scenarios { TestClient, anonymous }
+import tasks
+import server/scenarios { TestClient, anonymous, kill, start }
+import ../share/money { Amount }
+import ../share/plan { Progress }
 import ./account { joined, signed_in }
 import ./main { play }
-import ./office { OpenPoll, manager, new_poll, open_poll, suggest }
+import ./office { OpenPoll, budgeted_poll, manager, new_poll, open_poll, suggest }
+import ./results
 
 with scenarios
 
+// The ideas' positions in `budgeted_poll`.
 const quiet_room = 0
+const standing_desks = 1
+const coffee_machine = 2
+const bike_rack = 3
+const dog_day = 4
+const plants = 5
 
 fn closed_poll(mo: TestClient) -> OpenPoll {
   poll = open_poll(mo)
@@ -14,8 +24,8 @@ fn closed_poll(mo: TestClient) -> OpenPoll {
 }
 
 fn history(person: TestClient, poll: OpenPoll, idea: Int) -> List<Text> {
-  plan = person.send(Server.decisions.of_poll(poll.id))
-  plan.histories[idea].decisions.map(it => "{it.ruling.progress.label} by {it.manager}")
+  sent = person.send(Server.decisions.of_poll(poll.id))
+  sent.histories[idea].decisions.map(it => "{it.ruling.progress.label} by {it.manager}")
 }
 
 test "only a manager decides, only after the close, and only on that poll's ideas" {
@@ -70,5 +80,111 @@ test "a decision isn't saved over one that I haven't seen, even if that has been
     }
 
     expect history(mo, poll, quiet_room) == ["Declined by Admin", "Undecided by Admin"]
+  })
+}
+
+// ## With a budget
+
+const say_why = "This goes against the vote's picks, so add a note that says why."
+
+fn picked_poll(mo: TestClient, ann: TestClient) -> OpenPoll {
+  poll = budgeted_poll(mo, ann)
+  poll.close(mo)
+  poll
+}
+
+fn going_ahead(amount: Amount, note: Str = "") -> Ruling {
+  Ruling { progress: :going_ahead, amount, note }
+}
+
+fn committed_and_left(person: TestClient, poll: OpenPoll) -> (Int, Int) {
+  sent = person.send(Server.decisions.of_poll(poll.id))
+  (sent.committed, sent.left else panic("it has a budget"))
+}
+
+test "each idea's latest amount counts toward the budget, and the results stay as they were" {
+  play(() => {
+    (mo, ann) = (manager(), joined("ann"))
+    poll = picked_poll(mo, ann)
+    at_the_close = ann.send(Server.results.of_poll(poll.id))
+    expect committed_and_left(ann, poll) == (0, 5_000)
+    poll.decide(mo, quiet_room, going_ahead(3_000))
+    poll.decide(mo, bike_rack, going_ahead(800))
+    expect committed_and_left(ann, poll) == (3_800, 1_200)
+
+    expect poll.decide(mo, coffee_machine, going_ahead(1_500, "Why not")) fails e
+      and e.message == "That's 300 over the budget."
+    expect poll.decide(mo, coffee_machine, going_ahead(1_200)) fails e and e.message == say_why
+    poll.decide(mo, coffee_machine, going_ahead(1_200, "Bought used"))
+    expect committed_and_left(ann, poll) == (5_000, 0)
+
+    expect poll.decide(mo, quiet_room, Ruling { progress: :done, amount: 3_001 }) fails e
+      and e.message == "That's 1 over the budget."
+    poll.decide(mo, quiet_room, Ruling { progress: :done, amount: 2_900 })
+    expect committed_and_left(ann, poll) == (4_900, 100)
+
+    for note in ["", "\u{200e}"] {
+      expect poll.decide(mo, bike_rack, Ruling { progress: :declined, note }) fails e
+        and e.message == say_why
+    }
+
+    poll.decide(mo, bike_rack, Ruling { progress: :declined, note: "The landlord said no" })
+    poll.decide(mo, quiet_room, Ruling { progress: :done, amount: 2_900 })
+    kill()
+    start([])
+    expect committed_and_left(ann, poll) == (4_100, 900)
+    expect history(ann, poll, quiet_room) == ["Going ahead by mo", "Done by mo"]
+    expect ann.send(Server.results.of_poll(poll.id)) == at_the_close
+  })
+}
+
+test "a note is needed just where a decision goes against the picks" {
+  play(() => {
+    mo = manager()
+    poll = picked_poll(mo, joined("ann"))
+    refused = [quiet_room, standing_desks, plants].map(idea => {
+      Progress.all.reversed().filter(progress => {
+        amount: Amount? = if progress is :going_ahead | :done { 0 } else { none }
+        mo.post_call(poll.decision(mo, idea, Ruling { progress, amount })).status() != 200
+      })
+    })
+
+    expect refused.map(it => it.map(progress => progress.label).join(", "))
+      == ["Declined", "Done, Going ahead", "Done, Going ahead"]
+  })
+}
+
+test "an amount is refused if it's missing, misplaced or huge" {
+  play(() => {
+    mo = manager()
+    poll = picked_poll(mo, joined("ann"))
+    expect poll.decide(mo, dog_day, Ruling { progress: :done }) fails e
+      and e.message == "Enter an amount of zero or more."
+    expect poll.decide(mo, plants, Ruling { progress: :declined, amount: 0 }) fails e
+      and e.message.contains("take an amount")
+    expect closed_poll(mo).decide(mo, quiet_room, going_ahead(0)) fails e
+      and e.message.contains("only with a budget")
+
+    poll.decide(mo, quiet_room, going_ahead(5_000))
+    expect poll.decide(mo, dog_day, going_ahead(Int.max_value())) fails e
+      and e.message == "That's 9,223,372,036,854,775,807 over the budget."
+  })
+}
+
+test "of two managers who race for the last of the budget, one gets it" {
+  play(() => {
+    (mo, admin) = (manager(), signed_in("admin"))
+    poll = picked_poll(mo, joined("ann"))
+    poll.decide(mo, quiet_room, going_ahead(4_100))
+    requests = [
+      mo.new_call(poll.decision(mo, plants, going_ahead(500, "They're cheap"))),
+      admin.new_call(poll.decision(admin, dog_day, going_ahead(500))),
+    ]
+
+    first = each(0, 1)
+    replies = simulate(only: [], () => tasks.map_index(2, i => requests[(first + i) % 2].send()))
+    expect replies.count(reply => reply.status() == 200) == 1
+    expect replies.count(reply => reply.contains("100 over the budget")) == 1
+    expect committed_and_left(mo, poll) == (4_600, 400)
   })
 }

@@ -3,7 +3,7 @@ import calls
 import unicode
 import ../share/blanks { looks_blank }
 import ../share/credits { Allowance, Votes }
-import ../share/money { Budget, Price }
+import ../share/money { Amount, Budget, Price }
 import ../share/plan { Progress }
 
 pub type Title = Text
@@ -81,6 +81,6 @@ pub data Idea { wording: Wording, author_id: Text, editor_id: Text? = none, pric
 pub data Ballot { votes: Votes, revision: Int, saved_at: Moment }
 
 // What a manager says of an idea after the close. Until one does, it has the defaults.
-pub data Ruling { progress: Progress = :undecided, note: Description = "" }
+pub data Ruling { progress: Progress = :undecided, amount: Amount? = none, note: Description = "" }
 
 pub data Decision { ruling: Ruling, manager_id: Text, made_at: Moment }

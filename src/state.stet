@@ -78,6 +78,10 @@ pub fn State.ruling_on(self, poll_id: Str, idea_id: Str) -> Ruling {
   @decisions.get((poll_id, idea_id, @decision_count(poll_id, idea_id)))?.ruling else Ruling {}
 }
 
+pub fn State.committed(self, poll_id: Str) -> Int {
+  @ideas.keys_in(:under(poll_id)).sum(key => @ruling_on(poll_id, key.1).amount else 0)
+}
+
 pub const database = saved_state.Database<State>.new()
 
 // Users sign in with an email address that they've shown is theirs. Their session is in a cookie.
@@ -317,7 +321,7 @@ pub State is saved_state.Stored {
   // These run after every change too, and a new release tests them on the rows that it starts with.
   // Each only looks at one table's changes, since the rules above fix what it compares them with.
   fn invariants(before: State, after: State, edit checks: saved_state.Checks) {
-    State { polls, ideas, ballots, .. } = after
+    State { polls, ideas, ballots, decisions, .. } = after
 
     within_allowance = ballots.all_changes(before.ballots, (key, _, new_ballot) => {
       stored = new_ballot else return true
@@ -344,5 +348,12 @@ pub State is saved_state.Stored {
 
     kept_count = checks.keeps_rule("a closed poll's totals count each ballot once", counted_truly)
     proved require kept_count
+
+    within_budget = decisions.all_changes(before.decisions, (key, _, _) => {
+      after.committed(key.0) <= (polls.get(key.0)?.terms.budget else 0)
+    })
+
+    kept_within = checks.keeps_rule("a poll never commits more than its budget", within_budget)
+    proved require kept_within
   }
 }

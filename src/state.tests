@@ -1,6 +1,6 @@
 // These tests break each rule on purpose. The mutations never do, so nothing else would notice if
 // a rule were weakened or removed. Each names its rule, since another may refuse the same change.
-import ../share/money { Budget, Price }
+import ../share/money { Amount, Budget, Price }
 import ../share/plan { Progress }
 import ./rows { Outcome, Stage, Tally, Terms, Wording }
 
@@ -448,4 +448,22 @@ test "a decision follows its idea's last, and differs from it" {
     } else {
       some("a decision follows its idea's last, and differs from it")
     }
+}
+
+fn commitment(amount: Amount) -> Decision {
+  Decision { ..decision_by("mo"), ruling: Ruling { progress: :done, amount } }
+}
+
+test "a poll never commits more than its budget" {
+  rule = "a poll never commits more than its budget"
+  expect refusal("mo", db => db.decisions.put(("over", "dogs", 1), commitment(1))) == rule
+
+  var before = sample_state()
+  before.polls.put("over", poll_at(closed_poll().stage, budget: 100))
+  before.decisions.insert(("over", "dogs", 1), commitment(90))
+  before.decisions.insert(("over", "dogs", 2), commitment(60))
+  (idea_id, number, most) = each(("plants", 1, 40), ("dogs", 3, 100))
+  key = ("over", idea_id, number)
+  expect refusal_in(before, "mo", db => db.decisions.put(key, commitment(most))) is none
+  expect refusal_in(before, "mo", db => db.decisions.put(key, commitment(most + 1))) == rule
 }
