@@ -1,10 +1,11 @@
 import tasks
-import server/scenarios { TestClient, anonymous, kill, start }
+import test_tabs { BrowserTab, css }
+import server/scenarios { TestClient, anonymous, kill, start, wait }
 import ../share/money { Amount }
 import ../share/plan { Progress }
 import ./account { joined, signed_in }
 import ./main { play }
-import ./office { OpenPoll, budgeted_poll, manager, new_poll, open_poll, suggest }
+import ./office { OpenPoll, budgeted_poll, manager, new_poll, open_poll, shows, suggest }
 import ./results
 
 with scenarios
@@ -186,5 +187,120 @@ test "of two managers who race for the last of the budget, one gets it" {
     expect replies.count(reply => reply.status() == 200) == 1
     expect replies.count(reply => reply.contains("100 over the budget")) == 1
     expect committed_and_left(mo, poll) == (4_600, 400)
+  })
+}
+
+// ## Through the page
+
+fn begin_deciding(tab: BrowserTab, title: Str, progress: Str) {
+  tab.click("Decide on {title}")
+  tab.type("Decision", progress)
+}
+
+test "everyone sees each decision, the earlier ones, and the money that's left" with test_tabs {
+  play(() => {
+    (mo, ann) = (manager(), joined("ann"))
+    poll = picked_poll(mo, ann)
+    (mos, anns) = (mo.open_tab("/polls/{poll.id}"), ann.open_tab("/polls/{poll.id}"))
+    begin_deciding(mos, "Quiet room", "Going ahead")
+    expect mos.value("Amount") == "3000"
+    mos.click("Save")
+    wait(2m)
+
+    begin_deciding(mos, "Quiet room", "Done")
+    expect mos.is_visible("The budget has 5,000 for this idea.")
+    mos.type("Amount", "5300")
+    mos.click("Save")
+    expect mos.is_visible("That's 300 over the budget.")
+    mos.type("Amount", "2900")
+    mos.click("Save")
+    mos.click("Decide on Quiet room")
+    mos.click("Save")
+
+    begin_deciding(mos, "Bike rack", "Declined")
+    expect not mos.is_visible("Amount")
+    for (note, refusal) in [
+      (Text(""), say_why),
+      ("é".repeat(501), "Keep this to 500 characters."),
+    ] {
+      mos.type("Note (say why)", note)
+      mos.click("Save")
+      expect mos.is_visible(refusal)
+    }
+
+    mos.type("Note (say why)", "The landlord said no")
+    mos.click("Save")
+    expect shows(anns, "The landlord said no") and not anns.is_visible("Decide on Bike rack")
+    expect anns.texts(css(".latest"))[..4] == [
+      "Done 2,900 committed mo, Mar 1, 2027, 9:02 AM",
+      "Undecided",
+      "Undecided",
+      "Declined The landlord said no mo, Mar 1, 2027, 9:02 AM",
+    ]
+    anns.click("1 earlier decision")
+    expect anns.texts(css("details .decision"))
+      == ["Going ahead 3,000 committed mo, Mar 1, 2027, 9:00 AM"]
+    expect anns.texts(css(".stats div"))[2..] == ["Committed 2,900", "Left 2,100"]
+
+    begin_deciding(mos, "Quiet room", "Undecided")
+    mos.click("Save")
+    expect mos.texts(css(".stats div"))[2..] == ["Committed 0", "Left 5,000"]
+  })
+}
+
+test "a manager is told of a decision that's made meanwhile, which stands until they save again"
+    with test_tabs {
+  play(() => {
+    (mo, admin) = (manager(), signed_in("admin"))
+    poll = picked_poll(mo, joined("ann"))
+    tab = mo.open_tab("/polls/{poll.id}")
+    begin_deciding(tab, "Standing desks", "Going ahead")
+    tab.type("Note (say why)", "Bad backs")
+
+    // The other decision comes before they press Save, or while their save is on its way.
+    is_on_its_way = each(false, true)
+    if is_on_its_way {
+      tab.set_network(:late_request(5s), only: "/_calls/decisions/record")
+      tab.click("Save")
+    }
+
+    poll.decide(admin, standing_desks, Ruling { progress: :declined, note: "Too dear" })
+    expect shows(tab, "Too dear")
+    if not is_on_its_way { tab.click("Save") }
+    expect shows(tab, "changed") and tab.has_text(css("dialog"), "Too dear")
+    expect history(mo, poll, standing_desks) == ["Declined by Admin"]
+
+    tab.set_network(:ok)
+    tab.click("Save")
+    wait(10s)  // A late copy of the first save may still be on its way.
+    expect history(mo, poll, standing_desks) == ["Declined by Admin", "Going ahead by mo"]
+    expect tab.texts(css(".latest p")) == ["Going ahead 2,500 committed", "Bad backs"]
+  })
+}
+
+test "a decision is recorded once, whatever the network does" with test_tabs {
+  play(() => {
+    mo = manager()
+    poll = closed_poll(mo)
+    tab = mo.open_tab("/polls/{poll.id}")
+    begin_deciding(tab, "Quiet room", "Done")
+    tab.set_network(each(:lost_request(1), :lost_reply(1), :repeat(5s)))
+    tab.click("Save")
+    wait(45s)
+    expect history(mo, poll, quiet_room) == ["Done by mo"] and not tab.is_visible("Save")
+  })
+}
+
+test "decisions are listed in the ranking's order, each with its own idea" with test_tabs {
+  play(() => {
+    mo = manager()
+    poll = open_poll(mo)
+    mo.send(poll.ballot([1, 2, 3]))
+    office.wait_for_deadline()
+    tab = mo.open_tab("/polls/{poll.id}")
+    begin_deciding(tab, "Quiet room", "Declined")
+    tab.click("Save")
+    expect tab.texts(css(".decided h3")) == ["Plants", "Dog day", "Quiet room"]
+    expect tab.texts(css(".latest .badge")) == ["Undecided", "Undecided", "Declined"]
   })
 }

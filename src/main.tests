@@ -96,3 +96,23 @@ test "data from before there were budgets opens with its ideas, ballots and tota
       == ["Quiet room 20", "Nursing room 5", "Plants 1", "Hot desks -20"]
   })
 }
+
+test "an old closed poll has no money or picks, but has the new feeling and takes decisions"
+    with scenarios, test_tabs {
+  play_on(unbudgeted_data, () => {
+    mo = signed_in("mo")
+    tab = mo.open_tab("/polls/{mo.send(Server.polls.list())[2].poll.id}")
+    expect tab.texts(css("td .mood")) == ["Wanted", "A few care a lot", "Nobody cares", "Unwanted"]
+    for (title, progress) in [("Hot desks", "Done"), ("Quiet room", "Declined")] {
+      tab.click("Decide on {title}")
+      tab.type("Decision", progress)
+      expect tab.is_visible("Note (optional)") and not tab.is_visible("Amount")
+      tab.click("Save")
+    }
+
+    expect tab.texts(css(".latest .badge")) == ["Declined", "Undecided", "Undecided", "Done"]
+    for word in ["budget", "price", "pick", "committed"] {
+      expect not tab.screen().lower_ascii().contains(word)
+    }
+  })
+}

@@ -145,7 +145,9 @@ test "nobody is sent a pick before the close, and then the ranking has each pric
       "6 Plants|0|200|Not backed",
       "7 Hot desks|−5|0|Not backed",
     ]
-    expect tab.texts(css(".stats div")) == ["Budget 5,000", "The vote's picks 3,800"]
+    expect tab.texts(css(".stats div"))
+      == ["Budget 5,000", "The vote's picks 3,800", "Committed 0", "Left 5,000"]
+    expect tab.texts(css(".latest")) == List.filled(7, Text("Undecided"))
   })
 }
 
@@ -170,12 +172,12 @@ test "with their votes hidden, two voters see the same results, however they sor
   set_time_limit(5m)
   sorts = [each_heading(), each_heading()]
   play(() => {
-    (mo, ann) = (manager(), joined("ann"))
-    poll = open_poll(mo)
-    mo.send(poll.ballot([5, 0, -2]))
+    (bo, ann) = (joined("bo"), joined("ann"))
+    poll = open_poll(manager())
+    bo.send(poll.ballot([5, 0, -2]))
     ann.send(poll.ballot([-1, 2, 1]))
     wait_for_deadline()
-    screens = [mo, ann].map(voter => {
+    screens = [bo, ann].map(voter => {
       tab = voter.open_tab("/polls/{poll.id}")
       tab.click("Show my votes")
       for heading in sorts { tab.click(css("th button", text: heading)) }

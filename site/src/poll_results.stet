@@ -5,12 +5,20 @@ import icons { Icon }
 import locale
 import unicode
 import ../../share/credits { Votes }
+import ../../src/decisions { Plan }
 import ../../src/results { Results, Standing }
+import ./decision_list { DecisionList }
 import ./mood_chart { MoodChart }
 import ./vote_text { signed }
 import ./ranking_table { RankingTable }
 
-pub view PollResults(outcome: Results, my_votes: Votes) {
+pub view PollResults(
+  poll_id: Str,
+  outcome: Results,
+  plan: Plan,
+  my_votes: Votes,
+  may_manage: Bool,
+) {
   // Results are often put on a big screen, so a person's own ballot is only shown if they ask.
   var shows_mine = false
 
@@ -18,10 +26,12 @@ pub view PollResults(outcome: Results, my_votes: Votes) {
     <Icon name={icons.trophy}/>
     <h2>{verdict(outcome.standings)}</h2>
   </div>
-  if outcome.budget is some(budget) {
+  if outcome.budget is some(budget) and plan.left is some(left) {
     <dl class="stats">
       <div><dt>"Budget"</dt><dd>{budget.with_commas()}</dd></div>
       <div><dt>"The vote's picks"</dt><dd>{outcome.picked_total.with_commas()}</dd></div>
+      <div><dt>"Committed"</dt><dd>{plan.committed.with_commas()}</dd></div>
+      <div><dt>"Left"</dt><dd>{left.with_commas()}</dd></div>
     </dl>
   }
   <section>
@@ -54,6 +64,15 @@ pub view PollResults(outcome: Results, my_votes: Votes) {
     <RankingTable
       standings={outcome.standings}
       my_votes={if @shows_mine { copy my_votes } else { none }}
+    />
+  </section>
+  <section>
+    <h2>"Decisions"</h2>
+    <DecisionList
+      poll_id={poll_id}
+      standings={outcome.standings}
+      plan={plan}
+      may_manage={may_manage}
     />
   </section>
 }

@@ -1,5 +1,6 @@
 // One poll. What it shows depends on the poll's stage, and follows that as it changes.
 import ../../src/ballots
+import ../../src/decisions
 import ../../src/ideas
 import ../../src/polls
 import ../../src/results
@@ -16,6 +17,7 @@ view PollScreen(id: Text) at "/polls/{id}" in Shell {
   live listed_ideas = await Server.ideas.list(id)
   live ballot = await Server.ballots.mine(id)
   live outcome = await Server.results.of_poll(id)
+  live plan = await Server.decisions.of_poll(id)
   live poll = @summary.poll
   live terms = @poll.terms
   live suggestions = @listed_ideas.map(listed => listed.idea)
@@ -62,7 +64,13 @@ view PollScreen(id: Text) at "/polls/{id}" in Shell {
         </p>
       }
       if @outcome is some(outcome) {
-        <PollResults outcome={outcome} my_votes={@ballot.votes}/>
+        <PollResults
+          poll_id={id}
+          outcome={outcome}
+          plan={@plan}
+          my_votes={@ballot.votes}
+          may_manage={@summary.may_manage}
+        />
       }
     }
   }

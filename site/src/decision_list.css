@@ -1,0 +1,10 @@
+.decisions { grid-template-columns: repeat(auto-fill, minmax(min(20rem, 100%), 1fr)) }
+.decided { display: grid; align-content: start; gap: 0.6rem; overflow-wrap: anywhere }
+.heading { display: flex; align-items: center; gap: 0.6rem }
+.heading h3 { flex: 1 }
+.heading button { flex: none }
+
+.decision { display: grid; gap: 0.25rem }
+.decision p { margin: 0 }
+.note { white-space: pre-line }
+details .decision { margin-top: 0.75rem }
