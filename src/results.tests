@@ -7,6 +7,7 @@ import ./account { joined, signed_in }
 import ./main { play }
 import ./office { OpenPoll, budgeted_poll, manager, open_poll, shows, wait_for_deadline }
 import ./people { invited }
+import ./rows { Ruling }
 import ./ideas
 
 with scenarios
@@ -119,7 +120,7 @@ test "at the close, a ballot on the screen gives way to the ranking" with test_t
 
     tab.click("Download CSV")
     lines = tab.downloads()[0].text().replace("\"", "").lines().map(line => Text(line))
-    expect lines.size == 6 and lines[5] == "5,Hot desks,-9,1,10,1,2,Unwanted"
+    expect lines.size == 6 and lines[5] == "5,Hot desks,-9,1,10,1,2,Unwanted,,,Undecided,,"
   })
 }
 
@@ -331,12 +332,34 @@ test "the spreadsheet has each figure under its heading, and nobody's own votes"
     poll = voted_poll(mo, ann)
     poll.close(mo)
     expect downloaded_rows(ann, poll).map(cells => cells.join("|")) == [
-      "Rank|Idea|Net votes|Votes for|Votes against|People for|People against|Feeling",
-      "1|Quiet room|7|7|0|3|0|Wanted",
-      "2|Plants|1|1|0|1|0|Nobody cares",
-      "3|Lanyards|0|0|0|0|0|Nobody cares",
-      "3|Dog day|0|8|8|1|2|Divisive",
-      "5|Hot desks|-9|1|10|1|2|Unwanted",
+      "Rank|Idea|Net votes|Votes for|Votes against|People for|People against|Feeling|Price|Pick|Decision|Amount|Note",
+      "1|Quiet room|7|7|0|3|0|Wanted|||Undecided||",
+      "2|Plants|1|1|0|1|0|Nobody cares|||Undecided||",
+      "3|Lanyards|0|0|0|0|0|Nobody cares|||Undecided||",
+      "3|Dog day|0|8|8|1|2|Divisive|||Undecided||",
+      "5|Hot desks|-9|1|10|1|2|Unwanted|||Undecided||",
+    ]
+  })
+}
+
+test "the spreadsheet ends with each idea's price, pick and latest decision" with test_tabs {
+  play(() => {
+    (mo, ann) = (manager(), joined("ann"))
+    poll = budgeted_poll(mo, ann)
+    poll.close(mo)
+    poll.decide(mo, 0, Ruling { progress: :going_ahead, amount: 3_000, note: "Soon" })
+    poll.decide(mo, 0, Ruling { progress: :done, amount: 2_900 })
+    poll.decide(mo, 2, Ruling { progress: :going_ahead, amount: 1_200, note: "Bought used" })
+    poll.decide(mo, 4, Ruling { progress: :done, amount: 0 })
+    poll.decide(mo, 6, Ruling { progress: :declined, note: "=1+1" })
+    expect downloaded_rows(ann, poll)[1..].map(cells => "{cells[1]}|{cells[8..].join("|")}") == [
+      "Quiet room|3000|Picked|Done|2900|",
+      "Standing desks|2500|Doesn't fit|Undecided||",
+      "Coffee machine|1500|Doesn't fit|Going ahead|1200|Bought used",
+      "Bike rack|800|Picked|Undecided||",
+      "Dog day|0|Picked|Done|0|",
+      "Plants|200|Not backed|Undecided||",
+      "Hot desks|0|Not backed|Declined||'=1+1",
     ]
   })
 }
@@ -363,16 +386,19 @@ const awkward_titles: List<(Text, Text)> = [
   ("9-5", "'9-5"),  // This would turn into a date.
 ]
 
-test "no title breaks out of its cell in the spreadsheet, or runs as a formula" with test_tabs {
+test "no title or note breaks out of its cell in the spreadsheet, or runs as a formula"
+    with test_tabs {
   play(() => {
     mo = manager()
     poll = open_poll(mo, titles: awkward_titles.map(it => it.0[..]))
     mo.send(poll.ballot(List.filled(awkward_titles.size, -1)))
     wait_for_deadline()
-    rows = downloaded_rows(mo, poll)
-    expect rows.size == 1 + awkward_titles.size
+    for i, (note, _) in awkward_titles { poll.decide(mo, i, Ruling { note }) }
+    sheet = downloaded_rows(mo, poll)
+    expect sheet.size == 1 + awkward_titles.size
     for i, (_, cell) in awkward_titles {
-      expect rows[i + 1] == ["1", cell, "-1", "0", "1", "0", "1", "Unwanted"]
+      expect sheet[i + 1]
+        == ["1", cell, "-1", "0", "1", "0", "1", "Unwanted", "", "", "Undecided", "", cell]
     }
   })
 }

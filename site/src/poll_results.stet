@@ -7,7 +7,7 @@ import unicode
 import ../../share/credits { Votes }
 import ../../src/decisions { Plan }
 import ../../src/results { Results, Standing }
-import ./decision_list { DecisionList }
+import ./decision_list { DecisionList, history_of, latest_ruling }
 import ./mood_chart { MoodChart }
 import ./vote_text { signed }
 import ./ranking_table { RankingTable }
@@ -51,7 +51,7 @@ pub view PollResults(
       </label>
       <button
         class="ghost"
-        on.click={Files.download(File([spreadsheet(outcome.standings)], "results.csv"))}
+        on.click={Files.download(File([spreadsheet(outcome.standings, plan)], "results.csv"))}
       >
         <Icon name={icons.download}/>"Download CSV"
       </button>
@@ -85,19 +85,28 @@ fn verdict(standings: [Standing]) -> Text {
   "{titles} {if winners.size == 1 { "comes" } else { "tie for" }} first, at {signed(best.net)}"
 }
 
-fn spreadsheet(standings: [Standing]) -> Text {
-  var sheet = csv.Writer.for_people(',', [:general, :words])
-  sheet.write_row([
-    "Rank", "Idea", "Net votes", "Votes for", "Votes against", "People for", "People against",
-    "Feeling",
-  ])
+const headings: List<Text> = [
+  "Rank", "Idea", "Net votes", "Votes for", "Votes against", "People for", "People against",
+  "Feeling", "Price", "Pick", "Decision", "Amount", "Note",
+]
+
+fn format_under(heading: Str) -> csv.ColumnFormat {
+  if heading is "Idea" | "Note" { :words } else { :general }
+}
+
+fn spreadsheet(standings: [Standing], plan: Plan) -> Text {
+  var sheet = csv.Writer.for_people(',', headings.map(it => format_under(it)))
+  sheet.write_row(headings)
 
   for standing in standings {
-    Standing { rank, wording, net, tally, mood, .. } = standing
+    Standing { rank, wording, net, tally, mood, price, pick, id } = standing
     title = with_formulas_exposed(wording.title)
+    ruling = latest_ruling(history_of(plan, id))
     sheet.write_row([
       "{rank}", title, "{net}", "{tally.votes_for}", "{tally.votes_against}",
       "{tally.people_for}", "{tally.people_against}", mood.label,
+      money_cell(price), pick?.label else "", ruling.progress.label, money_cell(ruling.amount),
+      with_formulas_exposed(ruling.note),
     ])
   }
 
@@ -105,10 +114,14 @@ fn spreadsheet(standings: [Standing]) -> Text {
   "\u{feff}{sheet.take_text()}"
 }
 
+fn money_cell(money: Int?) -> Text {
+  if money is some(units) { "{units}" } else { "" }
+}
+
 // The writer marks a formula at a cell's start or after a separator, but not one behind a space,
 // which a spreadsheet may trim and then run. So this takes out those spaces.
-fn with_formulas_exposed(title: Str) -> Text {
-  trimmed = unicode.trim(title)
+fn with_formulas_exposed(text: Str) -> Text {
+  trimmed = unicode.trim(text)
   var cell = "", start = 0
   for (at, char) in unicode.char_indices(trimmed) {
     if char is '=' | '@' | '+' | '-' {
