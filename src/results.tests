@@ -316,6 +316,19 @@ test "on a phone, the bars have the row's width, and their words stay on one lin
   })
 }
 
+test "the picks are in view on a phone, a tablet and a laptop" with test_tabs {
+  play(() => {
+    (mo, ann) = (manager(), joined("ann"))
+    poll = budgeted_poll(mo, ann)
+    poll.close(mo)
+    tab = ann.open_tab("/polls/{poll.id}")
+    for width in [320, 800, 900, 1280] {
+      tab.resize(width, 800)
+      expect not tab.overflows_horizontally(css(".ranking"))
+    }
+  })
+}
+
 // ## The spreadsheet
 
 fn downloaded_rows(person: TestClient, poll: OpenPoll) -> List<List<Text>> {

@@ -57,7 +57,6 @@ pub view RankingTable(standings: [Standing], my_votes: Votes?) {
     data_table.column("sides", "Against and for", has_data: false),
     data_table.column("mood", "Feeling"),
     data_table.column("price", "Price", hidden: not @has_prices),
-    data_table.column("pick", "Pick", hidden: not @has_prices),
     data_table.column("mine", "Your votes", hidden: my_votes is none),
   ]
 
@@ -82,8 +81,12 @@ pub view RankingTable(standings: [Standing], my_votes: Votes?) {
           </div>
         }
         "mood" => <span class="badge mood {row.mood.name}">{row.mood.label}</span>
-        "price" => <span class="money">{row.price?.with_commas() else ""}</span>
-        "pick" => if row.pick is some(pick) { <PickBadge pick={pick}/> }
+        "price" => {
+          <div class="priced">
+            <span class="money">{row.price?.with_commas() else ""}</span>
+            if row.pick is some(pick) { <PickBadge pick={pick}/> }
+          </div>
+        }
         else => <span class="mine" class.muted={row.mine == 0}>{describe_votes(row.mine)}</span>
       }
     }
