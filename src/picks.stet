@@ -12,7 +12,7 @@ pub fn of_poll(db: State, poll_id: Str) -> List<Choice> {
   claim if db.polls.row(poll_id) is some(poll)
       and poll.stage is :closed(saved)
       and poll.terms.budget is some(limit) {
-    result.size == saved.tallies.size and total(result) <= limit and every choice in result {
+    result.size == saved.tallies.size and spent(result) <= limit and every choice in result {
       db.ideas.row((poll_id, choice.idea.id))?.price == choice.idea.price
         and any tally in saved.tallies {
           tally.idea_id == choice.idea.id and tally.net() == choice.idea.net
@@ -48,20 +48,24 @@ fn choose(candidates: [Candidate], budget: Budget) -> List<Choice> {
     }
   }
 
-  claim every i in 0..result.size {
-    Choice { idea, pick } = result[i]
-    (pick is :not_backed) == (idea.net <= 0)
-      and (pick is :picked) == (idea.net > 0 and total(result[..i]) + idea.price <= budget)
-  }
+  claim every i in 0..result.size { is_fair(result[i], budget - spent(result[..i])) }
 
   // The picks never overspend, and never leave enough for an idea that "doesn't fit".
-  claim total(result) <= budget
+  claim spent(result) <= budget
   claim every choice in result {
-    if choice.pick is :does_not_fit { total(result) + choice.idea.price > budget }
+    if choice.pick is :does_not_fit { spent(result) + choice.idea.price > budget }
   }
 
   var choices = List<Choice>(), left: Int = budget
-  for idea in candidates.sorted_by(it => (-it.net, it.price)) {
+  in_order = candidates.sorted_by(it => (-it.net, it.price))
+  for at, idea in in_order {
+    invariant choices.map(choice => choice.idea) == in_order[..at]
+    invariant left >= 0 and left + spent(choices) == budget
+    invariant every i in 0..choices.size { is_fair(choices[i], budget - spent(choices[..i])) }
+    invariant every choice in choices {
+      if choice.pick is :does_not_fit { choice.idea.price > left }
+    }
+
     pick: Pick = if idea.net <= 0 {
       :not_backed
     } else if idea.price <= left {
@@ -77,8 +81,21 @@ fn choose(candidates: [Candidate], budget: Budget) -> List<Choice> {
   choices
 }
 
-pub fn total(choices: [Choice]) -> Int {
+// Whether this is the right pick for its idea, given what the earlier picks left.
+spec fn is_fair(choice: Choice, left: Int) -> Bool {
+  Choice { idea, pick } = choice
+  (pick is :not_backed) == (idea.net <= 0)
+    and (pick is :picked) == (idea.net > 0 and idea.price <= left)
+}
+
+spec fn spent(choices: [Choice]) -> Int {
   choices.sum(choice => if choice.pick is :picked { Int(choice.idea.price) } else { 0 })
+}
+
+pub fn total(choices: [Choice]) -> Int {
+  claim result == spent(choices)
+
+  choices.filter(choice => choice.pick is :picked).sum(choice => choice.idea.price)
 }
 
 pub fn pick_for(choices: [Choice], idea_id: Str) -> Pick? {
