@@ -71,7 +71,14 @@ export mutation update(manager: Staff, edit db: State, id: Text, change: Edit<Te
 }
 
 fn remove_prices(edit db: State, poll_id: Str) {
-  for key in db.ideas.keys_in(:under(poll_id)) {
+  claim every key: (Text, Text) {
+    if key.0 == poll_id { db.ideas.row(key)?.price is none }
+  }
+
+  keys = db.ideas.keys_in(:under(poll_id))
+  for done, key in keys {
+    invariant every i in 0..done { db.ideas.row(keys[i])?.price is none }
+
     _ = db.ideas.update(key, idea => { idea.price = none })
   }
 }

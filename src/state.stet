@@ -238,7 +238,7 @@ pub State is saved_state.Stored {
 
     prices_go_too = polls.all_changes(before.polls, (id, old_poll, new_poll) => {
       is_removed = old_poll?.terms.budget is not none and new_poll?.terms.budget is none
-      not is_removed or after.ideas_in(id).all(((_, idea)) => idea.price is none)
+      not is_removed or ideas.keys_in(:under(id)).all(key => ideas.get(key)?.price is none)
     })
 
     kept_budget =
