@@ -1,6 +1,6 @@
 // What managers decide about a closed poll's ideas.
 import calls { Seen }
-import server/backend { Now, Staff, User }
+import server/backend { Staff, Tx, User }
 import ../share/blanks { looks_blank }
 import ../share/money { Budget }
 import ../share/plan { needs_note, Pick }
@@ -20,7 +20,7 @@ pub data Plan { histories: List<History>, committed: Int, left: Int? }
 
 export query of_poll(user: User, db: State, poll_id: Text) -> Plan {
   claim if succeeds {
-    result.committed == db.committed(poll_id)
+    result.committed == db.sum_of_amounts(poll_id)
       and if db.polls.row(poll_id)?.terms.budget is some(limit) {
         result.left is some(rest) and rest + result.committed == limit
       } else {
@@ -48,7 +48,7 @@ fn listed(db: State, decision: Decision) -> ListedDecision {
 export mutation record(
   manager: Staff,
   edit db: State,
-  now: Now,
+  edit tx: Tx,
   poll_id: Text,
   idea_id: Text,
   seen: Seen<Int>,
@@ -58,7 +58,7 @@ export mutation record(
   claim identical(db, State { ..old db, decisions: db.decisions })
   claim if succeeds {
     seen.value == (old db).decision_count(poll_id, idea_id)
-      and db.ruling_on(poll_id, idea_id) == ruling
+      and (db.latest(poll_id, idea_id)?.ruling else Ruling {}) == ruling
   }
 
   // The rules would hold if every decision were refused, so this says just which ones are.
@@ -79,8 +79,32 @@ export mutation record(
   if ruling == earlier { return }
   check_amount(ruling, budget, db.committed(poll_id) - (earlier.amount else 0))
   if picks.pick_for(picks.of_poll(db, poll_id), idea_id) is some(pick) { check_note(ruling, pick) }
-  decision = Decision { ruling, manager_id: manager.id, made_at: now }
-  db.decisions.insert((poll_id, idea_id, count + 1), decision)
+  append(edit db, poll_id, idea_id, Decision { ruling, manager_id: tx.user_id, made_at: tx.now })
+}
+
+fn append(edit db: State, poll_id: Str, idea_id: Str, decision: Decision) {
+  proved require db.ideas.has((poll_id, idea_id)) and db.ideas.keys_in(:under(poll_id)) returns _
+
+  // It takes the place of the idea's earlier decision, and so does its amount.
+  claim db.latest(poll_id, idea_id) == decision
+  claim db.sum_of_amounts(poll_id) - (decision.ruling.amount else 0)
+    == (old db).sum_of_amounts(poll_id) - (old db).amount_on(poll_id, idea_id)
+
+  spec before = db
+  db.decisions.insert((poll_id, idea_id, db.decision_count(poll_id, idea_id) + 1), decision)
+
+  spec keys = db.ideas.keys_in(:under(poll_id))
+  prove db.latest(poll_id, idea_id) == decision
+  prove every id: Text {
+    id == idea_id or db.amount_on(poll_id, id) == before.amount_on(poll_id, id)
+  }
+
+  proof sum_differs_at(
+    keys,
+    keys.find_where(key => key.1 == idea_id) else 0,
+    key => db.amount_on(poll_id, key.1),
+    key => before.amount_on(poll_id, key.1),
+  )
 }
 
 spec fn is_valid(db: State, poll_id: Str, idea_id: Str, ruling: Ruling) -> Bool {
@@ -92,11 +116,11 @@ spec fn is_valid(db: State, poll_id: Str, idea_id: Str, ruling: Ruling) -> Bool 
     none => false
   }
 
-  extra = (ruling.amount else 0) - (db.ruling_on(poll_id, idea_id).amount else 0)
+  extra = (ruling.amount else 0) - db.amount_on(poll_id, idea_id)
   poll.stage is :closed(_)
     and db.ideas.row((poll_id, idea_id)) is not none
     and (ruling.amount is not none) == (is_yes and poll.terms.budget is not none)
-    and db.committed(poll_id) + extra <= (poll.terms.budget else 0)
+    and db.sum_of_amounts(poll_id) + extra <= (poll.terms.budget else 0)
     and not (goes_against_the_vote and looks_blank(ruling.note))
 }
 

@@ -75,11 +75,29 @@ pub fn State.decision_count(self, poll_id: Str, idea_id: Str) -> Int {
 
 // Gives what an idea's latest decision says, which is the only one that counts.
 pub fn State.ruling_on(self, poll_id: Str, idea_id: Str) -> Ruling {
+  claim result == (@latest(poll_id, idea_id)?.ruling else Ruling {})
+
   @decisions.get((poll_id, idea_id, @decision_count(poll_id, idea_id)))?.ruling else Ruling {}
 }
 
 pub fn State.committed(self, poll_id: Str) -> Int {
+  claim result == @sum_of_amounts(poll_id)
+
   @ideas.keys_in(:under(poll_id)).sum(key => @ruling_on(poll_id, key.1).amount else 0)
+}
+
+// Claims use these in place of the two functions above, which a proof doesn't know to return.
+pub spec fn State.latest(self, poll_id: Str, idea_id: Str) -> Decision? {
+  number = @decisions.count_in(:under((poll_id, idea_id)))
+  if 0 <= number <= Int.max_value() { @decisions.row((poll_id, idea_id, number)) } else { none }
+}
+
+pub spec fn State.amount_on(self, poll_id: Str, idea_id: Str) -> Int {
+  @latest(poll_id, idea_id)?.ruling.amount else 0
+}
+
+pub spec fn State.sum_of_amounts(self, poll_id: Str) -> Int {
+  @ideas.keys_in(:under(poll_id)).sum(key => @amount_on(poll_id, key.1))
 }
 
 pub const database = saved_state.Database<State>.new()
