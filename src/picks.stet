@@ -12,12 +12,15 @@ pub fn of_poll(db: State, poll_id: Str) -> List<Choice> {
   claim if db.polls.row(poll_id) is some(poll)
       and poll.stage is :closed(saved)
       and poll.terms.budget is some(limit) {
-    result.size == saved.tallies.size and spent(result) <= limit and every choice in result {
-      db.ideas.row((poll_id, choice.idea.id))?.price == choice.idea.price
-        and any tally in saved.tallies {
-          tally.idea_id == choice.idea.id and tally.net() == choice.idea.net
-        }
-    }
+    result.size == saved.tallies.size
+      and spent(result) <= limit
+      and every i in 0..result.size { is_fair(result[i], limit - spent(result[..i])) }
+      and every choice in result {
+        db.ideas.row((poll_id, choice.idea.id))?.price == choice.idea.price
+          and any tally in saved.tallies {
+            tally.idea_id == choice.idea.id and tally.net() == choice.idea.net
+          }
+      }
   } else {
     result.is_empty()
   }
