@@ -137,9 +137,12 @@ fn price_something(person: TestClient) {
 }
 
 fn decide_something(person: TestClient) {
-  poll = open_poll(person)
+  id = new_poll(person, budget: 5_000)
+  poll = OpenPoll { id, idea_ids: ["Gym", "Plants"].map(title => suggest(person, id, title)) }
+  for idea_id in poll.idea_ids { price_at(person, id, idea_id, 200) }
+  person.send(Server.voting.open(office.proposal(person, id), today_at(12)))
   poll.close(person)
-  poll.decide(person, 0, Ruling { progress: :done })
+  poll.decide(person, 0, Ruling { progress: :done, amount: 200, note: "It was cheap" })
 }
 
 fn keep_deadline(person: TestClient, poll: OpenPoll) {
