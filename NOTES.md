@@ -1,5 +1,8 @@
 # Notes
 
+## Open question
+**Is it all right that "still to vote" is one too low for each person who voted and was then disabled?** The ticket asks for the exact number, but that would tell everyone whether a person had voted: disable Ann, and it drops only if she hadn't. A manager could try that on each employee, and enable them again. "No other user is told whether I voted" comes first, so disabling anyone takes one off. The cost is that it can reach zero while someone has yet to vote. The other private way is to keep counting whoever is disabled after voting opens, which would be too high when they hadn't voted.
+
 ## Rules that always hold
 From the brief:
 - My votes on an idea cost their number squared, whether they're for it or against it.
@@ -20,6 +23,10 @@ So that those can't be got round:
 - An idea that's reworded never shows its author's name alone, unless they made the last change.
 - On the chart, each idea is in exactly one dot, and no two dots overlap.
 
+About the number still to vote:
+- Everyone who looks sees the same number, and it's never below zero.
+- It never closes a poll, stops a ballot or changes a result.
+
 About money and decisions:
 - Neither a poll's picks nor its committed amounts ever add up to more than its budget.
 - Only a manager sets a price, and only in a poll with a budget. A price never stays on words that an employee has changed since.
@@ -32,7 +39,7 @@ Who may see and do what:
 | | Sees | Does |
 |-|-|-|
 | A visitor | The sign-in screen | Signs in, or resets a password |
-| An employee | Every poll with its ideas, budget and prices, how many ballots are in, their own ballot, the results and picks of closed polls, every decision with who made it and when, and each account's name and whether it's invited or disabled | Suggests ideas, edits or removes their own, and votes |
+| An employee | Every poll with its ideas, budget and prices, how many ballots are in and how many people are still to vote, their own ballot, the results and picks of closed polls, every decision with who made it and when, and each account's name and whether it's invited or disabled | Suggests ideas, edits or removes their own, and votes |
 | A manager | The same, and everyone's address and role | The same. Also starts, edits, opens, closes and deletes any poll, moves its deadline, edits or removes any idea, sets budgets and prices, records decisions, and invites or disables employees |
 | An admin | The same as a manager | The same as a manager. Also gives roles, and can demote or disable another admin |
 
@@ -54,6 +61,7 @@ Who may see and do what:
 - The results show my own votes, or sort by them, only while I ask, since they may be on a shared screen. An idea is only announced as the winner if its net is above zero.
 - With a budget, the picks go down the whole ranking, taking the cheaper first among equal nets, and then the earlier suggested. An idea whose net isn't above zero is "Not backed". Any other is "Picked" if its price fits what the earlier picks left, and otherwise "Doesn't fit". The ranking keeps its own order.
 - After the close, each idea is "Undecided". A manager may change it, any number of times, among that, "Going ahead", "Done" and "Declined", with a note of up to 500 characters.
+- With a budget, each card under "Decisions" shows its idea's price and pick, as well as any amount that's committed.
 - With a budget, "Going ahead" and "Done" commit an amount of zero or more, and nothing else has one. The form starts with the amount that the idea has committed, or else its price. Only each idea's latest decision counts, and one that would go over the budget is refused, saying by how much.
 - Declining a picked idea needs a note with more than spaces and invisible characters. So does "Going ahead" or "Done" on one that wasn't picked. A poll with no budget has no picks or amounts, and its notes are optional.
 - If an idea's decision has changed since I looked, even if it was changed back, I'm told before mine is saved. A save with the same status, amount and note isn't recorded.
@@ -61,6 +69,8 @@ Who may see and do what:
 - In the spreadsheet, a title or a note loses the spaces around it, and any between a separator, such as a comma, and one of = @ + -. It gets a ' before anything that could run as a formula or turn into a date.
 - The app sends no mail when a poll opens or closes.
 - Everyone sees the live number of ballots, which isn't one of the hidden totals. The results give the number of people on each side of an idea.
+- While voting is open, a poll's screen and the list of polls show the live number still to vote, even at zero. It's the accounts that aren't disabled, of any role and invited or not, less the poll's ballots, or zero if there are more ballots than that.
+- The "Close now" question says how many have yet to vote as it's asked, unless that's zero.
 - The server's log has the account id and the time of each signed-in change, including a ballot's save.
 - A ballot with no votes is an abstention, and counts toward turnout.
 - Inviting someone again before they've accepted sends a new link. It's refused if it would lower their role.
