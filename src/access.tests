@@ -19,7 +19,7 @@ test "each route keeps users apart" with scenarios {
     :shared("/_calls/reset/*"),
     :shared("/_calls/polls/list /_calls/polls/one /_calls/results/of_poll"),
     :shared("/_calls/ideas/list /_calls/ideas/add /_calls/decisions/of_poll"),
-    :shared("/_calls/people/roster"),
+    :shared("/_calls/people/roster /_calls/people/voter_count"),
     :shared_input("/_calls/ballots/save", "poll_id"),
     :shared_input("/_calls/ballots/save", "votes"),
   ])
@@ -152,7 +152,7 @@ fn keep_deadline(person: TestClient, poll: OpenPoll) {
 // List what a lower role may use after `except`, so that a route that's added later is refused too.
 const only_for_admins = """
   /_calls/people/* except /_calls/people/list /_calls/people/invite /_calls/people/withdraw
-  /_calls/people/set_disabled /_calls/people/roster
+  /_calls/people/set_disabled /_calls/people/roster /_calls/people/voter_count
   """
 
 // This is called for each of two users, on one server. If the test can't make an export work, it
@@ -173,7 +173,7 @@ fn set_up_users(name: Str) -> Customer {
     staff_only: [
       "/_calls/voting/*",
       "/_calls/ideas/set_price /_calls/decisions/record",
-      "/_calls/people/* except /_calls/people/roster",
+      "/_calls/people/* except /_calls/people/roster /_calls/people/voter_count",
       "/_calls/polls/* except /_calls/polls/list /_calls/polls/one",
     ],
     refused: [(signed_out, "/_calls/account/my_name"), (clerk, only_for_admins)],

@@ -70,6 +70,12 @@ export query roster(_: User) -> List<Colleague> {
   })
 }
 
+// How many people can vote, including those who have yet to accept their invitation. The accounts
+// aren't in `db`, so this can't be part of a poll's summary.
+export query voter_count(_: User) -> Int {
+  database.members().list().items.count(member => not member.disabled)
+}
+
 // Adds a member, and mails them a link. Until they've used it, inviting them again sends a new one.
 // Checking the mail settings needs a port, which a transaction can't use. So this returns `After`,
 // and Invitation's `save` is the transaction.

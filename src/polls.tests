@@ -41,7 +41,7 @@ test "the list starts with the polls that are waiting for this person's vote" wi
       "See the results",
     ]
     expect tab.texts(css(".poll:first-child .facts li"))[2..]
-      == ["2 ideas", "9 credits each", "1 ballot"]
+      == ["2 ideas", "9 credits each", "1 ballot", "2 still to vote"]
     expect tab.texts(css("aside li small")) == ["1 credit", "4 credits", "9 credits", "16 credits"]
   })
 }

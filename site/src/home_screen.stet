@@ -1,6 +1,7 @@
 // The first screen, which lists the polls, starting with those that need something from the person.
 import icons { Icon }
 import ../../src/account
+import ../../src/people
 import ../../src/polls { Summary }
 import ./how_it_works { HowItWorks }
 import ./layout { Shell }
@@ -9,6 +10,7 @@ import ./poll_facts { PollFacts }
 view HomeScreen() at "/" in Shell {
   live all_polls = await Server.polls.list()
   live is_manager = await Server.account.is_manager()
+  live voter_count = await Server.people.voter_count()
   live waiting = @all_polls.count(needs_vote)
 
   <header>
@@ -27,7 +29,7 @@ view HomeScreen() at "/" in Shell {
       if @all_polls.is_empty() { <NoPolls is_manager={@is_manager}/> }
       <ul class="cards">
         for summary in @all_polls.sorted_by(it => Int(next_step(it))) key summary.poll.id {
-          <PollCard summary={summary}/>
+          <PollCard summary={summary} voter_count={@voter_count}/>
         }
       </ul>
     </div>
@@ -53,7 +55,7 @@ fn next_step(summary: Summary) -> NextStep {
 
 fn needs_vote(summary: Summary) -> Bool { next_step(summary) is :vote }
 
-view PollCard(summary: Summary) {
+view PollCard(summary: Summary, voter_count: Int) {
   live poll = summary.poll
 
   <li class="card stack poll">
@@ -63,7 +65,7 @@ view PollCard(summary: Summary) {
         <p class="description">{@poll.terms.description}</p>
       }
     </hgroup>
-    <PollFacts summary={summary}/>
+    <PollFacts summary={summary} voter_count={voter_count}/>
     <div class="row">
       <a class="button" class.primary={needs_vote(summary)} href="/polls/{@poll.id}">
         {next_step(summary).label}

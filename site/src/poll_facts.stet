@@ -1,9 +1,10 @@
 // The line under a poll's question.
 import icons { Icon }
 import locale
+import ../../share/turnout
 import ../../src/polls { Summary }
 
-pub view PollFacts(summary: Summary) {
+pub view PollFacts(summary: Summary, voter_count: Int) {
   live poll = summary.poll
 
   <ul class="facts">
@@ -25,6 +26,10 @@ pub view PollFacts(summary: Summary) {
     }
     if @poll.status is not :collecting {
       <li><Icon name={icons.vote}/>{summary.ballot_count.with_noun("ballot", "ballots")}</li>
+    }
+    if @poll.status is :voting(_) {
+      waiting = turnout.still_to_vote(voter_count, summary.ballot_count)
+      <li><Icon name={icons.users}/>"{waiting.with_commas()} still to vote"</li>
     }
   </ul>
 }

@@ -2,6 +2,7 @@
 import ../../src/ballots
 import ../../src/decisions
 import ../../src/ideas
+import ../../src/people
 import ../../src/polls
 import ../../src/results
 import ../../src/voting { Proposal }
@@ -18,6 +19,7 @@ view PollScreen(id: Text) at "/polls/{id}" in Shell {
   live ballot = await Server.ballots.mine(id)
   live outcome = await Server.results.of_poll(id)
   live plan = await Server.decisions.of_poll(id)
+  live voter_count = await Server.people.voter_count()
   live poll = @summary.poll
   live terms = @poll.terms
   live suggestions = @listed_ideas.map(listed => listed.idea)
@@ -38,7 +40,7 @@ view PollScreen(id: Text) at "/polls/{id}" in Shell {
       />
     }
   </header>
-  <PollFacts summary={@summary}/>
+  <PollFacts summary={@summary} voter_count={@voter_count}/>
   match @poll.status {
     :collecting => <IdeaBoard
       poll_id={id}
