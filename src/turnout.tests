@@ -32,6 +32,14 @@ fn turnout_on(tab: BrowserTab) -> List<Text> {
   tab.texts(css(".facts li")).filter(fact => fact.contains("ballot") or fact.contains("to vote"))
 }
 
+// Chooses "Close now", and gives what's said under the question.
+fn ask_to_close(tab: BrowserTab) -> Text {
+  wait(3s)
+  tab.click("Manage")
+  tab.click("Close now")
+  tab.texts(css("dialog p")).join(" ")
+}
+
 test "everyone sees how many are still to vote, from the opening and without a reload" {
   play(() => {
     Office { mo, ann, bo, cy, .. } = Office()
@@ -103,8 +111,9 @@ test "each open poll has its own number, even after a restart, and a closed one 
     list.reload()
     expect turnout_on(list) == both
 
-    tab = ann.open_tab("/polls/{first.id}")
-    first.close(mo)
+    tab = mo.open_tab("/polls/{first.id}")
+    expect ask_to_close(tab).starts_with("3 people have yet to vote. ")
+    tab.click("Close voting")
     expect turnout_on(tab) == ["3 ballots"] and tab.is_visible("The ranking")
     expect turnout_on(list) == ["1 ballot", "5 still to vote", "3 ballots"]
   })
@@ -123,5 +132,23 @@ test "with nobody still to vote, the poll stays open and takes changed and new b
     expect poll.saved_votes(ann) == [1, 0, 1]
     joined("bo").send(poll.ballot([1]))
     expect turnout_on(tab) == ["4 ballots", "0 still to vote"]
+  })
+}
+
+test "the question before closing counts whoever has yet to vote by then, unless that's nobody" {
+  play(() => {
+    Office { mo, ann, bo, cy, .. } = Office()
+    poll = open_poll(mo)
+    tab = mo.open_tab("/polls/{poll.id}")
+    expect ask_to_close(tab).starts_with("6 people have yet to vote. ")
+    tab.click("Cancel")
+
+    warning = "Everyone will see the results, and voting can't be reopened."
+    for voter in [signed_in("admin"), mo, ann, bo, cy] { voter.send(poll.ballot([1])) }
+    expect ask_to_close(tab) == "1 person has yet to vote. {warning}"
+    tab.click("Cancel")
+
+    mo.send(Server.people.withdraw(id_of(mo, "di")))
+    expect ask_to_close(tab) == warning
   })
 }

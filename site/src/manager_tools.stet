@@ -11,7 +11,7 @@ import ../../src/voting { Proposal }
 import ./deadline_dialogs { MoveDeadlineDialog, OpenVotingDialog }
 import ./new_poll_screen { TermsFields }
 
-pub view ManagerTools(proposal: Proposal, ballot_count: Int) {
+pub view ManagerTools(proposal: Proposal, ballot_count: Int, voter_count: Int) {
   <div class="row">
     match proposal.poll.status {
       :collecting => <CollectingTools proposal={proposal}/>
@@ -19,6 +19,7 @@ pub view ManagerTools(proposal: Proposal, ballot_count: Int) {
         poll={proposal.poll}
         deadline={deadline}
         ballot_count={ballot_count}
+        voter_count={voter_count}
       />
       :closed(_) => {}
     }
@@ -48,14 +49,14 @@ view CollectingTools(proposal: Proposal) {
   }
 }
 
-view VotingTools(poll: Outline, deadline: Moment, ballot_count: Int) {
+view VotingTools(poll: Outline, deadline: Moment, ballot_count: Int, voter_count: Int) {
   live decision = calls.deciding_on(poll)
   var is_moving = false
 
   action close() {
     skip if running
 
-    detail = closing_warning(ballot_count)
+    detail = yet_to_vote(voter_count, ballot_count) + closing_warning(ballot_count)
     if await dialog.confirm("Close voting now?", detail: detail, accept: "Close voting") {
       await Server.voting.close_early(@decision.seen)
     }
@@ -68,6 +69,12 @@ view VotingTools(poll: Outline, deadline: Moment, ballot_count: Int) {
   if @is_moving {
     <MoveDeadlineDialog poll_id={poll.id} deadline={deadline} on.close={@is_moving = false}/>
   }
+}
+
+fn yet_to_vote(voter_count: Int, ballot_count: Int) -> Text {
+  waiting = turnout.still_to_vote(voter_count, ballot_count)
+  if waiting == 0 { return "" }
+  "{waiting.with_noun("person has", "people have")} yet to vote. "
 }
 
 fn closing_warning(ballot_count: Int) -> Text {

@@ -37,6 +37,7 @@ view PollScreen(id: Text) at "/polls/{id}" in Shell {
       <ManagerTools
         proposal={Proposal { poll: @poll, ideas: @suggestions }}
         ballot_count={@summary.ballot_count}
+        voter_count={@voter_count}
       />
     }
   </header>
