@@ -5,7 +5,7 @@ import server/two_worlds
 import ./account { joined, signed_in }
 import ./main { play }
 import ./office { OpenPoll, manager, new_poll, open_poll, price_at, suggest, suggestions, today_at }
-import ./people { invited }
+import ./people { id_of, invited }
 import ./rows { Ruling, Wording }
 import ./ideas
 import ./voting
@@ -67,7 +67,8 @@ test "before the close, nobody can tell what another's ballot says, not even an 
   )
 }
 
-// Ann and Cy would vote alike, so the totals are the same whichever of them did.
+// Ann and Cy would vote alike, so the totals are the same whichever of them did. Cy is then
+// disabled, which would show in an exact count of who is still to vote.
 test "nobody can tell who has voted, before the close or after it, not even an admin"
     with scenarios {
   set_time_limit(5m)
@@ -86,6 +87,9 @@ test "nobody can tell who has voted, before the close or after it, not even an a
     for outsider in [admin, mo] { price_something(outsider) }
     for outsider in [admin, mo] { outsider.send(ended.ballot([])) }
     ended.close(mo)
+    cy_id = id_of(mo, "cy")
+    mo.send(Server.people.set_disabled(cy_id, true))
+    for outsider in [admin, mo, bo] { expect outsider.send(Server.people.withdraw(cy_id)) fails _ }
   })
 }
 

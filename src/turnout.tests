@@ -1,11 +1,11 @@
 // How many people are still to vote.
+import tasks
 import test_tabs { BrowserTab, css }
 import server/scenarios { TestClient, anonymous, checkpoint, kill, start, wait }
 import ./account { joined, mailed_code, signed_in }
 import ./main { play }
-import ./office { OpenPoll, manager, new_poll, open_poll, proposal, suggest, today_at }
+import ./office { OpenPoll, manager, new_poll, open_poll, proposal, shows, suggest, today_at }
 import ./people { id_of, invited }
-import ./polls
 import ./reset
 import ./voting
 
@@ -150,5 +150,58 @@ test "the question before closing counts whoever has yet to vote by then, unless
 
     mo.send(Server.people.withdraw(id_of(mo, "di")))
     expect ask_to_close(tab) == warning
+  })
+}
+
+test "people who vote and are invited at the same moment are each counted once" {
+  play(() => {
+    Office { mo, ann, bo, cy, .. } = Office()
+    poll = open_poll(mo)
+    tabs = [mo.open_tab("/"), ann.open_tab("/polls/{poll.id}")]
+    requests = [ann, ann, bo, cy].map(voter => voter.new_call(poll.ballot([1])))
+      + [mo.new_call(Server.people.invite("flo", "flo@example.com", :employee))]
+    _ = tasks.map_index(requests.size, i => requests[i].send())
+    for tab in tabs { expect turnout_on(tab) == ["3 ballots", "4 still to vote"] }
+  })
+}
+
+// ## Disabled accounts
+
+test "disabling someone and enabling them again doesn't show whether they had voted" {
+  play(() => {
+    Office { mo, ann, bo, cy, .. } = Office()
+    poll = open_poll(mo)
+    for voter in [mo, bo, [ann, cy][each(0, 1)]] { voter.send(poll.ballot([1])) }
+    (mos, bos) = (mo.open_tab("/polls/{poll.id}"), bo.open_tab("/"))
+    for (is_disabled, count) in [(true, 2), (false, 3)] {
+      mo.send(Server.people.set_disabled(id_of(mo, "ann"), is_disabled))
+      for tab in [mos, bos] {
+        expect turnout_on(tab) == ["3 ballots", "{count} still to vote"]
+      }
+
+      expect ask_to_close(mos).starts_with("{count} people have yet to vote. ")
+      mos.click("Cancel")
+    }
+  })
+}
+
+test "with more ballots than accounts that can vote, it shows zero, and every ballot counts" {
+  play(() => {
+    mo = manager()
+    poll = open_poll(mo)
+    for name in ["ann", "bo", "cy"] {
+      (leaver, id) = invited(name)
+      leaver.send(poll.ballot([2]))
+      mo.send(Server.people.set_disabled(id, true))
+    }
+
+    tab = mo.open_tab("/polls/{poll.id}")
+    expect turnout_on(tab) == ["3 ballots", "0 still to vote"]
+    tab.click("Vote for Quiet room")
+    tab.click("Save ballot")
+    expect turnout_on(tab) == ["4 ballots", "0 still to vote"]
+    expect ask_to_close(tab).starts_with("Everyone will see the results")
+    tab.click("Close voting")
+    expect shows(tab, "“Quiet room” comes first, at +7")
   })
 }
