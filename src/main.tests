@@ -116,3 +116,26 @@ test "an old closed poll has no money or picks, but has the new feeling and take
     }
   })
 }
+
+// A scene saved these with the types in saved/0003, before anyone was shown as still to vote. It
+// has five accounts, and an open poll in which Ann, Bo and Mo have voted.
+const uncounted_header: [u8] = embed "../test/third_release/state.0"
+const uncounted_journal: [u8] = embed "../test/third_release/state.1"
+const uncounted_end: [u8] = embed "../test/third_release/state.end"
+
+const uncounted_data: [(Str, [u8])] = [
+  ("data/state.0", uncounted_header),
+  ("data/state.1", uncounted_journal),
+  ("data/state.end", uncounted_end),
+]
+
+test "a poll that was already open keeps its ballots, and shows how many are still to vote"
+    with scenarios, test_tabs {
+  play_on(uncounted_data, () => {
+    ann = signed_in("ann")
+    id = copy ann.send(Server.polls.list())[0].poll.id
+    expect ann.send(Server.ballots.mine(id)).votes.values() == [6, -5]
+    tab = ann.open_tab("/polls/{id}")
+    expect tab.is_visible("3 ballots") and tab.is_visible("2 still to vote")
+  })
+}

@@ -1,0 +1,2 @@
+
+1405805333 20668 37 2 5163
