@@ -5,8 +5,12 @@ import ../share/money { Amount }
 import ../share/plan { Progress }
 import ./account { joined, signed_in }
 import ./main { play }
-import ./office { OpenPoll, budgeted_poll, manager, new_poll, open_poll, shows, suggest }
+import ./office {
+  OpenPoll, budgeted_poll, manager, new_poll, open_poll, price_at, proposal, shows, suggest,
+  today_at,
+}
 import ./results
+import ./voting
 
 with scenarios
 
@@ -302,5 +306,44 @@ test "decisions are listed in the ranking's order, each with its own idea" with 
     tab.click("Save")
     expect tab.texts(css(".decided h3")) == ["Plants", "Dog day", "Quiet room"]
     expect tab.texts(css(".latest .badge")) == ["Undecided", "Undecided", "Declined"]
+  })
+}
+
+test "each card has its idea's price and pick, as well as what's committed, even on a phone"
+    with test_tabs {
+  play(() => {
+    (mo, ann) = (manager(), joined("ann"))
+    id = new_poll(mo, allowance: 100, budget: 1_000)
+    titles: List<Text> = ["Bike rack", "Plants", "Hot desks"]
+    poll = OpenPoll { id, idea_ids: titles.map(title => suggest(ann, id, title)) }
+    for i, price in [800, 300, 0] { price_at(mo, id, poll.idea_ids[i], price) }
+    mo.send(Server.voting.open(proposal(mo, id), today_at(12)))
+    for voter in [ann, joined("bo"), joined("cy")] { voter.send(poll.ballot([2, 1, -1])) }
+    poll.close(mo)
+
+    tabs = [ann.open_tab("/polls/{id}"), mo.open_tab("/polls/{id}")]
+    for tab in tabs {
+      expect tab.texts(css(".decided h3")) == titles
+      expect tab.texts(css(".decided .price-and-pick"))
+        == ["Price 800 Picked", "Price 300 Doesn't fit", "Price 0 Not backed"]
+    }
+
+    poll.decide(mo, 0, going_ahead(750))
+    for tab in tabs {
+      expect shows(tab, "750 committed")
+      tab.resize(320, 800)
+      expect tab.texts(css(".decided:first-child p"))
+        == ["Price 800 Picked", "Going ahead 750 committed"]
+      expect not tab.overflows_horizontally(css(".decisions"))
+    }
+  })
+}
+
+test "with no budget, the cards have no price or pick" with test_tabs {
+  play(() => {
+    mo = manager()
+    tab = joined("ann").open_tab("/polls/{closed_poll(mo).id}")
+    expect tab.texts(css(".decided"))
+      == ["1 Quiet room Undecided", "1 Dog day Undecided", "1 Plants Undecided"]
   })
 }

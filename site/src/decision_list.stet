@@ -4,6 +4,7 @@ import ../../src/decisions { ListedDecision, Plan }
 import ../../src/results { Standing }
 import ../../src/rows { Ruling }
 import ./decision_dialog { DecisionDialog }
+import ./pricing { PickBadge }
 
 pub view DecisionList(poll_id: Str, standings: [Standing], plan: Plan, may_manage: Bool) {
   <ul class="cards decisions">
@@ -46,6 +47,9 @@ view DecisionCard(
         </button>
       }
     </div>
+    if standing.pick is some(pick) and standing.price is some(price) {
+      <p class="price-and-pick muted">"Price {price.with_commas()} " <PickBadge pick={pick}/></p>
+    }
     <LatestDecision history={history}/>
     if history.size > 1 {
       earlier = history[..history.size - 1]
