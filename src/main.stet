@@ -12,6 +12,7 @@ import server/earlier_pages
 import server/http
 import server/private_rows
 import server/saved_state
+import ../share/turnout
 import ./access
 import ./counting
 import ./people
@@ -29,6 +30,9 @@ claim never uses private_rows.read_as except [
 
 // Other code could close a copy of the State, and read its totals while voting goes on.
 claim never uses counting.close except [voting.close_early, voting.close_at_deadlines]
+
+// Only the page works this out, so no close, ballot or result can depend on it.
+claim never uses turnout.still_to_vote
 
 fn main() {
   system.private_file_modes()  // so that this machine's other users can't read what it saves

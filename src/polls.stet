@@ -43,6 +43,12 @@ fn summary(db: State, user: User, id: Str, poll: Poll) -> Summary {
 
 // Gives the newest first.
 export query list(user: User, db: State) -> List<Summary> {
+  claim if succeeds {
+    every listed in result {
+      listed.ballot_count == db.ballots.count_in(:under(listed.poll.id))
+    }
+  }
+
   access.polls(db, user).map(((id, poll)) => summary(db, user, id, poll))
 }
 
