@@ -35,7 +35,11 @@ Open http://127.0.0.1:8081, sign in with those, and invite your colleagues under
 - They're in order of net votes. Ties share a rank, as in 1, 2, 2, 4, and keep the order of the poll's ideas.
 - An idea with no votes, or fewer than half as many as the average idea, is "A few care a lot" if one side's average votes, squared, are at least a quarter of the poll's allowance, and otherwise "Nobody cares". Any other is "Divisive" just when neither side has over twice the other's votes, and otherwise "Wanted" or "Unwanted", as its larger side says.
 - The chart's layout puts each idea in exactly one dot, and no two dots touch, at any width (site/src/chart_layout.stet). That only close ideas share a dot, its color, and the drawing itself are only tested.
-- The turnout that's sent for a poll's screen is the number of its saved ballots.
+- The turnout that's sent for a poll's screen, or for the list of polls, is the number of its saved ballots, whoever asks.
+
+**Still to vote** (share/turnout.stet)
+- The number is never below zero. Given the right counts of accounts and ballots, it's just the people who aren't disabled and have no ballot, unless someone who voted is disabled. Then it's too low by at most one for each of them. Counting the accounts, and showing everyone the same live number, are only tested.
+- The compiler checks that the server never calls the function that works it out. The proofs above of who closes a poll, which ballots are accepted and what the totals are hold whatever it is.
 
 **Picks and decisions** (src/picks.stet, src/decisions.stet)
 - Only a closed poll with a budget has picks. They go by its saved nets and prices, and never add up to more than its budget. The results have each idea's own price and pick, and the picks' total.
@@ -55,7 +59,7 @@ The proofs take Stet's store, its sign-in and its way of ignoring case on trust.
 ## What's only tested
 All that the page draws, including the ranking, the chart, the decisions and the spreadsheet. The ballot's screen is compared with a plain list over generated presses. The spreadsheet is read back by a CSV reader, with titles and notes that have commas, quotes, line breaks and formulas, but no test opens it in a spreadsheet program.
 
-So is closing on time, accepting a manager's other valid requests and an author's edits, that a manager's rewording or a changed budget keeps a price, which ideas a refusal to open names, accounts and invitations, that People shows an employee every account but no address, role or sign of who voted, that no other route gives away an idea's author or editor once voting opens, opening the data of an earlier release, and what happens with a screen that's out of date, a race, a lost reply or a crash.
+So is closing on time, accepting a manager's other valid requests and an author's edits, that a manager's rewording or a changed budget keeps a price, which ideas a refusal to open names, accounts and invitations, that People shows an employee every account but no address, role or sign of who voted, that disabling someone doesn't show whether they voted, that no other route gives away an idea's author or editor once voting opens, opening the data of an earlier release, and what happens with a screen that's out of date, a race, a lost reply or a crash.
 
 ## What it can't prevent
 - Ballots are secret from the app's users, but not from whoever can read the server's data folder or its backups, and its log shows which accounts voted.
@@ -64,7 +68,8 @@ So is closing on time, accepting a manager's other valid requests and an author'
   - Three ballots are enough to close early. Anyone who knows all but one of them can work out the last, as can a manager who adds blank ballots from their own account and a second one.
   - At any turnout, "8 from 1 person" is one person's votes.
 - A manager can invite their own second address and vote twice, since the app can't tell that two addresses are one person. Everyone can see each account's name under People, so a colleague may notice, but the manager chooses that name. The list doesn't say who invited it or whether it voted, and its ballot still counts if it's disabled.
-- The turnout is live, so someone who sees it rise as a colleague saves can tell that they voted.
+- The turnout is live, so someone who sees it rise as a colleague saves can tell that they voted. And once there are as many ballots as accounts, anyone can tell that everyone has.
+- "0 still to vote" may not mean everyone, if someone who voted has been disabled. An exact number would show whether they had voted. NOTES.md has more.
 - A decision's note can't be taken back, even if it says something private. A decision also shows that whoever made it was a manager or an admin, which People doesn't tell an employee.
 - The app only knows the money that managers enter. Moving an idea from "Done" to "Declined" frees its amount, even if that was spent.
 - Any admin can demote or disable the others.
