@@ -7,51 +7,55 @@ A poll for improving an office. Everyone suggests ideas, and then gets the same 
 Open http://127.0.0.1:8081, sign in with those, and invite your colleagues under People. Nobody can join uninvited. With no mail settings, each invitation's link is printed. That command and `stet test` need Node 22.15 or later.
 
 ## What's proved
+"A manager" includes an admin. Several rules speak of blank text, or of two titles being the same. Those rules are proved, but telling what's blank or the same is only tested, apart from ignoring case. "What it can't prevent" lists the titles that get past.
+
 **For every change that the server can make** (src/state.stet). Each of these is also checked as a change is saved.
 - A saved ballot never costs more than its poll's allowance, at each idea's votes squared, and only has votes on that poll's ideas.
 - Only I can save my ballot, and only between the opening and the deadline or an early close. It's only removed with its poll, and a deleted poll leaves no ideas or ballots.
-- No idea is added beyond a poll's 40th, or given the title of another in that poll, whatever its case. Seeing through extra spaces and invisible characters is only tested, and look-alike letters aren't caught. Voting doesn't open with fewer than two.
-- No new title, question or name has only spaces and invisible characters. That those are the ones ignored in comparing titles is only tested, on every character. Others that draw nothing, such as the blank Braille cell, aren't caught.
+- No idea is added beyond a poll's 40th, and voting doesn't open with fewer than two.
+- No idea is given the same title as another in its poll, and no new title, question or name is blank.
 - Once voting opens, the question, the allowance, the budget, the ideas and their prices don't change.
 - A new deadline is ahead, by at most 366 days. Once it has passed, the poll can only close. A poll only closes after voting has opened, and is then never changed or deleted.
 - While a poll has one or two ballots, blank or not, it isn't closed before its deadline, and its deadline isn't made earlier.
 - A closed poll has one total for each of its ideas. That counts each of the poll's ballots once and no others, for both the votes and the people on each side (src/recount.stet).
 - Only a manager starts, changes or deletes a poll, apart from its closing once the deadline has come. Only a manager sets someone else's name.
-- Only its author or a manager changes an idea, and nobody adds one in someone else's name. One that a manager rewords keeps its author's name.
-- A change to an idea's title or description records who made it as the editor, or no editor if its author did. A save that changes neither leaves the idea as it was, apart from its price. Edits from before editors were recorded aren't known.
+- Only its author or a manager changes an idea, and nobody adds one in someone else's name. That an idea keeps its author when a manager rewords it is only tested.
+- A reworded idea names whoever last changed its title or description: as its editor, unless they're its author. A save that changes neither leaves the idea as it was, apart from its price. Edits from before editors were recorded aren't known.
 - Only a manager sets a price, and only in a poll with a budget. An idea that an employee rewords has no price, and nor has any whose poll's budget is removed. With a budget, voting doesn't open unless every idea has a price within it.
 - Only a manager records a decision, and only on an idea in a closed poll. It's saved with who made it and when, differs from the idea's last, and is never altered or removed.
 - The amounts of a poll's latest decisions, one for each idea, never add up to more than its budget.
 
 **Voting and suggesting**
 - While voting is open, every ballot that's within the allowance and on that poll's ideas is accepted, unless I've saved another since my screen last heard. My ballot then has just the votes that I sent, which is what I get back, and no other ballot, poll or idea has changed.
-- While ideas are collected, one with a new title that isn't blank is accepted and saved if there's room.
-- While ideas are collected, each that's listed has its author's saved name, and any editor's. After that, the list has neither.
+- While ideas are collected, a suggestion is accepted and saved if there's room, and its title is new and isn't blank.
+- While ideas are collected, each is listed with its author's name, and any editor's. After that, the list has neither.
 - Each idea that's sent for the ballot has its own saved words and price. That none is left out, and that the screen is sent the right allowance, budget and deadline, is only tested.
 - The sums behind the ballot on the screen are right (site/src/spending.stet): the credits left, and those spent for and against. A vote is on offer just when the ballot would stay within the allowance. Taking it moves that idea alone, by one vote, at the price that was offered. Drawing those figures, and tying the buttons to them, is only tested.
 
 **Results**
 - The results query gives totals for a closed poll, and for no other, whoever asks. They're the ones that were saved at the close, each once and beside its own idea.
 - They're in order of net votes. Ties share a rank, as in 1, 2, 2, 4, and keep the order of the poll's ideas.
-- An idea with no votes, or fewer than half as many as the average idea, is "A few care a lot" if one side's average votes, squared, are at least a quarter of the poll's allowance, and otherwise "Nobody cares". Any other is "Divisive" just when neither side has over twice the other's votes, and otherwise "Wanted" or "Unwanted", as its larger side says.
+- An idea has few votes if it has none, or fewer than half as many as the average idea. It's then "A few care a lot" if one side's average votes, squared, are at least a quarter of the allowance, and otherwise "Nobody cares".
+- An idea with more votes is "Divisive" just when neither side has over twice the other's votes, and otherwise "Wanted" or "Unwanted", as its larger side says.
 - The chart's layout puts each idea in exactly one dot, and no two dots touch, at any width (site/src/chart_layout.stet). That only close ideas share a dot, its color, and the drawing itself are only tested.
-- The turnout that's sent for a poll's screen, or for the list of polls, is the number of its saved ballots, whoever asks.
+- The number of ballots that's sent for a poll's screen, or for the list of polls, is how many are saved, whoever asks.
 
 **Still to vote** (share/turnout.stet)
-- The number is never below zero. Given the right counts of accounts and ballots, it's just the people who aren't disabled and have no ballot, unless someone who voted is disabled. Then it's too low by at most one for each of them. Counting the accounts, and showing everyone the same live number, are only tested.
-- The compiler checks that the server never calls the function that works it out. The proofs above of who closes a poll, which ballots are accepted and what the totals are hold whatever it is.
+- The number is never below zero.
+- It's how many people have no ballot and aren't disabled, but it can be one too low for each person who voted and is now disabled. Only the subtraction is proved. Counting the accounts, and showing everyone the same live number, are only tested.
+- The server never goes by it in accepting a ballot or counting the votes. Only the page works it out, and the compiler checks that the server never calls that code.
 
 **Picks and decisions** (src/picks.stet, src/decisions.stet)
 - Only a closed poll with a budget has picks. They go by its saved nets and prices, and never add up to more than its budget. The results have each idea's own price and pick, and the picks' total.
 - An idea is "Not backed" just when its net isn't above zero. Any other is "Picked" just when its price fits what the earlier picks left, and one that "Doesn't fit" costs more than all the picks leave.
-- The picking considers each idea that it's given once: the highest net first, then the cheaper, then in the order given. That it's given all the poll's ideas, in the order that they were suggested, is only tested.
-- A manager's changed decision on a closed poll's idea is accepted just when they've seen the idea's latest, it has an amount if and only if it needs one, it keeps within the budget, and it has any note that it needs. It's then the idea's latest.
+- The picking takes the highest net first, and the cheaper among equal nets. That it starts from all the poll's ideas, and settles any remaining tie by which was suggested first, is only tested.
+- After the close, a manager's new decision is refused if they haven't seen the last one, its amount is missing or doesn't apply, it goes over the budget, or it lacks a note that it needs. Any other is accepted, and becomes the idea's latest.
 - Recording a decision changes no poll, idea or ballot, and so nothing that the prices, totals, ranks or picks come from.
 - The money that's sent as committed is the sum of the latest amounts, and what's left is the rest of the budget. Listing the decisions, with their names and times, is only tested.
 
 **Secrecy** (src/secrecy.stet)
-- No reply or refusal from the six queries about polls changes if someone else's saved ballot says something different, or if a different person cast it. That holds even for an admin. The totals of a closed poll are public, and these proofs hold them fixed.
-- They don't cover the mutations, the queries about accounts, or a query that's added later and isn't listed there. Those are only tested, by playing a scene twice and comparing every route's replies (src/access.tests).
+- Apart from a closed poll's totals and the number of ballots, reading about a poll tells me nothing of what anyone else's ballot says, or of who has voted. That holds even for an admin, and for every reply or refusal of the six queries about polls.
+- The replies to changes, the queries about accounts, and any query that's added later and isn't listed in that file are only tested, by playing a scene twice and comparing every route's replies (src/access.tests).
 - The compiler checks that a ballot is only opened for its owner, by the close, or by the rules above, and that the close is only reached through a manager's early close or the deadline's job.
 
 The proofs take Stet's store, its sign-in and its way of ignoring case on trust. They say nothing of a call that panics, or that the store can't save. Of the rows that another release saved, only the ballots, the closed polls' totals and the money committed are checked, when the server starts.
@@ -59,7 +63,12 @@ The proofs take Stet's store, its sign-in and its way of ignoring case on trust.
 ## What's only tested
 All that the page draws, including the ranking, the chart, the decisions and the spreadsheet. The ballot's screen is compared with a plain list over generated presses. The spreadsheet is read back by a CSV reader, with titles and notes that have commas, quotes, line breaks and formulas, but no test opens it in a spreadsheet program.
 
-So is closing on time, accepting a manager's other valid requests and an author's edits, that a manager's rewording or a changed budget keeps a price, which ideas a refusal to open names, accounts and invitations, that People shows an employee every account but no address, role or sign of who voted, that disabling someone doesn't show whether they voted, that no other route gives away an idea's author or editor once voting opens, opening the data of an earlier release, and what happens with a screen that's out of date, a race, a lost reply or a crash.
+So are these:
+- Closing on time, and accepting an author's edits and a manager's other valid requests.
+- That a manager's rewording or a changed budget keeps a price, and which ideas a refusal to open names.
+- Accounts and invitations. People shows an employee every account, but no address, role or sign of who voted, and disabling someone doesn't show whether they voted.
+- That no other route gives away an idea's author or editor once voting opens.
+- Opening the data of an earlier release, and what happens with a screen that's out of date, a race, a lost reply or a crash.
 
 ## What it can't prevent
 - Ballots are secret from the app's users, but not from whoever can read the server's data folder or its backups, and its log shows which accounts voted.
@@ -70,6 +79,7 @@ So is closing on time, accepting a manager's other valid requests and an author'
 - A manager can invite their own second address and vote twice, since the app can't tell that two addresses are one person. Everyone can see each account's name under People, so a colleague may notice, but the manager chooses that name. The list doesn't say who invited it or whether it voted, and its ballot still counts if it's disabled.
 - The turnout is live, so someone who sees it rise as a colleague saves can tell that they voted. And once there are as many ballots as accounts, anyone can tell that everyone has.
 - "0 still to vote" may not mean everyone, if someone who voted has been disabled. An exact number would show whether they had voted. NOTES.md has more.
+- Two titles can still read the same, by look-alike letters, Turkish capitals ("IŞIK" and "Işık") or a character that reverses the text. A title can also look blank, as the blank Braille cell does.
 - A decision's note can't be taken back, even if it says something private. A decision also shows that whoever made it was a manager or an admin, which People doesn't tell an employee.
 - The app only knows the money that managers enter. Moving an idea from "Done" to "Declined" frees its amount, even if that was spent.
 - Any admin can demote or disable the others.
