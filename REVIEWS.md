@@ -39,3 +39,47 @@ All of it was on the built server, by direct calls and in Chromium. Apart from t
 - **Restarts:** killed before a deadline and started after it, with the first admin disabled, and with an employee's address as ADMIN_EMAIL.
 
 Not tried: another browser, a real mail relay or spreadsheet program, or hundreds of open tabs.
+
+## 2027-01-08, second review, at 80ccbc1
+This looked where the review above didn't. The code is the same, so its findings stand. There are four more bugs, and again none is in what votes cost, the allowance, the count, the picks or the money.
+
+### Bugs, worst first
+**1. The results can open with my secret ballot showing, though I haven't asked on that visit.**
+- Input: on a closed poll, Ann turns on "Show my votes", and then goes to another site in that tab. Later (I waited 90 seconds) she follows a link to the poll, as from a meeting's agenda.
+- Right answer: her votes are hidden, as they are if she comes back by the list of polls. NOTES.md says that they show "only while I ask, since they may be on a shared screen".
+- What it did: the ranking had her whole ballot, "2 for", "1 for", "5 for" and "1 against", with no notice. The switch is below the chart, so she wouldn't see that it's on until the room saw her votes. Typing the poll's address after leaving the app, a reload, and Back from People did the same. Closing the tab or signing out did hide them.
+
+**2. The invisible character U+FFFC gets an idea onto the ballot twice, and passes for a title or a reason.**
+- Input: a poll has "Dog day". An employee suggests "Dog day" followed by U+FFFC, which stands for a picture in copied text. Or they suggest that character alone. Or a manager declines a picked idea, with it as the whole note.
+- Right answer: all three are refused. NOTES.md says that "any invisible characters" don't make a title new, and that a title or a needed note has to have more than those.
+- What it did: the forms took all three. Chromium draws nothing for it, so there were two cards that read "Dog day", one with no title, and a "Declined" with no reason. With the two at +3 each, "Plants" came first at +4. U+FFF9 gets into titles in the same way. Unlike bug 2 above, no text is reversed.
+
+**3. A pasted list warns that it may not have been saved, when it was.**
+- Input: Ann has an account. A manager pastes `Flo Yu, flo@example.com` and, on the next line, `Ann, ann@example.com`.
+- Right answer: "Invited 1 person.", and Ann's line is left with its reason. Nothing is in doubt.
+- What it did: it showed those, and also "This page has changed, and your text may not have been saved", quoting both lines. Flo had been invited. It did so in four tries of four, but not when the bad line had no address.
+
+**4. The chart's axis loses its signs once an idea has about 10,000 votes.**
+- Input: with an allowance of 1,000, each of 400 people puts 28 votes against one idea.
+- Right answer: the net axis runs from "+11400" down to "−11400".
+- What it did: both ends read "11400", at 1,280 pixels wide. The dots and the ranking were right.
+
+### For the owner to decide
+1. **A spreadsheet's other columns become part of a name, which everyone sees and nobody can mend.** A manager pasted a row with `Eve Lee`, her address, `07700 900123` and `52,000`. An employee's list of people then had "Eve Lee 07700 900123 52 000". Once she had accepted, inviting her again and withdrawing were both refused, and nothing else changes a name.
+2. **The winner can be listed under "Nobody cares", though everyone voted for it.** Ten people with 100 credits each gave "Plants" +2 and "Hot desks" −6, and split +7 and −7 on "Dog day". "Plants" came first at +20, and was "Picked" and "Nobody cares". That follows the rule in NOTES.md.
+3. **More support can turn "A few care a lot" into "Nobody cares".** One person spent all 100 credits on "Quiet room", and nine gave two other ideas +7 and −7. It was "A few care a lot". When two of the nine also gave it +1, it was "Nobody cares". That follows the rule too, which goes by the average.
+4. **A reason against an idea can be recorded as the reason for it, in another manager's name.** Mo declined an idea that didn't fit, with "Too dear, and nobody would water them". The admin chose "Going ahead" and saved. "Note (say why)" began with Mo's words, so those are now the admin's reason for good.
+5. **A manager isn't told when an invitation's mail is refused.** The relay answered 550, and People listed the person as invited, like any other. Only the server's log said so.
+6. **The ballot is almost hidden in a low window.** At 320 by 256 pixels, which is a laptop at 400% zoom, the header, the Save card and the bottom bar leave about 30 pixels for the ideas. A phone on its side leaves about 95.
+
+### What I tried
+All of it was on the built server, by direct calls and in Chromium. Apart from the above, it held.
+- **A shared browser:** signing out with unsaved votes, Back after signing out, another person signing in over an ended session or in a second tab, and ten tabs on one ballot.
+- **Changes under an open screen:** another manager's price, budget or decision, voting that opens under "Delete this poll?" or a half-typed idea, and a poll that's deleted under a voter.
+- **The page:** double clicks, voting by keyboard, jumping between polls in the history, typing during a slow save, sorting the ranking and People, and printing.
+- **Mail, through a small SMTP relay of my own:** refused, deferred and hanging addresses among good ones, an outage with a restart, a withdrawn or disabled invitee, and 300 invitations at once. A deferred mail held up no others, but I didn't wait long enough to see it arrive.
+- **A large office:** 400 people saved ballots on 40 ideas in 9 seconds, while 400 sessions asked for live changes. The nets matched a separate sum.
+- **Hostile calls:** an idea listed twice in a ballot, huge and fractional votes, another poll's idea, someone else's idempotency key, a save from another site, and HTML in titles.
+- **The data folder:** a second server on it, and a log that was emptied or had a byte changed, were refused. With a log cut short, it started without the lost changes, and said so in its own log.
+
+Not tried: another browser, a screen reader, a spreadsheet program, a relay with TLS, a proxy, or out/backup.
