@@ -166,6 +166,68 @@ test "once I hide my votes, the ranking is no longer in their order" with test_t
   })
 }
 
+// Ann's ballot is +2, −1 and +5, and Bo's puts the ranking in another order than hers.
+fn poll_for_showing(mo: TestClient, ann: TestClient) -> OpenPoll {
+  poll = open_poll(mo)
+  ann.send(poll.ballot([2, -1, 5]))
+  joined("bo").send(poll.ballot([1, 2, -5]))
+  mo.send(poll.ballot([]))
+  poll.close(mo)
+  poll
+}
+
+fn expect_votes_hidden(tab: BrowserTab) {
+  expect not tab.is_checked("Show my votes") and tab.count(css(".mine")) == 0
+  expect tab.texts(css(".net")) == ["+3", "+1", "0"]
+}
+
+// A test's tab can't open another site, but this address is outside the page too.
+fn leave_the_page(tab: BrowserTab) { tab.visit("/healthz") }
+
+type Return = reload | from_people | forward | from_another_site | by_a_later_link
+
+test "my votes show while I stay on the results, and are hidden when I come back" with test_tabs {
+  way = Return.all[each(0..Return.all.size)]
+  play(() => {
+    (mo, ann) = (manager(), joined("ann"))
+    poll = poll_for_showing(mo, ann)
+    tab = ann.open_tab("/")
+    tab.click("See the results")
+    tab.click("Show my votes")
+    tab.click(css("th button", text: "Your votes"))
+    if each(false, true) {
+      poll.decide(mo, 0, Ruling { progress: :done })
+      expect shows(tab, "Done")
+    }
+
+    expect tab.texts(css(".mine")) == ["1 against", "2 for", "5 for"]
+    match way {
+      :reload => tab.reload()
+      :from_people => {
+        tab.click("People")
+        tab.back()
+      }
+      :forward => {
+        tab.back()
+        tab.forward()
+      }
+      :from_another_site => {
+        leave_the_page(tab)
+        tab.back()
+      }
+      :by_a_later_link => {
+        leave_the_page(tab)
+        wait(90s)
+        tab.visit("/polls/{poll.id}")
+      }
+    }
+
+    expect_votes_hidden(tab)
+    tab.click("Show my votes")
+    expect tab.texts(css(".mine")) == ["2 for", "1 against", "5 for"]
+  })
+}
+
 fn each_heading() -> Text { each("Idea", "Net votes", "Feeling", "Your votes") }
 
 test "with their votes hidden, two voters see the same results, however they sorted"
