@@ -3,7 +3,7 @@ import tasks
 import test_tabs { BrowserTab, css }
 import unicode
 import server/scenarios { TestClient, anonymous, kill, start, wait }
-import ./account { joined, signed_in }
+import ./account { joined, sign_in_by_form, signed_in }
 import ./main { play }
 import ./office { OpenPoll, budgeted_poll, manager, open_poll, shows, wait_for_deadline }
 import ./people { invited }
@@ -225,6 +225,78 @@ test "my votes show while I stay on the results, and are hidden when I come back
     expect_votes_hidden(tab)
     tab.click("Show my votes")
     expect tab.texts(css(".mine")) == ["2 for", "1 against", "5 for"]
+  })
+}
+
+type Move =
+  | flip
+  | sort
+  | look_away
+  | reload
+  | step_back
+  | step_forward
+  | see_people
+  | open_address
+  | leave
+  | sign_in_again
+
+type Moves = List<Move> where it.size <= 6
+
+test "my votes show just when I've asked since I last arrived" (moves: Moves) with test_tabs {
+  set_time_limit(5m)
+  play(() => {
+    (mo, (ann, ann_id)) = (manager(), invited("ann"))
+    address: Text = "/polls/{poll_for_showing(mo, ann).id}"
+    tab = ann.open_tab(address)
+    var has_asked = false
+    for move in [Move.flip] + moves {
+      match move {
+        :flip => tab.click("Show my votes")
+        :sort => if has_asked { tab.click(css("th button", text: "Your votes")) }
+        :look_away => {
+          tab.hide()
+          wait(90s)
+          tab.show()
+        }
+        :reload => tab.reload()
+        :step_back => {
+          tab.click("People")
+          tab.back()
+        }
+        :step_forward => {
+          tab.click("Polls")
+          tab.click("See the results")
+          tab.click("Show my votes")
+          tab.back()
+          tab.forward()
+        }
+        :see_people => {
+          tab.click("People")
+          tab.visit(address)
+        }
+        :open_address => tab.visit(address)
+        :leave => {
+          leave_the_page(tab)
+          tab.back()
+        }
+        :sign_in_again => {
+          for is_disabled in [true, false] {
+            mo.send(Server.people.set_disabled(ann_id, is_disabled))
+          }
+
+          expect shows(tab, "Your session has ended.")
+          sign_in_by_form(tab, "ann", "a-password")
+        }
+      }
+
+      if move is :flip { has_asked = not has_asked }
+      if move is not (:flip | :sort | :look_away) { has_asked = false }
+      if has_asked {
+        expect tab.texts(css(".mine")).sorted() == ["1 against", "2 for", "5 for"]
+      } else {
+        expect_votes_hidden(tab)
+      }
+    }
   })
 }
 
