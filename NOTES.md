@@ -13,6 +13,7 @@ From the brief:
 
 So that those can't be got round:
 - Only I can see or save my ballot, even after the close. No other user is told whether I voted.
+- The results never show my votes, or sort by them, unless I've asked since I last arrived at that screen, since it may be a shared one.
 - While a poll has one or two ballots, nobody can make its results come sooner, not even an admin.
 - The totals count each of the poll's ballots once, on each of its ideas.
 - A ballot is only saved while voting is open, and only has votes on that poll's ideas.
@@ -58,7 +59,8 @@ Who may see and do what:
 - Votes count only once they're saved. If I've saved another ballot on a second device meanwhile, I'm told before it's replaced.
 - If someone else last changed an idea's title or description, it says "Suggested by Ann, edited by Mo". A save that changes nothing isn't a change. An idea that was saved before editors were recorded counts as unedited.
 - An idea's author and editor are named while ideas are collected, and after that the server sends neither name with it.
-- The results show my own votes, or sort by them, only while I ask, since they may be on a shared screen. An idea is only announced as the winner if its net is above zero.
+- "Show my votes" stays on while I stay on the results, even if I look at another tab. It goes off if my session ends.
+- An idea is only announced as the winner if its net is above zero.
 - With a budget, the picks go down the whole ranking, taking the cheaper first among equal nets, and then the earlier suggested. An idea whose net isn't above zero is "Not backed". Any other is "Picked" if its price fits what the earlier picks left, and otherwise "Doesn't fit". The ranking keeps its own order.
 - After the close, each idea is "Undecided". A manager may change it, any number of times, among that, "Going ahead", "Done" and "Declined", with a note of up to 500 characters.
 - With a budget, each card under "Decisions" shows its idea's price and pick, as well as any amount that's committed.

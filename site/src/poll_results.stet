@@ -46,9 +46,7 @@ pub view PollResults(
   <section>
     <header>
       <h2>"The ranking"</h2>
-      <label>
-        <input type="checkbox" role="switch" checked={edit @shows_mine}/> "Show my votes"
-      </label>
+      <MyVotesSwitch is_on={edit @shows_mine}/>
       <button
         class="ghost"
         on.click={Files.download(File([spreadsheet(outcome.standings, plan)], "results.csv"))}
@@ -75,6 +73,27 @@ pub view PollResults(
       may_manage={may_manage}
     />
   </section>
+}
+
+// This is off whenever someone arrives. So it's a button and not a checkbox, since the page enters
+// a field's value again after a reload or Back.
+view MyVotesSwitch(edit is_on: Bool) {
+  // The screen outlasts the end of a session, and the browser may freeze it for Back.
+  task end_with_session {
+    run while Server.session_ended
+
+    @is_on = false
+  }
+
+  <button
+    class="ghost"
+    role="switch"
+    aria-checked={@is_on}
+    on.click={@is_on = not @is_on}
+    on.mount={window.on_pagehide(_ => @is_on = false)}
+  >
+    "Show my votes"
+  </button>
 }
 
 // An idea can rank first without anyone wanting it, and then it isn't called a winner.
