@@ -141,6 +141,56 @@ test "an invisible name is refused as blank, even in a pasted list" with scenari
   })
 }
 
+// Returns a manager's tab, once they've pasted these lines and pressed "Invite them".
+fn pasted_by(mo: TestClient, lines: [Str]) -> BrowserTab {
+  tab = mo.open_tab("/people")
+  tab.click("Invite a list")
+  tab.paste(list_field, lines.join("\n"))
+  tab.click("Invite them")
+  tab
+}
+
+fn expect_left(tab: BrowserTab, lines: [Str], reason: Str) {
+  expect tab.value(list_field) == lines.join("\n")
+  expect tab.texts(css("dialog .alert")) == lines.map(line => "{line.replace("\t", " ")}: {reason}")
+}
+
+fn names_seen_by(person: TestClient) -> List<Text> {
+  person.send(Server.people.roster()).map(it => it.name)
+}
+
+test "a pasted row with more than a name and an address invites nobody" with scenarios, test_tabs {
+  play(() => {
+    ((mo, _), (ann, _)) = (invited("mo", :manager), invited("ann"))
+    since = checkpoint()
+    lines: [Str] = [
+      "Eve Lee\teve@example.com\t07700 900123\t52,000",
+      "Flo Yu, Sales, flo@example.com",
+      "Gil Roy gil@example.com 52000",
+      "hal@example.com,Hal,Orr",
+    ]
+    tab = pasted_by(mo, lines)
+    wait(20s)  // Mail is sent in the background.
+    expect names_seen_by(ann) == ["Admin", "mo", "ann"] and since.outgoing_calls("MAIL").is_empty()
+    expect_left(tab, lines, "Give just the name, in one piece, before or after the address.")
+  })
+}
+
+test "a pasted name may be on either side, in quotes or beside empty columns"
+    with scenarios, test_tabs {
+  play(() => {
+    (mo, _) = invited("mo", :manager)
+    tab = pasted_by(mo, [
+      "Zoë Müller, zoe@example.com",
+      "bo@example.com\tBo Chu\t\t",
+      `"Fox, Cy" <cy@example.com>;`,
+      "Di O'Neil di@example.com",
+    ])
+    expect tab.is_visible("Invited 4 people.")
+    expect names_seen_by(mo)[2..] == ["Zoë Müller", "Bo Chu", "Fox Cy", "Di O'Neil"]
+  })
+}
+
 // ## What an employee sees
 
 fn roster_on(tab: BrowserTab) -> List<Text> {
