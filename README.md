@@ -77,6 +77,7 @@ So are these:
   - Three ballots are enough to close early. Anyone who knows all but one of them can work out the last, as can a manager who adds blank ballots from their own account and a second one.
   - At any turnout, "8 from 1 person" is one person's votes.
 - A manager can invite their own second address and vote twice, since the app can't tell that two addresses are one person. Everyone can see each account's name under People, so a colleague may notice, but the manager chooses that name. The list doesn't say who invited it or whether it voted, and its ballot still counts if it's disabled.
+- The app can't know which part of a pasted line is the name. It takes the one piece of text beside the address, and whatever is in that piece is shown to everyone, as in `Eve Lee 52000, eve@example.com`.
 - The turnout is live, so someone who sees it rise as a colleague saves can tell that they voted. And once there are as many ballots as accounts, anyone can tell that everyone has.
 - "0 still to vote" may not mean everyone, if someone who voted has been disabled. An exact number would show whether they had voted. NOTES.md has more.
 - Two titles can still read the same, by look-alike letters, Turkish capitals ("IŞIK" and "Işık") or a character that reverses the text. A title can also look blank, as the blank Braille cell does.

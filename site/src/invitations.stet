@@ -75,7 +75,7 @@ pub view InviteListDialog(on.close) {
 }
 
 fn invite_line(line: Text) {
-  invitee = invitees.parse(line) else fail calls.invalid("Give a name and one address.")
+  invitee = invitees.parse(line)
   name = UserName.of(invitee.name) else fail calls.invalid("That name is too long.")
   await Server.people.invite(name, invitee.email, :employee)
 }

@@ -1,17 +1,41 @@
 // Reading a list of people that's pasted from a spreadsheet or a mail program.
+import calls
 import unicode
 import ../../share/blanks { looks_blank }
 
 pub data Invitee { name: Text, email: Text }
 
-// Reads a line that has a name and one address, in either order.
-pub fn parse(line: Str) -> Invitee? {
-  var spaced = Text(line)
-  for mark in ["\t", ",", ";", "<", ">", "\""] { spaced = spaced.replace(mark, " ") }
-  words = unicode.words(spaced)
-  [email] = words.filter(word => word.has('@')) else return none
-  name = words.filter(word => not word.has('@')).join(" ")
-  if looks_blank(name) { none } else { Invitee { name, email } }
+// Reads a line that has a name and one address, in either order. Everyone will see the name, and
+// another column may be private, so a line with any more is refused.
+pub fn parse(line: Str) -> Invitee {
+  columns = with_tabs_between_columns(line)
+  [email] = addresses_in(line) else fail calls.invalid(incomplete)
+  pieces = columns.replace(email, "\t").split('\t').list().filter(piece => not looks_blank(piece))
+  match pieces {
+    [] => fail calls.invalid(incomplete)
+    [name] => Invitee { name: unicode.words(name).join(" "), email }
+    else => fail calls.invalid("Give just the name, in one piece, before or after the address.")
+  }
+}
+
+const incomplete = "Give a name and one address."
+
+fn addresses_in(line: Str) -> List<Text> {
+  unicode.words(with_tabs_between_columns(line)).filter(word => word.has('@')).map(it => Text(it))
+}
+
+// A tab, comma or semicolon ends a column, unless it's within a pair of double quotes. Quotes and
+// angle brackets become spaces.
+fn with_tabs_between_columns(line: Str) -> Text {
+  var parts = line.split('"').list().map(part => Text(part))
+  for i in 0..parts.size {
+    is_quoted = i % 2 == 1 and i + 1 < parts.size
+    for mark in ["\t", ",", ";"] {
+      parts[i] = parts[i].replace(mark, if is_quoted { " " } else { "\t" })
+    }
+  }
+
+  parts.join(" ").replace("<", " ").replace(">", " ")
 }
 
 test "a line has a name and one address" {
@@ -19,9 +43,9 @@ test "a line has a name and one address" {
     "Ann Lee, a@b.c",
     "Ann Lee\ta@b.c",
     " \"Ann Lee\" <a@b.c>;",
-    "a@b.c,Ann,Lee",
+    "a@b.c,Ann Lee",
     "Ann Lee\u{a0}a@b.c",
   )
   expect parse(line) == Invitee { name: "Ann Lee", email: "a@b.c" }
-  expect parse(each("", "Ann Lee", "a@b.c", "Ann a@b.c, Bo b@b.c")) is none
+  expect parse(each("", "Ann Lee", "a@b.c", "Ann a@b.c, Bo b@b.c", "a@b.c,Ann,Lee")) fails _
 }

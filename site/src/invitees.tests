@@ -29,7 +29,7 @@ table Spelling | address: Str {
 type Columns = List<(Cell, Separator)> where it.size <= 3
 
 fn name_in(line: Str) -> Text? {
-  invitee = try parse(line)
+  invitee = parse(line) catch _ { return none }
   expect invitee.email == "a@b.c"
   invitee.name
 }
