@@ -1,9 +1,12 @@
 import test_tabs { BrowserTab, css }
-import server/scenarios { TestClient, anonymous, checkpoint, wait }
+import server/scenarios {
+  Checkpoint, TestClient, anonymous, becomes_true, checkpoint, last_as_reply, wait,
+}
 import ./account { mailed_code, signed_in }
 import ./main { play }
 import ./office { each_invisible_text, open_poll }
 import ./people
+import ./polls
 import ./reset
 import ./roles { Role }
 
@@ -188,6 +191,56 @@ test "a pasted name may be on either side, in quotes or beside empty columns"
     ])
     expect tab.is_visible("Invited 4 people.")
     expect names_seen_by(mo)[2..] == ["Zoë Müller", "Bo Chu", "Fox Cy", "Di O'Neil"]
+  })
+}
+
+const not_ascii =
+  "An address can't have accents or other characters outside ASCII, since signing in wouldn't work."
+
+// Uses the link in the newest mail, whoever it went to.
+fn accept_invitation(since: Checkpoint) {
+  expect becomes_true(20s, () => not since.outgoing_calls("MAIL").is_empty())
+  link = copy last_as_reply(since.outgoing_calls("MAIL")).body.lines()[0]
+  anonymous().send(Server.reset.set_password(link.cut('#').1 else "", "a-password"))
+}
+
+fn sign_in_as(address: Str, path: Str) -> BrowserTab {
+  tab = anonymous().open_tab(path)
+  tab.type("Email", address)
+  tab.type("Password", "a-password")
+  tab.click("Sign in")
+  tab
+}
+
+test "an address outside ASCII is refused, but the form's spelling of one can sign in and vote"
+    with scenarios, test_tabs {
+  play(() => {
+    (mo, _) = invited("mo", :manager)
+    poll = open_poll(mo)
+    lines: [Str] = ["Jo, jo@müller.example", "José, josé@example.com", "Kit, kit@example.com"]
+    office = pasted_by(mo, lines)
+    expect office.is_visible("Invited 1 person.")
+    expect not office.screen().contains("may not have been saved")
+    expect_left(office, lines[..2], not_ascii)
+    for address in ["jo@müller.example", "josé@example.com"] {
+      expect mo.send(Server.people.invite("Jo", address, :employee)) fails e
+        and e.message == not_ascii
+    }
+
+    wait(20s)
+    since = checkpoint()
+    office.click("Close")
+    office.type("Their name", "Jo")
+    office.type("Their email", "jo@müller.example")
+    office.click("Invite")
+    expect mo.send(Server.people.list())[2..].map(it => it.email)
+      == ["kit@example.com", "jo@xn--mller-kva.example"]
+
+    accept_invitation(since)
+    tab = sign_in_as("jo@müller.example", "/polls/{poll.id}")
+    tab.click("Vote for Plants")
+    tab.click("Save ballot")
+    expect mo.send(Server.polls.one(poll.id)).ballot_count == 1
   })
 }
 
