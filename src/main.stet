@@ -10,6 +10,7 @@ import server/compression
 import server/config
 import server/earlier_pages
 import server/http
+import server/password_reset
 import server/private_rows
 import server/saved_state
 import ../share/turnout
@@ -33,6 +34,9 @@ claim never uses counting.close except [voting.close_early, voting.close_at_dead
 
 // Only the page works this out, so no close, ballot or result can depend on it.
 claim never uses turnout.still_to_vote
+
+// The sign-in form can't send any other address, so its owner would be locked out.
+claim before password_reset.invite(name: address) { address.bytes.all(byte => byte < 128) }
 
 fn main() {
   system.private_file_modes()  // so that this machine's other users can't read what it saves

@@ -244,6 +244,33 @@ test "an address outside ASCII is refused, but the form's spelling of one can si
   })
 }
 
+// Each goes into an ordinary address, at any of several places.
+fn oddities() -> List<Text> {
+  typed = "é ß \u{212a} \u{ff41} я X 0 - . _ + ' / % ! =? # \\ ( : xn-- {"a".repeat(60)}"
+  typed.words().list().map(word => Text(word))
+}
+
+fn odd_addresses() -> List<Text> {
+  plain = "jo@office.example"
+  oddities().flat_map(odd => [0, 1, 3, 5, 9, 17].map(at => Text("{plain[..at]}{odd}{plain[at..]}")))
+}
+
+test "whoever is invited gets a link, and can sign in by typing that address"
+    with scenarios, test_tabs {
+  set_time_limit(5m)
+  address = copy odd_addresses()[each(0..odd_addresses().size)]
+  play(() => {
+    (admin, since) = (signed_in("admin"), checkpoint())
+    if admin.send(Server.people.invite("Jo", address, :employee)) fails e {
+      expect e.kind is :invalid and names_seen_by(admin) == ["Admin"]
+      return
+    }
+
+    accept_invitation(since)
+    expect sign_in_as(address, "/account").is_visible("You're signed in as Jo.")
+  })
+}
+
 // ## What an employee sees
 
 fn roster_on(tab: BrowserTab) -> List<Text> {
