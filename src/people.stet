@@ -9,6 +9,7 @@ import fields
 import server/backend { After, Staff, Tx, User }
 import server/members
 import server/password_reset
+import ../share/joining { check_address_is_ascii }
 import ./account
 import ./account { UserName }
 import ./account_mail
@@ -90,6 +91,7 @@ Invitation is backend.Change {
   fn save(self, staff: Staff, edit db: State, edit tx: Tx) {
     if @role is not :employee { roles.check_at_least(staff.role, :admin) }
     account.check_name_shows(@name)
+    check_address_is_ascii(@email)
     member = password_reset.invite(edit tx, @email, members.as_staff(staff), database)
 
     // The form starts at employee and a pasted list has no roles, so a lower one may not be meant.

@@ -2,6 +2,7 @@
 import calls
 import widgets/dialog
 import widgets/toasts
+import ../../share/joining { check_address_is_ascii }
 import ../../src/account { UserName }
 import ../../src/people
 import ../../src/roles { Role }
@@ -77,5 +78,6 @@ pub view InviteListDialog(on.close) {
 fn invite_line(line: Text) {
   invitee = invitees.parse(line)
   name = UserName.of(invitee.name) else fail calls.invalid("That name is too long.")
+  check_address_is_ascii(invitee.email)
   await Server.people.invite(name, invitee.email, :employee)
 }
