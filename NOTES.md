@@ -75,6 +75,7 @@ Who may see and do what:
 - The "Close now" question says how many have yet to vote as it's asked, unless that's zero.
 - The server's log has the account id and the time of each signed-in change, including a ballot's save.
 - A ballot with no votes is an abstention, and counts toward turnout.
+- An invitation is refused, with the reason, if its address has any character outside ASCII or can't be mailed, as jo@-example.com can't.
 - A pasted line has one address and a name. The name is one piece of text, wholly before or wholly after the address, with no tab, comma or semicolon inside it unless that's within a pair of double quotes. Columns that are empty or look blank don't count. Those marks, quotes and angle brackets are left out of the saved name.
 - Inviting someone again before they've accepted sends a new link. It's refused if it would lower their role.
 - Joining is by invitation only, and managers and admins vote too. Someone who is invited while voting is open may vote. A ballot still counts if its owner is disabled later.

@@ -6,6 +6,8 @@ A poll for improving an office. Everyone suggests ideas, and then gets the same 
 
 Open http://127.0.0.1:8081, sign in with those, and invite your colleagues under People. Nobody can join uninvited. With no mail settings, each invitation's link is printed. That command and `stet test` need Node 22.15 or later.
 
+An invitation's address has to be ASCII, so `josé@example.com` can't be invited. For an accented domain such as `jo@müller.example`, use "Invite someone", where the browser respells it as `jo@xn--mller-kva.example`, as it does at sign-in. A pasted list needs that spelling. An earlier release may have saved an account at an address outside ASCII. Its owner can't sign in by the form, so disable it or withdraw its invitation under People, and then invite them afresh.
+
 ## What's proved
 "A manager" includes an admin. Several rules speak of blank text, or of two titles being the same. Those rules are proved, but telling what's blank or the same is only tested, apart from ignoring case. "What it can't prevent" lists the titles that get past.
 
@@ -97,5 +99,5 @@ For a hosting service, run `stet release --verify --target x86_64-linux-gnu` and
 - HOST=0.0.0.0 serves other machines, and PORT is 8080 by default. HOSTS lists the names that people call it by, separated by commas, such as notes.example.com or a router's nas.lan or nas.fritz.box. The server refuses any other, apart from an address or a local name such as localhost.
 - STET_BEHIND_PROXY=https says that a proxy in front of it handles TLS. With no proxy, as on a local network, set it to `none`. Passwords and cookies then travel unencrypted.
 - DATA is the folder that it saves in, which has to be on a disk that lasts. After the first start, set DATA_THERE=1, so that it won't start empty if that disk is missing. Back it up with `out/backup --from FOLDER --to NEW_FOLDER`, and never with cp.
-- ADMIN_EMAIL and ADMIN_PASSWORD add an admin. Use an address that's yours, since its mail can reset the password. If no admin can sign in, a new address adds another.
+- ADMIN_EMAIL and ADMIN_PASSWORD add an admin. Use an ASCII address that's yours, since its mail can reset the password. If no admin can sign in, a new address adds another.
 - SMTP is the mail relay's HOST:PORT, and SMTP_LOGIN is user:password@HOST if it needs a login. MAIL_FROM is the sender's address, and SITE_URL is where a mail's links lead.

@@ -6,6 +6,7 @@
 // read what's private to them. People choose their own passwords, by a link that's mailed to them.
 import calls
 import fields
+import smtp
 import server/backend { After, Staff, Tx, User }
 import server/members
 import server/password_reset
@@ -93,6 +94,11 @@ Invitation is backend.Change {
     account.check_name_shows(@name)
     check_address_is_ascii(@email)
     member = password_reset.invite(edit tx, @email, members.as_staff(staff), database)
+
+    // An account may have an address that its link can't be sent to, such as jo@-example.com.
+    if smtp.Address.parse(@email) is none {
+      fail calls.invalid("Mail can't be sent to that address.", field: "email")
+    }
 
     // The form starts at employee and a pasted list has no roles, so a lower one may not be meant.
     if member.role > @role.rank() {

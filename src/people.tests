@@ -244,6 +244,14 @@ test "an address outside ASCII is refused, but the form's spelling of one can si
   })
 }
 
+test "an address that its link can't be mailed to is refused" with scenarios {
+  play(() => {
+    address = each("jo@-example.com", "jo@example-.com", "jo%x@example.com", "jo!@example.com")
+    expect signed_in("admin").send(Server.people.invite("Jo", address, :employee)) fails e
+      and e.message == "Mail can't be sent to that address."
+  })
+}
+
 // Each goes into an ordinary address, at any of several places.
 fn oddities() -> List<Text> {
   typed = "é ß \u{212a} \u{ff41} я X 0 - . _ + ' / % ! =? # \\ ( : xn-- {"a".repeat(60)}"
