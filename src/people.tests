@@ -173,8 +173,7 @@ test "a pasted row with more than a name and an address invites nobody" with sce
       "hal@example.com,Hal,Orr",
     ]
     tab = pasted_by(mo, lines)
-    wait(20s)  // Mail is sent in the background.
-    expect names_seen_by(ann) == ["Admin", "mo", "ann"] and since.outgoing_calls("MAIL").is_empty()
+    expect names_seen_by(ann) == ["Admin", "mo", "ann"] and mailed_since(since).is_empty()
     expect_left(tab, lines, "Give just the name, in one piece, before or after the address.")
   })
 }
@@ -276,6 +275,36 @@ test "whoever is invited gets a link, and can sign in by typing that address"
 
     accept_invitation(since)
     expect sign_in_as(address, "/account").is_visible("You're signed in as Jo.")
+  })
+}
+
+fn mailed_since(since: Checkpoint) -> List<Text> {
+  wait(20s)  // Mail is sent in the background.
+  since.outgoing_calls("MAIL").map(mail => Text(mail.text.words().list()[1])).sorted()
+}
+
+test "lines that share an address invite nobody, until they're told apart"
+    with scenarios, test_tabs {
+  play(() => {
+    ((mo, _), since) = (invited("mo", :manager), checkpoint())
+    (dan, eli, dana) =
+      ("Dan Fox, dan@example.com", "Eli Wu, eli@example.com", "Dana Fox, Dan@example.com")
+    tab = pasted_by(mo, [dan, eli, dana])
+    for outcome in ["Invited 1 person.", "Invited 0 people."] {
+      expect tab.is_visible(outcome) and mailed_since(since) == ["eli@example.com"]
+      expect_left(tab, [dan, dana], "Another line has the same address. Correct or remove one.")
+      tab.click("Invite them")
+    }
+
+    tab.type(list_field, "{dan}\nDana Fox, dana@example.com")
+    tab.click("Invite them")
+    expect tab.is_visible("Invited 2 people.")
+    expect names_seen_by(mo)[2..] == ["Eli Wu", "Dan Fox", "Dana Fox"]
+
+    expect mailed_since(since).size == 3
+    (old_code, later) = (mailed_code("eli", since), checkpoint())
+    expect pasted_by(mo, [eli]).is_visible("Invited 1 person.")
+    expect mailed_code("eli", later) != old_code and names_seen_by(mo).size == 5
   })
 }
 
