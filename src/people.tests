@@ -308,6 +308,54 @@ test "lines that share an address invite nobody, until they're told apart"
   })
 }
 
+// `owner` is whose address it is. There are few of them, so that lines often share one.
+table Address | typed: Str         | owner: Str | can_be_invited: Bool {
+  dan         | "dan@example.com"  | "dan"      | true
+  shouted     | "DAN@Example.COM"  | "dan"      | true
+  eli         | "eli@example.com"  | "eli"      | true
+  flo         | "flo@example.com"  | "flo"      | true
+  taken       | "mo@example.com"   | "mo"       | false
+  accented    | "josé@example.com" | "josé"     | false
+  unmailable  | "gil@-example.com" | "gil"      | false
+}
+
+type Shape = name_first | name_last | from_mail | no_name | extra_column
+type PastedLines = List<(Address, Shape)> where 1 <= it.size <= 5
+
+table line_of(name: Str, address: Str, shape: Shape) -> Text {
+  _ | _ | :name_first   => "{name}, {address}"
+  _ | _ | :name_last    => "{address}\t{name}"
+  _ | _ | :from_mail    => "\"{name}\" <{address}>;"
+  _ | _ | :no_name      => address
+  _ | _ | :extra_column => "{name}\t{address}\t52,000"
+}
+
+test "each pasted line invites one person, or stays in the box with a reason" (drawn: PastedLines)
+    with scenarios, test_tabs {
+  set_time_limit(5m)
+  var lines = List<Text>(), left = List<Text>(), accounts = List<Text>()
+  for i, (address, shape) in drawn {
+    line = line_of("Person {i}", address.typed, shape)
+    lines.push(line)
+    is_alone = drawn.count(it => it.0.owner == address.owner) == 1
+    if is_alone and address.can_be_invited and shape is not (:no_name | :extra_column) {
+      accounts.push("Person {i} {address.typed}")
+    } else {
+      left.push(line)
+    }
+  }
+
+  play(() => {
+    ((mo, _), since) = (invited("mo", :manager), checkpoint())
+    tab = pasted_by(mo, lines.map(line => line[..]))
+    expect mo.send(Server.people.list())[2..].map(it => "{it.name} {it.email}") == accounts
+    expect tab.is_visible("Invited {accounts.size.with_noun("person", "people")}.")
+    expect mailed_since(since).size == accounts.size
+    expect tab.count(css("dialog .alert")) == left.size
+    expect left.is_empty() or tab.value(list_field) == left.join("\n")
+  })
+}
+
 // ## What an employee sees
 
 fn roster_on(tab: BrowserTab) -> List<Text> {
