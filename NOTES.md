@@ -35,6 +35,9 @@ About money and decisions:
 - Only a manager records a decision, only after the close, and no recorded one is ever altered or removed.
 - No decision changes a closed poll's prices, totals, ranks or picks, and nobody sees a pick before the close.
 
+About invitations:
+- Each line of a pasted list either invites one person, at an address that they can sign in with, or stays in the box with a reason.
+
 Who may see and do what:
 
 | | Sees | Does |
@@ -77,7 +80,8 @@ Who may see and do what:
 - A ballot with no votes is an abstention, and counts toward turnout.
 - An invitation is refused, with the reason, if its address has any character outside ASCII or can't be mailed, as jo@-example.com can't.
 - A pasted line has one address and a name. The name is one piece of text, wholly before or wholly after the address, with no tab, comma or semicolon inside it unless that's within a pair of double quotes. Columns that are empty or look blank don't count. Those marks, quotes and angle brackets are left out of the saved name.
-- Inviting someone again before they've accepted sends a new link. It's refused if it would lower their role.
+- If lines in one pasted list share an address, whatever its case, none of them invites anyone, even if all but one have another fault. The list's other lines go ahead.
+- Inviting someone again before they've accepted, as in a later list, sends a new link. It's refused if it would lower their role.
 - Joining is by invitation only, and managers and admins vote too. Someone who is invited while voting is open may vote. A ballot still counts if its owner is disabled later.
 - Ideas with the same net votes share a rank, as in 1, 2, 2, 4, and are listed in the order that they were suggested.
 - An idea has few votes if it has none, or fewer than half as many as the poll's average idea, counting both ways. That's the chart's gray area, "Few votes". Such an idea is "A few care a lot" if, on a side that has voters, their average votes, squared and not rounded, are at least a quarter of the allowance. Otherwise it's "Nobody cares". That goes for every closed poll, however old.

@@ -1,5 +1,6 @@
 // Inviting people, who then choose their own passwords by a mailed link.
 import calls
+import unicode
 import widgets/dialog
 import widgets/toasts
 import ../../share/joining { check_address_is_ascii }
@@ -45,10 +46,11 @@ pub view InviteListDialog(on.close) {
   // Only the lines that fail are left in the field, so trying again invites nobody twice.
   fn invite_all() {
     lines = @pasted.lines().filter(line => not line.is_blank()).map(line => Text(line))
+    shared = invitees.shared_addresses(lines)
     var failed = List<Text>()
     @problems = []
     for line in lines {
-      await invite_line(line) catch refusal {
+      await invite_line(line, shared) catch refusal {
         @problems.push("{line}: {refusal.message}")
         failed.push(line)
       }
@@ -75,9 +77,15 @@ pub view InviteListDialog(on.close) {
   </dialog.AlertDialog>
 }
 
-fn invite_line(line: Text) {
+fn invite_line(line: Text, shared_addresses: Set<Text>) {
   invitee = invitees.parse(line)
   name = UserName.of(invitee.name) else fail calls.invalid("That name is too long.")
   check_address_is_ascii(invitee.email)
+
+  // The server would take the second line for a fresh invitation, and rename the first's account.
+  if shared_addresses.has(unicode.fold_simple(invitee.email)) {
+    fail calls.invalid("Another line has the same address. Correct or remove one.")
+  }
+
   await Server.people.invite(name, invitee.email, :employee)
 }

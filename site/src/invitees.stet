@@ -20,6 +20,19 @@ pub fn parse(line: Str) -> Invitee {
 
 const incomplete = "Give a name and one address."
 
+// Gives each address that's on more than one line, with its case folded. A line that's refused for
+// another reason counts too, since it may be the one that has the address right.
+pub fn shared_addresses(lines: [Text]) -> Set<Text> {
+  var seen = Set<Text>(), shared = Set<Text>()
+  for line in lines {
+    for address in Set.of(addresses_in(unicode.fold_simple(line))) {
+      if not seen.add(address) { shared.add(address) }
+    }
+  }
+
+  shared
+}
+
 fn addresses_in(line: Str) -> List<Text> {
   unicode.words(with_tabs_between_columns(line)).filter(word => word.has('@')).map(it => Text(it))
 }
