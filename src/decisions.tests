@@ -107,6 +107,15 @@ fn committed_and_left(person: TestClient, poll: OpenPoll) -> (Int, Int) {
   (sent.committed, sent.left else panic("it has a budget"))
 }
 
+test "the placeholder for a picture isn't a reason to decline a picked idea" {
+  play(() => {
+    mo = manager()
+    poll = picked_poll(mo, joined("ann"))
+    expect poll.decide(mo, bike_rack, Ruling { progress: :declined, note: "\u{fffc}" }) fails e
+      and e.message == say_why
+  })
+}
+
 test "each idea's latest amount counts toward the budget, and the results stay as they were" {
   play(() => {
     (mo, ann) = (manager(), joined("ann"))

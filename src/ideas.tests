@@ -69,6 +69,25 @@ test "an invisible title is refused as blank" {
   })
 }
 
+// Expects that a poll with "Dog day" won't take this title, as a suggestion or by an edit.
+fn expect_refused(title: Str, reason: Str) {
+  mo = manager()
+  poll_id = new_poll(mo)
+  (_, id) = (suggest(mo, poll_id, "Dog day"), suggest(mo, poll_id, "Gym"))
+  expect suggest(mo, poll_id, title) fails e and e.message.contains(reason)
+  change = Edit.of(Wording { title: "Gym" }, Wording { title })
+  expect mo.send(Server.ideas.update(poll_id, id, change)) fails e and e.message.contains(reason)
+}
+
+test "the placeholder for a picture, and an annotation's marks, are invisible too" {
+  (title, reason) = each(
+    ("Dog day\u{fffc}", "already been suggested"),
+    ("Dog\u{fff9} day", "already been suggested"),
+    ("\u{fffc}", "Enter from 1 to 80 characters."),
+  )
+  play(() => expect_refused(title, reason))
+}
+
 test "an idea isn't edited or removed from a screen that's out of date" {
   play(() => {
     (mo, ann) = (manager(), joined("ann"))
