@@ -277,6 +277,10 @@ const invisibles: List<Text> = [
   "\u{2060}",
   "\u{fe0f}",
   "\u{feff}",
+  "\u{fff9}",
+  "\u{fffa}",
+  "\u{fffb}",
+  "\u{fffc}",
 ]
 
 type Paddings = List<(u8, u8)> where it.size <= 71  // so that the title fits in 80 characters
