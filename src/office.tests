@@ -134,4 +134,6 @@ pub fn shows(tab: BrowserTab, text: Str) -> Bool {
   becomes_true(10s, () => tab.has_text(css("body"), text))
 }
 
-pub fn each_invisible_text() -> Text { each("\u{200e}", "\u{ad}", "\u{200e} \u{200f}", "\u{fff9}\u{fffa}\u{fffb}\u{fffc}") }
+pub fn each_invisible_text() -> Text {
+  each("\u{200e}", "\u{ad}", "\u{200e} \u{200f}", "\u{fff9}\u{fffa}\u{fffb}\u{fffc}")
+}

@@ -1,7 +1,7 @@
 // The rows that the server saves. A form shows the message that follows each `where`.
 import calls
 import unicode
-import ../share/blanks { looks_blank }
+import ../share/blanks { is_invisible, looks_blank }
 import ../share/credits { Allowance, Votes }
 import ../share/money { Amount, Budget, Price }
 import ../share/plan { Progress }
@@ -21,7 +21,7 @@ pub fn check_title_shows(title: Title, field: Str) {
 pub fn title_key(title: Str) -> Text {
   var visible = ""
   for char in unicode.name_key(title).chars {
-    if not unicode.is_default_ignorable(char) { visible.push_char(char) }
+    if not is_invisible(char) { visible.push_char(char) }
   }
 
   // An invisible character may have kept an accent apart from its letter.
