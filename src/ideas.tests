@@ -88,6 +88,19 @@ test "the placeholder for a picture, and an annotation's marks, are invisible to
   play(() => expect_refused(title, reason))
 }
 
+test "a title that sets its own direction has to be retyped" {
+  title = each("\u{202e}yad goD", "\u{2067}Plants", "Dog day\u{202c}", "\u{202e}")
+  play(() => expect_refused(title, "Retype it"))
+}
+
+test "a title may be in Hebrew, or have joined emoji" {
+  play(() => {
+    (mo, title) = (manager(), each("חדר שקט", "👩\u{200d}💻 desks"))
+    poll_id = new_poll(mo)
+    expect suggestion(mo, poll_id, suggest(mo, poll_id, title)).wording.title == title
+  })
+}
+
 test "an idea isn't edited or removed from a screen that's out of date" {
   play(() => {
     (mo, ann) = (manager(), joined("ann"))
