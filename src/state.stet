@@ -6,6 +6,7 @@ import server/saved_state
 import server/store
 import ../share/blanks { looks_blank }
 import ../share/credits
+import ../share/direction
 import ./recount
 import ./roles { Role }
 import ./rows { Ballot, Decision, Idea, Poll, Ruling, title_key }
@@ -138,6 +139,16 @@ pub State is saved_state.Stored {
 
     kept_seen = tx.keeps_rule("a new name, question or title can be seen", can_be_seen)
     proved require kept_seen
+
+    // Titles are compared as they're saved, so one mustn't be drawn in another order.
+    reads_as_saved = ideas.all_new_values(
+      before.ideas,
+      idea => idea.wording.title,
+      title => not direction.has_controls(title),
+    )
+
+    kept_order = tx.keeps_rule("a new title doesn't set its own direction", reads_as_saved)
+    proved require kept_order
 
     is_manager = tx.role >= Role.manager.rank()
     only_managers = polls.all_changes(before.polls, (_, old_poll, new_poll) => {

@@ -324,6 +324,23 @@ test "a character looks blank just when titles are compared without it" {
   }
 }
 
+test "a new title doesn't set its own direction" {
+  controls = [0x202a, 0x202b, 0x202c, 0x202d, 0x202e, 0x2066, 0x2067, 0x2068, 0x2069]
+  key = ("new", each("dogs", "cats"))
+  for code in 0x2000..0x2070 {
+    char = Char.of(code) else panic("that's a character")
+    rule: Text? = if controls.has(code) {
+      "a new title doesn't set its own direction"
+    } else {
+      none
+    }
+
+    for title in ["{char}Gym", "G{char}ym", "Gym{char}"] {
+      expect refusal("ann", db => db.ideas.put(key, idea_by("ann", title))) == rule
+    }
+  }
+}
+
 test "voting needs two ideas" {
   expect refusal("mo", db => db.polls.put("new", poll_at(:voting(deadline)))) is none
 
