@@ -53,6 +53,7 @@ Who may see and do what:
 - A poll has at most 40 ideas, and needs two before voting opens. One person may suggest any number of them. No two may have the same title, whatever their case, the kind or amount of space between their words, or any invisible characters.
 - In all of these rules, the invisible characters are those that Unicode calls default ignorable, and U+FFF9 to U+FFFC.
 - An idea's title, a poll's question or a person's name is refused as blank if it has only spaces and invisible characters. One that's already saved stays, but editing that idea or poll takes a new title or question. So does editing an idea whose saved title is the same as another's.
+- An idea's new title is refused if it has any of U+202A to U+202E or U+2066 to U+2069, which set the direction of text, and its writer is told to retype it. A saved one stays, even through an edit of its description. Other text may have them, including a poll's question.
 - Money is in whole units, with no currency, and has no bearing on credits. A budget is optional, from 1 to 10,000,000, and a price is from 0 to 10,000,000.
 - Until voting opens, a price may be missing, cleared or over the budget. A refusal to open names those ideas. Opening is also stopped if the budget or a price has changed since the manager looked.
 - Pricing an idea leaves "edited by" alone. If its words or its price have changed since the manager looked, they're told before the price is saved.

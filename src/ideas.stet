@@ -2,6 +2,7 @@
 import calls { Edit, Seen }
 import server/backend { Staff, Tx, User }
 import ../share/blanks { looks_blank }
+import ../share/direction
 import ../share/money { Price }
 import ./access
 import ./account
@@ -59,7 +60,8 @@ export mutation add(
   spec is_new = every id: Text { not (old db).has_title(poll_id, id, wording.title) }
   spec is_collecting = (old db).polls.row(poll_id)?.stage is some(:collecting)
   spec has_room = (old db).ideas.count_in(:under(poll_id)) < 40
-  claim if is_new and not looks_blank(wording.title) and is_collecting and has_room { succeeds }
+  spec is_readable = not looks_blank(wording.title) and not direction.has_controls(wording.title)
+  claim if is_new and is_readable and is_collecting and has_room { succeeds }
   claim if succeeds { db.ideas.row((poll_id, result))?.wording == wording }
 
   access.check_collecting(access.poll(db, user, poll_id))
@@ -68,6 +70,7 @@ export mutation add(
   }
 
   id = tx.new_id()
+  check_title_direction(wording.title)
   check_title_shows(wording.title, "title")
   check_title_is_free(db, poll_id, id, wording.title)
   db.ideas.insert((poll_id, id), Idea { wording, author_id: user.id })
@@ -83,6 +86,7 @@ export mutation update(
 ) -> Wording {
   idea = access.idea_to_change(db, user, poll_id, id)
   wording = change.over(idea.wording)
+  if wording.title != idea.wording.title { check_title_direction(wording.title) }
   check_title_shows(wording.title, "title")
   check_title_is_free(db, poll_id, id, wording.title)
   if wording != idea.wording {
@@ -120,5 +124,15 @@ export mutation remove(user: User, edit db: State, poll_id: Text, seen: Seen<Sug
 fn check_title_is_free(db: State, poll_id: Str, id: Str, title: Str) {
   if db.namesake(poll_id, id, title) is not none {
     fail calls.invalid("That idea has already been suggested.", field: "title")
+  }
+}
+
+// Written backwards after an override, one title would read the same as another.
+fn check_title_direction(title: Str) {
+  if direction.has_controls(title) {
+    fail calls.invalid(
+      "This title has a hidden character that can change its direction. Retype it, without pasting.",
+      field: "title",
+    )
   }
 }
