@@ -1,13 +1,15 @@
 // Scenes run the real main on a simulated network, disk and clock.
+import calls { Edit }
 import test_tabs { css }
 import server/scenarios
 import ./account { joined }  // so that stet eval has it
 import ./account { signed_in }
 import ./ballots
 import ./ideas
-import ./office { proposal, today_at, wait_for_deadline }
+import ./office { OpenPoll, proposal, suggestions, today_at, wait_for_deadline }
 import ./polls
 import ./results
+import ./rows { Wording }
 
 // Starts the server and runs a scene. Put any settings that the server needs here, as in "LIMIT=5".
 pub fn play(scene: fn()) { play_on([], scene) }
@@ -137,5 +139,56 @@ test "a poll that was already open keeps its ballots, and shows how many are sti
     expect ann.send(Server.ballots.mine(id)).votes.values() == [6, -5]
     tab = ann.open_tab("/polls/{id}")
     expect tab.is_visible("3 ballots") and tab.is_visible("2 still to vote")
+  })
+}
+
+// A scene saved these before addresses had to be ASCII, or titles free of direction controls. Mo,
+// Ann, Bo, Cy and jo@müller.example have accounts. An open poll has "Dog day" three times over, and
+// no ballots. A newer one has a budget, and is collecting Ann's ideas.
+const disguised_header: [u8] = embed "../test/fourth_release/state.0"
+const disguised_journal: [u8] = embed "../test/fourth_release/state.1"
+const disguised_end: [u8] = embed "../test/fourth_release/state.end"
+
+const disguised_data: [(Str, [u8])] = [
+  ("data/state.0", disguised_header),
+  ("data/state.1", disguised_journal),
+  ("data/state.end", disguised_end),
+]
+
+test "old data opens with an accented address and disguised titles, and its heading reads forwards"
+    with scenarios, test_tabs {
+  play_on(disguised_data, () => {
+    mo = signed_in("mo")
+    tab = mo.open_tab("/people")
+    tab.click("Change jo@müller.example")
+    tab.click("Disable")
+    expect mo.send(Server.people.roster()).filter(it => it.is_disabled).map(it => it.name) == ["Jo"]
+
+    id = copy mo.send(Server.polls.list())[1].poll.id
+    poll = OpenPoll { id, idea_ids: suggestions(mo, id).map(it => it.id) }
+    for name in ["ann", "bo", "cy"] { signed_in(name).send(poll.ballot([0, 0, 4])) }
+    poll.close(mo)
+    tab.visit("/polls/{id}")
+    expect tab.texts(css(".placing b")) == ["\u{202e}yad goD", "Dog day", "Dog day\u{fffc}"]
+
+    // An override ends with the isolate that it's in.
+    expect tab.texts(css(".verdict h2"))
+      == ["“\u{2066}\u{202e}yad goD\u{2069}” comes first, at +12"]
+  })
+}
+
+test "an old title with a direction control stays through an edit, but can't be changed to another"
+    with scenarios {
+  play_on(disguised_data, () => {
+    ann = signed_in("ann")
+    poll_id = copy ann.send(Server.polls.list())[0].poll.id
+    idea = copy suggestions(ann, poll_id)[1]
+    retitled = Edit.of(idea.wording, Wording { title: "\u{2067}Chairs" })
+    expect ann.send(Server.ideas.update(poll_id, idea.id, retitled)) fails e
+      and e.message.contains("Retype it")
+
+    described = Wording { title: "\u{2067}Desks", description: "Oak" }
+    _ = ann.send(Server.ideas.update(poll_id, idea.id, Edit.of(idea.wording, described)))
+    expect suggestions(ann, poll_id)[1].wording == described
   })
 }

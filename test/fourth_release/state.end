@@ -1,0 +1,2 @@
+
+2819109740 17989 19 3 10726
