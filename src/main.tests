@@ -155,9 +155,11 @@ const disguised_data: [(Str, [u8])] = [
   ("data/state.end", disguised_end),
 ]
 
+pub fn play_on_disguised_data(scene: fn()) { play_on(disguised_data, scene) }
+
 test "old data opens with an accented address and disguised titles, and its heading reads forwards"
     with scenarios, test_tabs {
-  play_on(disguised_data, () => {
+  play_on_disguised_data(() => {
     mo = signed_in("mo")
     tab = mo.open_tab("/people")
     tab.click("Change jo@müller.example")
@@ -179,7 +181,7 @@ test "old data opens with an accented address and disguised titles, and its head
 
 test "an old title with a direction control stays through an edit, but can't be changed to another"
     with scenarios {
-  play_on(disguised_data, () => {
+  play_on_disguised_data(() => {
     ann = signed_in("ann")
     poll_id = copy ann.send(Server.polls.list())[0].poll.id
     idea = copy suggestions(ann, poll_id)[1]

@@ -1,0 +1,133 @@
+// Nothing that someone types changes how the app's own words and numbers read.
+import calls { Edit }
+import test_tabs { BrowserTab, css }
+import unicode
+import server/scenarios { TestClient, anonymous, checkpoint, wait }
+import ./account { mailed_code, signed_in }
+import ./ideas
+import ./main { play_on_disguised_data }
+import ./office { OpenPoll, outline, price_at, proposal, suggest, suggestions, today_at }
+import ./people
+import ./polls
+import ./reset
+import ./rows { Ruling, Terms, Wording }
+import ./voting
+
+// Follows Unicode's bidirectional algorithm as far as to say which characters are outside every
+// isolate. Gives none if an isolate is cut short by a paragraph's end, or is left open.
+fn outside_isolates(line: Str) -> Text? {
+  var outside = "", depth = 0
+  for char in line.chars {
+    match char {
+      '\u{2066}' | '\u{2067}' | '\u{2068}' => depth += 1
+      '\u{2069}' => depth = max(0, depth - 1)
+      '\n' | '\r' | '\u{1c}' | '\u{1d}' | '\u{1e}' | '\u{85}' | '\u{2029}' if depth > 0 =>
+        return none
+      else => if depth == 0 { outside.push_char(char) }
+    }
+  }
+
+  if depth == 0 { outside } else { none }
+}
+
+// Whether nothing outside an isolate could move its neighbors, of the characters in these tests.
+fn reads_forwards(line: Str) -> Bool {
+  outside = outside_isolates(line) else return false
+  not outside.chars.any(char => {
+    char is '\u{200f}' | '\u{202a}'..='\u{202e}'
+      or unicode.script(char) is :hebrew | :arabic | :adlam
+  })
+}
+
+// Every element that's drawn as one run of text.
+const runs = "body :not(:has(:not(a, b, strong, span, svg, svg *)), svg, svg *, .avatar), svg text"
+
+fn squeezed(text: Str) -> Text { unicode.words(text).join(" ") }
+
+// A run is either all typed, or has all that was typed in it set apart.
+fn expect_forwards(tab: BrowserTab, typed: [Text]) {
+  alone = typed.map(text => squeezed(text))
+  lines = tab.texts(css(runs))
+  expect lines.any(line => alone.any(text => squeezed(line).contains(text)))
+  expect lines.filter(line => not reads_forwards(line) and not alone.has(squeezed(line))) == []
+}
+
+fn invited_as(name: Str, login: Str) -> TestClient {
+  since = checkpoint()
+  signed_in("admin").send(Server.people.invite(name, "{login}@example.com", :manager))
+  anonymous().send(Server.reset.set_password(mailed_code(login, since), "a-password"))
+  signed_in(login)
+}
+
+// The old data has the titles with direction controls, since nobody can enter those now.
+test "whatever is typed, the app's words read forwards on every screen" with scenarios, test_tabs {
+  set_time_limit(5m)
+  text: Text = each("דנה", "ليلى 7", "\u{202e}anaD", "\u{2069}\u{202e}anaD", "\u{2067}Dana")
+  play_on_disguised_data(() => {
+    dana = invited_as(text, "dana")
+    id = copy dana.send(Server.polls.list())[0].poll.id
+    terms = outline(dana, id).terms
+    retyped = Terms { ..terms, question: text, description: text }
+    _ = dana.send(Server.polls.update(id, Edit.of(terms, retyped)))
+    _ = suggest(dana, id, "חדר שקט")
+    saved = suggestions(dana, id)
+    for idea in saved[..3] {
+      change = Edit.of(idea.wording, Wording { ..idea.wording, description: text })
+      _ = dana.send(Server.ideas.update(id, idea.id, change))
+    }
+
+    titles = saved.map(idea => Text(idea.wording.title))
+    typed = titles + [text]
+    tab = dana.open_tab("/")
+    for path in ["/", "/account", "/people"] {
+      tab.visit(path)
+      expect_forwards(tab, typed)
+    }
+
+    tab.click("Invite a list")
+    tab.paste(css("dialog textarea"), "{text}, 52000, dana@example.com")
+    tab.click("Invite them")
+    expect_forwards(tab, typed + [tab.value(css("dialog textarea"))])
+    tab.click("Close")
+
+    tab.visit("/polls/{id}")
+    for button in ["Set price", "Remove"] {
+      for i in 1..=titles.size {
+        tab.click(css(".idea:nth-child({i}) [aria-label^='{button}']"))
+        expect_forwards(tab, typed)
+        tab.click("Cancel")
+      }
+    }
+
+    // The refusal names the ideas that have no price.
+    tab.click("Open voting")
+    tab.click("Open it")
+    expect tab.has_text(css("dialog"), "These don't have one")
+    expect_forwards(tab, typed)
+    tab.click("Cancel")
+
+    for idea in saved { price_at(dana, id, idea.id, 100) }
+    dana.send(Server.voting.open(proposal(dana, id), today_at(12)))
+    tab.reload()
+    expect_forwards(tab, typed)
+
+    // They all tie, and so share the heading and a dot.
+    poll = OpenPoll { id, idea_ids: saved.map(idea => idea.id) }
+    for voter in [dana, signed_in("bo"), signed_in("cy")] {
+      voter.send(poll.ballot(List.filled(saved.size, 1)))
+    }
+
+    poll.close(dana)
+    poll.decide(dana, 0, Ruling { progress: :declined, note: text })
+    tab.reload()
+    tab.hover(css(".wide-only .dot"))
+    wait(1s)
+    expect tab.count(css(".dot-label")) == 1 and tab.count(css("[role=tooltip]")) == 1
+    for i in 1..=titles.size {
+      expect_forwards(tab, typed)
+      tab.click(css(".decided:nth-child({i}) .heading button"))
+      expect_forwards(tab, typed)
+      tab.click("Cancel")
+    }
+  })
+}
