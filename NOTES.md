@@ -22,6 +22,7 @@ So that those can't be got round:
 - Only a manager runs a poll, though it closes by itself at its deadline.
 - Only its author or a manager can change an idea, and nobody can suggest one in someone else's name.
 - An idea that's reworded never shows its author's name alone, unless they made the last change.
+- Nothing that someone types changes how the app's own words and numbers read.
 - On the chart, each idea is in exactly one dot, and no two dots overlap.
 
 About the number still to vote:

@@ -3,6 +3,7 @@ import calls { Edit }
 import test_tabs { BrowserTab, css }
 import unicode
 import server/scenarios { TestClient, anonymous, checkpoint, wait }
+import ../share/direction
 import ./account { mailed_code, signed_in }
 import ./ideas
 import ./main { play_on_disguised_data }
@@ -39,6 +40,40 @@ fn reads_forwards(line: Str) -> Bool {
   })
 }
 
+const pieces: List<Text> = [
+  "a", "7", " ", "א", "\u{661}", "\u{1e900}", "\u{200f}", "\u{202b}", "\u{202c}", "\u{202e}",
+  "\u{2066}", "\u{2067}", "\u{2068}", "\u{2069}", "\n", "\r", "\u{1d}", "\u{85}", "\u{2029}",
+]
+
+fn printed(text: Str) -> Text {
+  var marks = ""
+  for char in text.chars {
+    if char != ' ' and unicode.is_printable(char) { marks.push_char(char) }
+  }
+
+  marks
+}
+
+test "isolated text keeps its letters, and none of it acts on what's around it" (picks: List<u8>) {
+  text = picks.map(pick => pieces[Int(pick) % pieces.size]).join("")
+  shown = direction.isolated(text)
+  expect printed(shown) == printed(text)
+  expect outside_isolates("<{shown}>") == "<>" or (shown == text and reads_forwards(text))
+}
+
+test "a letter of any right-to-left script is isolated, and ordinary text is left as it is" {
+  scripts = ["Hebr", "Arab", "Syrc", "Thaa", "Nkoo", "Samr", "Mand", "Phnx", "Rohg", "Mend", "Adlm"]
+  for code in 0..0x20000 {
+    char = Char.of(code) else continue
+    if scripts.has(unicode.script(char).label) {
+      expect outside_isolates(direction.isolated("{char}")) == ""
+    }
+  }
+
+  text = each("Dog day", "Café ☕", "静かな部屋", "👩\u{200d}💻 desks")
+  expect direction.isolated(text) == text
+}
+
 // Every element that's drawn as one run of text.
 const runs = "body :not(:has(:not(a, b, strong, span, svg, svg *)), svg, svg *, .avatar), svg text"
 
@@ -48,7 +83,9 @@ fn squeezed(text: Str) -> Text { unicode.words(text).join(" ") }
 fn expect_forwards(tab: BrowserTab, typed: [Text]) {
   alone = typed.map(text => squeezed(text))
   lines = tab.texts(css(runs))
-  expect lines.any(line => alone.any(text => squeezed(line).contains(text)))
+  expect typed.any(
+    text => not printed(text).is_empty() and printed(lines.join("")).contains(printed(text))
+  )
   expect lines.filter(line => not reads_forwards(line) and not alone.has(squeezed(line))) == []
 }
 

@@ -2,6 +2,7 @@
 import calls { Edit, Seen }
 import server/backend { Now, Staff, Tx }
 import server/jobs
+import ../share/direction { isolated }
 import ../share/money { Budget }
 import ./access
 import ./counting
@@ -42,7 +43,7 @@ fn check_prices(suggestions: [Suggestion], budget: Budget) {
 
   unready = suggestions.filter(idea => not (idea.price is some(price) and price <= budget))
   if unready.is_empty() { return }
-  titles = unready.map(idea => "“{idea.wording.title}”").join(", ")
+  titles = unready.map(idea => "“{isolated(idea.wording.title)}”").join(", ")
   fail calls.invalid("Every idea needs a price within the budget. These don't have one: {titles}.")
 }
 

@@ -1,4 +1,5 @@
 // A user's own account.
+import ../../share/direction { isolated }
 import ../../src/account
 import ./layout { Field, Shell }
 
@@ -9,7 +10,7 @@ view AccountScreen() at "/account" in Shell {
   <title>"Your account"</title>
   <hgroup>
     <h1>"Your account"</h1>
-    <p>"You're signed in as {@name}."</p>
+    <p>"You're signed in as {isolated(@name)}."</p>
   </hgroup>
   <form
     class="card form-card"

@@ -2,6 +2,7 @@
 // net votes run upward. The net can't be more than the whole, so the ideas fill a megaphone's
 // shape.
 import unicode
+import ../../share/direction { isolated }
 import ../../share/moods { Mood }
 
 pub const dot_radius = 12
@@ -123,7 +124,7 @@ fn label_choices(mark: Mark) -> List<Label> {
 }
 
 fn label_text(mark: Mark) -> Text {
-  title = shortened(mark.entry.title)
+  title = isolated(shortened(mark.entry.title))
   if mark.others.is_empty() { title } else { "{title} and {mark.others.size} more" }
 }
 

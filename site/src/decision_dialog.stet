@@ -1,6 +1,7 @@
 // Where a manager decides on one idea.
 import calls
 import widgets/dialog
+import ../../share/direction { isolated }
 import ../../share/plan { needs_note, Progress }
 import ../../src/decisions { ListedDecision }
 import ../../src/results { Standing }
@@ -30,7 +31,7 @@ pub view DecisionDialog(
         on.close()
       }
     >
-      <h2>"Decide on “{standing.wording.title}”"</h2>
+      <h2>"Decide on “{isolated(standing.wording.title)}”"</h2>
       if standing.pick is some(pick) and standing.price is some(price) {
         <p><PickBadge pick={pick}/> " at a price of {price.with_commas()}"</p>
       }

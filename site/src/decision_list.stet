@@ -1,5 +1,6 @@
 // What has been decided about each of a closed poll's ideas.
 import locale
+import ../../share/direction { isolated }
 import ../../src/decisions { ListedDecision, Plan }
 import ../../src/results { Standing }
 import ../../src/rows { Ruling }
@@ -96,6 +97,6 @@ view DecisionText(decision: ListedDecision) {
       if @ruling.amount is some(amount) { " {amount.with_commas()} committed" }
     </p>
     if not @ruling.note.is_blank() { <p class="note">{@ruling.note}</p> }
-    <small class="muted">"{decision.manager}, {locale.date_time(decision.made_at)}"</small>
+    <small class="muted">"{isolated(decision.manager)}, {locale.date_time(decision.made_at)}"</small>
   </div>
 }

@@ -3,6 +3,7 @@ import calls
 import editing { Draft }
 import icons { Icon }
 import widgets/dialog
+import ../../share/direction { isolated }
 import ../../share/money { Budget }
 import ../../src/ideas { ListedIdea, Suggestion }
 import ../../src/rows { Wording }
@@ -53,7 +54,8 @@ view IdeaCard(poll_id: Str, listed: ListedIdea, budget: Budget?, may_manage: Boo
   action remove() {
     skip if running
 
-    if await dialog.confirm("Remove “{@title}”?", accept: "Remove", is_destructive: true) {
+    question = "Remove “{isolated(@title)}”?"
+    if await dialog.confirm(question, accept: "Remove", is_destructive: true) {
       await Server.ideas.remove(poll_id, @decision.seen)
     }
   }
@@ -63,8 +65,8 @@ view IdeaCard(poll_id: Str, listed: ListedIdea, budget: Budget?, may_manage: Boo
       <IdeaText wording={listed.idea.wording}/>
       if listed.author is some(author) {
         <small class="muted">
-          "Suggested by {author}"
-          if listed.editor is some(editor) { ", edited by {editor}" }
+          "Suggested by {isolated(author)}"
+          if listed.editor is some(editor) { ", edited by {isolated(editor)}" }
         </small>
       }
       if budget is some(limit) {

@@ -3,6 +3,7 @@ import calls
 import unicode
 import widgets/dialog
 import widgets/toasts
+import ../../share/direction { isolated }
 import ../../share/joining { check_address_is_ascii }
 import ../../src/account { UserName }
 import ../../src/people
@@ -51,7 +52,7 @@ pub view InviteListDialog(on.close) {
     @problems = []
     for line in lines {
       await invite_line(line, shared) catch refusal {
-        @problems.push("{line}: {refusal.message}")
+        @problems.push("{isolated(line)}: {refusal.message}")
         failed.push(line)
       }
     }

@@ -1,4 +1,5 @@
 // The chart that tells the ideas nobody cares about from those with strong feeling on both sides.
+import ../../share/direction { isolated }
 import ../../share/moods { Mood }
 import ../../src/results { Results, Standing }
 import ./chart_layout { Area, Entry, Label, Mark, Plot, Point, dot_radius }
@@ -52,7 +53,7 @@ view MoodGroup(mood: Mood, entries: [Entry]) {
     if entries.is_empty() { <p class="muted">"None"</p> }
     <ul>
       for entry in entries key entry.title {
-        <li><span class="rank">{entry.rank}</span> " {entry.title}"</li>
+        <li><span class="rank">{entry.rank}</span> " {isolated(entry.title)}"</li>
       }
     </ul>
   </div>
@@ -146,7 +147,7 @@ view Dot(mark: Mark) {
 }
 
 fn describe(entry: Entry) -> Text {
-  "{entry.title}: {entry.votes_for} for, {entry.votes_against} against"
+  "{isolated(entry.title)}: {entry.votes_for} for, {entry.votes_against} against"
 }
 
 view DotLabel(label: Label) {

@@ -5,6 +5,7 @@ import icons { Icon }
 import locale
 import unicode
 import ../../share/credits { Votes }
+import ../../share/direction { isolated }
 import ../../src/decisions { Plan }
 import ../../src/results { Results, Standing }
 import ./decision_list { DecisionList, history_of, latest_ruling }
@@ -100,7 +101,7 @@ view MyVotesSwitch(edit is_on: Bool) {
 fn verdict(standings: [Standing]) -> Text {
   winners = standings.filter(standing => standing.rank == 1 and standing.net > 0)
   best = winners.first() else return "No idea had more votes for it than against it"
-  titles = locale.list(winners.map(winner => "“{winner.wording.title}”"))
+  titles = locale.list(winners.map(winner => "“{isolated(winner.wording.title)}”"))
   "{titles} {if winners.size == 1 { "comes" } else { "tie for" }} first, at {signed(best.net)}"
 }
 

@@ -2,6 +2,7 @@
 import calls
 import icons { Icon }
 import widgets/dialog
+import ../../share/direction { isolated }
 import ../../share/money { Budget, Price }
 import ../../share/plan { Pick }
 import ../../src/ideas { Suggestion }
@@ -33,7 +34,7 @@ pub view PriceDialog(poll_id: Str, idea: Suggestion, budget: Budget, on.close) {
         on.close()
       }
     >
-      <h2>"Price “{idea.wording.title}”"</h2>
+      <h2>"Price “{isolated(idea.wording.title)}”"</h2>
       if not idea.wording.description.is_blank() {
         <p class="description">{idea.wording.description}</p>
       }
