@@ -6,8 +6,10 @@ import server/scenarios { TestClient, anonymous, checkpoint, wait }
 import ../share/direction
 import ./account { mailed_code, signed_in }
 import ./ideas
-import ./main { play_on_disguised_data }
-import ./office { OpenPoll, outline, price_at, proposal, suggest, suggestions, today_at }
+import ./main { play, play_on_disguised_data }
+import ./office {
+  OpenPoll, manager, new_poll, outline, price_at, proposal, shows, suggest, suggestions, today_at,
+}
 import ./people
 import ./polls
 import ./reset
@@ -166,5 +168,31 @@ test "whatever is typed, the app's words read forwards on every screen" with sce
       expect_forwards(tab, typed)
       tab.click("Cancel")
     }
+  })
+}
+
+test "a change that's made while I edit doesn't turn the question about it backwards"
+    with scenarios, test_tabs {
+  (theirs, is_poll) =
+    (each("\u{202e}Theirs", "\u{2069}\u{202e}Theirs".repeat(60)), each(false, true))
+  play(() => {
+    mo = manager()
+    id = new_poll(mo)
+    _ = suggest(mo, id, "Plants")
+    tabs = [mo, signed_in("admin")].map(person => person.open_tab("/polls/{id}"))
+    for i, tab in tabs {
+      if is_poll { tab.click("Manage") }
+      tab.click(if is_poll { "Edit poll" } else { "Edit Plants" })
+      tab.paste(css("dialog textarea"), if i == 0 { "Mine" } else { theirs })
+    }
+
+    tabs[1].click("Save")
+    tabs[0].click("Save")
+    expect shows(tabs[0], "while you were editing")
+    expect_forwards(tabs[0], [theirs, "Mine"])
+
+    tabs[0].click("Keep mine")
+    tabs[0].click("Save")
+    expect tabs[0].texts(css("main .description")) == ["Mine"]
   })
 }
