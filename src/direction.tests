@@ -6,7 +6,7 @@ import server/scenarios { TestClient, anonymous, checkpoint, wait }
 import ../share/direction
 import ./account { mailed_code, signed_in }
 import ./ideas
-import ./main { play, play_on_disguised_data }
+import ./main { disguised_data, play, play_on }
 import ./office {
   OpenPoll, manager, new_poll, outline, price_at, proposal, shows, suggest, suggestions, today_at,
 }
@@ -102,7 +102,7 @@ fn invited_as(name: Str, login: Str) -> TestClient {
 test "whatever is typed, the app's words read forwards on every screen" with scenarios, test_tabs {
   set_time_limit(5m)
   text: Text = each("דנה", "ليلى 7", "\u{202e}anaD", "\u{2069}\u{202e}anaD", "\u{2067}Dana")
-  play_on_disguised_data(() => {
+  play_on(disguised_data, () => {
     dana = invited_as(text, "dana")
     id = copy dana.send(Server.polls.list())[0].poll.id
     terms = outline(dana, id).terms

@@ -14,7 +14,7 @@ import ./rows { Wording }
 // Starts the server and runs a scene. Put any settings that the server needs here, as in "LIMIT=5".
 pub fn play(scene: fn()) { play_on([], scene) }
 
-fn play_on(files: [(Str, [u8])], scene: fn()) {
+pub fn play_on(files: [(Str, [u8])], scene: fn()) {
   settings: [Str] = [
     "ADMIN_EMAIL=admin@example.com",
     "ADMIN_PASSWORD=a-password",
@@ -149,17 +149,15 @@ const disguised_header: [u8] = embed "../test/fourth_release/state.0"
 const disguised_journal: [u8] = embed "../test/fourth_release/state.1"
 const disguised_end: [u8] = embed "../test/fourth_release/state.end"
 
-const disguised_data: [(Str, [u8])] = [
+pub const disguised_data: [(Str, [u8])] = [
   ("data/state.0", disguised_header),
   ("data/state.1", disguised_journal),
   ("data/state.end", disguised_end),
 ]
 
-pub fn play_on_disguised_data(scene: fn()) { play_on(disguised_data, scene) }
-
 test "old data opens with an accented address and disguised titles, and its heading reads forwards"
     with scenarios, test_tabs {
-  play_on_disguised_data(() => {
+  play_on(disguised_data, () => {
     mo = signed_in("mo")
     tab = mo.open_tab("/people")
     tab.click("Change jo@müller.example")
@@ -181,7 +179,7 @@ test "old data opens with an accented address and disguised titles, and its head
 
 test "an old title with a direction control stays through an edit, but can't be changed to another"
     with scenarios {
-  play_on_disguised_data(() => {
+  play_on(disguised_data, () => {
     ann = signed_in("ann")
     poll_id = copy ann.send(Server.polls.list())[0].poll.id
     idea = copy suggestions(ann, poll_id)[1]

@@ -7,7 +7,7 @@ import ../../share/direction { isolated }
 import ../../share/money { Budget }
 import ../../src/ideas { ListedIdea, Suggestion }
 import ../../src/rows { Wording }
-import ./layout { Field }
+import ./layout { Field, IsolatedChanges }
 import ./pricing { PriceDialog, PriceTag }
 
 pub view IdeaBoard(poll_id: Str, listed_ideas: [ListedIdea], budget: Budget?, may_manage: Bool) {
@@ -126,6 +126,7 @@ view IdeaEditor(poll_id: Str, idea: Suggestion, loses_price: Bool, on.close) {
     >
       <h2>"Edit the idea"</h2>
       <WordingFields wording={edit @draft}/>
+      <IsolatedChanges/>
       if loses_price {
         <p class="muted">"If you change its words, a manager will have to price it again."</p>
       }

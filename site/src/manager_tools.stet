@@ -9,6 +9,7 @@ import ../../share/turnout
 import ../../src/polls { Outline }
 import ../../src/voting { Proposal }
 import ./deadline_dialogs { MoveDeadlineDialog, OpenVotingDialog }
+import ./layout { IsolatedChanges }
 import ./new_poll_screen { TermsFields }
 
 pub view ManagerTools(proposal: Proposal, ballot_count: Int, voter_count: Int) {
@@ -120,6 +121,7 @@ view TermsEditor(poll: Outline, on.close) {
     >
       <h2>"Edit the poll"</h2>
       <TermsFields terms={edit @draft}/>
+      <IsolatedChanges/>
       if poll.terms.budget is not none and @draft.budget.text().is_blank() {
         <p class="alert warning">"Removing the budget removes all prices."</p>
       }
