@@ -1,8 +1,5 @@
 # Notes
 
-## Open question
-**Is it all right that "still to vote" is one too low for each person who voted and was then disabled?** The ticket asks for the exact number, but that would tell everyone whether a person had voted: disable Ann, and it drops only if she hadn't. A manager could try that on each employee, and enable them again. "No other user is told whether I voted" comes first, so disabling anyone takes one off. The cost is that it can reach zero while someone has yet to vote. The other private way is to keep counting whoever is disabled after voting opens, which would be too high when they hadn't voted.
-
 ## Rules that always hold
 From the brief:
 - My votes on an idea cost their number squared, whether they're for it or against it.
@@ -27,6 +24,7 @@ So that those can't be got round:
 
 About the number still to vote:
 - Everyone who looks sees the same number, and it's never below zero.
+- Secrecy comes first: disabling anyone takes one off, whether or not they've voted, since an exact number would show which. So it may be one too low for each person who voted and was then disabled.
 - It never closes a poll, stops a ballot or changes a result.
 
 About money and decisions:
