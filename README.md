@@ -16,6 +16,7 @@ An invitation's address has to be ASCII, so `josé@example.com` can't be invited
 - Only I can save my ballot, and only between the opening and the deadline or an early close. It's only removed with its poll, and a deleted poll leaves no ideas or ballots.
 - No idea is added beyond a poll's 40th, and voting doesn't open with fewer than two.
 - No idea is given the same title as another in its poll, and no new title, question or name is blank.
+- No idea is given a new title that has a direction control. That those are just the nine characters in NOTES.md is only tested.
 - Once voting opens, the question, the allowance, the budget, the ideas and their prices don't change.
 - A new deadline is ahead, by at most 366 days. Once it has passed, the poll can only close. A poll only closes after voting has opened, and is then never changed or deleted.
 - While a poll has one or two ballots, blank or not, it isn't closed before its deadline, and its deadline isn't made earlier.
@@ -29,7 +30,7 @@ An invitation's address has to be ASCII, so `josé@example.com` can't be invited
 
 **Voting and suggesting**
 - While voting is open, every ballot that's within the allowance and on that poll's ideas is accepted, unless I've saved another since my screen last heard. My ballot then has just the votes that I sent, which is what I get back, and no other ballot, poll or idea has changed.
-- While ideas are collected, a suggestion is accepted and saved if there's room, and its title is new and isn't blank.
+- While ideas are collected, a suggestion is accepted and saved if there's room, and its title is new, isn't blank and has no direction control.
 - While ideas are collected, each is listed with its author's name, and any editor's. After that, the list has neither.
 - Each idea that's sent for the ballot has its own saved words and price. That none is left out, and that the screen is sent the right allowance, budget and deadline, is only tested.
 - The sums behind the ballot on the screen are right (site/src/spending.stet): the credits left, and those spent for and against. A vote is on offer just when the ballot would stay within the allowance. Taking it moves that idea alone, by one vote, at the price that was offered. Drawing those figures, and tying the buttons to them, is only tested.
@@ -55,6 +56,9 @@ An invitation's address has to be ASCII, so `josé@example.com` can't be invited
 - Recording a decision changes no poll, idea or ballot, and so nothing that the prices, totals, ranks or picks come from.
 - The money that's sent as committed is the sum of the latest amounts, and what's left is the rest of the budget. Listing the decisions, with their names and times, is only tested.
 
+**Invitations** (src/main.stet)
+- Nobody is invited at an address that has a character outside ASCII. That other addresses are accepted, and that their owners get a link and can sign in, is only tested.
+
 **Secrecy** (src/secrecy.stet)
 - Apart from a closed poll's totals and the number of ballots, reading about a poll tells me nothing of what anyone else's ballot says, or of who has voted. That holds even for an admin, and for every reply or refusal of the six queries about polls.
 - The replies to changes, the queries about accounts, and any query that's added later and isn't listed in that file are only tested, by playing a scene twice and comparing every route's replies (src/access.tests).
@@ -68,7 +72,10 @@ All that the page draws, including the ranking, the chart, the decisions and the
 So are these:
 - Closing on time, and accepting an author's edits and a manager's other valid requests.
 - That a manager's rewording or a changed budget keeps a price, and which ideas a refusal to open names.
-- Accounts and invitations. People shows an employee every account, but no address, role or sign of who voted, and disabling someone doesn't show whether they voted.
+- That my votes are hidden whenever I arrive at the results, over generated runs of reloads, links, Back and Forward. test/back_cache.mjs tries a page that Chromium has frozen for Back.
+- That typed text doesn't reorder the app's own words and numbers. src/direction.tests checks each screen's text against Unicode's rules for isolates, and doesn't measure what's drawn.
+- Reading a pasted list, and that each of its lines invites one person or stays with a reason, over generated rows and lists.
+- The rest of accounts and invitations. People shows an employee every account, but no address, role or sign of who voted, and disabling someone doesn't show whether they voted.
 - That no other route gives away an idea's author or editor once voting opens.
 - Opening the data of an earlier release, and what happens with a screen that's out of date, a race, a lost reply or a crash.
 
@@ -81,8 +88,9 @@ So are these:
 - A manager can invite their own second address and vote twice, since the app can't tell that two addresses are one person. Everyone can see each account's name under People, so a colleague may notice, but the manager chooses that name. The list doesn't say who invited it or whether it voted, and its ballot still counts if it's disabled.
 - The app can't know which part of a pasted line is the name. It takes the one piece of text beside the address, and whatever is in that piece is shown to everyone, as in `Eve Lee 52000, eve@example.com`.
 - The turnout is live, so someone who sees it rise as a colleague saves can tell that they voted. And once there are as many ballots as accounts, anyone can tell that everyone has.
-- "0 still to vote" may not mean everyone, if someone who voted has been disabled. An exact number would show whether they had voted. NOTES.md has more.
-- Two titles can still read the same, by look-alike letters, Turkish capitals ("IŞIK" and "Işık") or a character that reverses the text. A title can also look blank, as the blank Braille cell does.
+- "0 still to vote" may not mean everyone, if someone who voted has been disabled. An exact number would show whether they had voted.
+- Two titles can still read the same, by look-alike letters, Turkish capitals ("IŞIK" and "Işık") or a right-to-left mark that reorders their numbers or punctuation. Those that an earlier release saved stay as they are. A title can also look blank, as the blank Braille cell does.
+- Typed text can imitate the app's words, as the name "Ann, edited by Mo" does. And when a notice quotes back my own unsaved text, a direction control in that can move the closing quotation mark.
 - A decision's note can't be taken back, even if it says something private. A decision also shows that whoever made it was a manager or an admin, which People doesn't tell an employee.
 - The app only knows the money that managers enter. Moving an idea from "Done" to "Declined" frees its amount, even if that was spent.
 - Any admin can demote or disable the others.
