@@ -31,12 +31,8 @@ pub fn isolated(text: Str) -> Text {
 
 // The right-to-left mark, and the ranges that Unicode keeps for right-to-left scripts.
 fn runs_leftward(char: Char) -> Bool {
-  char is '\u{200f}'
-    | '\u{590}'..='\u{8ff}'
-    | '\u{fb1d}'..='\u{fdff}'
-    | '\u{fe70}'..='\u{fefc}'
-    | '\u{10800}'..='\u{10fff}'
-    | '\u{1e800}'..='\u{1efff}'
+  char is '\u{200f}' | '\u{590}'..='\u{8ff}' | '\u{fb1d}'..='\u{fdff}' | '\u{fe70}'..='\u{fefc}'
+    | '\u{10800}'..='\u{10fff}' | '\u{1e800}'..='\u{1efff}'
 }
 
 // The end of a paragraph ends every isolate too.

@@ -97,6 +97,8 @@ view DecisionText(decision: ListedDecision) {
       if @ruling.amount is some(amount) { " {amount.with_commas()} committed" }
     </p>
     if not @ruling.note.is_blank() { <p class="note">{@ruling.note}</p> }
-    <small class="muted">"{isolated(decision.manager)}, {locale.date_time(decision.made_at)}"</small>
+    <small class="muted">
+      "{isolated(decision.manager)}, {locale.date_time(decision.made_at)}"
+    </small>
   </div>
 }

@@ -69,7 +69,9 @@ pub view IsolatedChanges() {
     view show(notice) {
       text = with_quote_isolated(notice.text)
       if notice.kind is :changed_elsewhere and text != notice.text {
-        <small class="field-error"><span>{text}</span> " " <notices.Buttons notice={notice}/></small>
+        <small class="field-error">
+          <span>{text}</span> " " <notices.Buttons notice={notice}/>
+        </small>
       }
     }
   </notices.Notices>
