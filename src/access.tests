@@ -2,13 +2,15 @@ import calls { Edit, Seen }
 import server/access_test { Customer }
 import server/scenarios { TestClient, anonymous }
 import server/two_worlds
-import ./account { joined, signed_in }
 import ./main { play }
-import ./office { OpenPoll, manager, new_poll, open_poll, price_at, suggest, suggestions, today_at }
-import ./people { id_of, invited }
+import ./office {
+  OpenPoll, id_of, joined, manager, new_poll, open_poll, price_at, signed_in, suggest, suggestions,
+  today_at,
+}
 import ./rows { Ruling, Wording }
 import ./ideas
 import ./voting
+import ./people
 
 // This fails if a user can see or change what's another's, or use what's only for staff. It finds
 // each export by itself. What the whole office is meant to share is listed here.
@@ -30,7 +32,7 @@ test "each route keeps users apart" with scenarios {
 test "only managers can tell what someone's email address is" with scenarios {
   set_time_limit(5m)
   two_worlds.run(play, worlds => {
-    (admin, (bo, _)) = (signed_in("admin"), invited("bo"))
+    (admin, bo) = (signed_in("admin"), joined("bo"))
     _ = worlds.secretly_either(
       owner: admin,
       outsiders: [bo, anonymous()],
@@ -164,8 +166,8 @@ const only_for_admins = """
 fn set_up_users(name: Str) -> Customer {
   (user, signed_out, admin) = (joined(name), joined("old-{name}"), signed_in("admin"))
   expect signed_out.post("/_calls/sign_out", "").status() == 204
-  ((clerk, _), (leaver, leaver_id)) =
-    (invited("clerk-{name}", :manager), invited("left-{name}", :manager))
+  (clerk, leaver) = (joined("clerk-{name}", :manager), joined("left-{name}", :manager))
+  leaver_id = id_of(admin, "left-{name}")
   add_an_idea(user, name, new_poll(admin))
   budgeted = new_poll(admin, budget: 5_000)
   price_at(admin, budgeted, suggest(user, budgeted, "A wish of {name}"), 200)

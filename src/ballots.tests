@@ -1,9 +1,8 @@
 import tasks
 import test_tabs { BrowserTab, css }
 import server/scenarios { TestClient, anonymous, kill, move_clock, start, wait }
-import ./account { joined }
 import ./main { play }
-import ./office { OpenPoll, manager, new_poll, open_poll, outline, shows, suggest }
+import ./office { OpenPoll, joined, manager, new_poll, open_poll, outline, shows, suggest }
 import ./polls
 
 with scenarios

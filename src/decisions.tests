@@ -3,11 +3,10 @@ import test_tabs { BrowserTab, css }
 import server/scenarios { TestClient, anonymous, kill, start, wait }
 import ../share/money { Amount }
 import ../share/plan { Progress }
-import ./account { joined, signed_in }
 import ./main { play }
 import ./office {
-  OpenPoll, budgeted_poll, manager, new_poll, open_poll, price_at, proposal, shows, suggest,
-  today_at,
+  OpenPoll, budgeted_poll, joined, manager, new_poll, open_poll, price_at, proposal, shows,
+  signed_in, suggest, today_at,
 }
 import ./results
 import ./voting

@@ -4,15 +4,13 @@ import test_tabs { BrowserTab, css }
 import unicode
 import server/scenarios { TestClient, anonymous, checkpoint, wait }
 import ../share/direction
-import ./account { mailed_code, signed_in }
 import ./ideas
 import ./main { disguised_data, play, play_on }
 import ./office {
-  OpenPoll, manager, new_poll, outline, price_at, proposal, shows, suggest, suggestions, today_at,
+  OpenPoll, joined, manager, new_poll, outline, price_at, proposal, shows, signed_in, suggest,
+  suggestions, today_at,
 }
-import ./people
 import ./polls
-import ./reset
 import ./rows { Ruling, Terms, Wording }
 import ./voting
 
@@ -91,19 +89,12 @@ fn expect_forwards(tab: BrowserTab, typed: [Text]) {
   expect lines.filter(line => not reads_forwards(line) and not alone.has(squeezed(line))) == []
 }
 
-fn invited_as(name: Str, login: Str) -> TestClient {
-  since = checkpoint()
-  signed_in("admin").send(Server.people.invite(name, "{login}@example.com", :manager))
-  anonymous().send(Server.reset.set_password(mailed_code(login, since), "a-password"))
-  signed_in(login)
-}
-
 // The old data has the titles with direction controls, since nobody can enter those now.
 test "whatever is typed, the app's words read forwards on every screen" with scenarios, test_tabs {
   set_time_limit(5m)
   text: Text = each("דנה", "ليلى 7", "\u{202e}anaD", "\u{2069}\u{202e}anaD", "\u{2067}Dana")
   play_on(disguised_data, () => {
-    dana = invited_as(text, "dana")
+    dana = joined("dana", :manager, name: text)
     id = copy dana.send(Server.polls.list())[0].poll.id
     terms = outline(dana, id).terms
     retyped = Terms { ..terms, question: text, description: text }

@@ -1,13 +1,11 @@
 import tasks
 import test_tabs { BrowserTab, css }
 import server/scenarios { Call }
-import ./account { joined }
 import ./main { play }
 import ./office {
-  each_invisible_text, manager, new_poll, open_poll, price_at, proposal, set_budget, shows, suggest,
-  suggestion, suggestions, today_at,
+  each_invisible_text, joined, manager, new_poll, open_poll, price_at, proposal, set_budget, shows,
+  suggest, suggestion, suggestions, today_at,
 }
-import ./people { invited }
 import ./polls
 import ./rows { Terms }
 import ./voting
@@ -133,7 +131,7 @@ test "of three people who race for a poll's last place, one gets it" {
 
 test "once voting opens, the server no longer sends an idea's author" {
   play(() => {
-    (author, _) = invited("zebedee", :manager)
+    author = joined("zebedee", :manager)
     poll = open_poll(author)
     if each(true, false) { poll.close(author) }
     reply = joined("ann").post_call(Server.ideas.list(poll.id))
@@ -249,7 +247,7 @@ test "a poll lists its own ideas, oldest first, as people suggest them" with tes
 
 test "an idea's author isn't named on the ballot, or in the results" with test_tabs {
   play(() => {
-    (author, _) = invited("zebedee", :manager)
+    author = joined("zebedee", :manager)
     poll = open_poll(author)
     tab = joined("ann").open_tab("/polls/{poll.id}")
     expect tab.is_visible("Vote for Dog day") and not tab.screen().contains("zebedee")

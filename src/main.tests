@@ -2,11 +2,10 @@
 import calls { Edit }
 import test_tabs { css }
 import server/scenarios
-import ./account { joined }  // so that stet eval has it
-import ./account { signed_in }
 import ./ballots
 import ./ideas
-import ./office { OpenPoll, proposal, suggestions, today_at, wait_for_deadline }
+import ./office { joined }  // so that stet eval has it
+import ./office { OpenPoll, proposal, signed_in, suggestions, today_at, wait_for_deadline }
 import ./polls
 import ./results
 import ./rows { Wording }

@@ -1,21 +1,70 @@
-// What the scenes share.
+// What the scenes share. `Server.FILE.NAME(…)` makes the call that the page would. A client's
+// `send` sends it and returns the result, or fails as it would on the page. `post_call` returns the
+// whole reply.
 import calls { Edit, ExportCall, Seen }
 import test_tabs { BrowserTab, css }
 import time
-import server/scenarios { TestClient, becomes_true, wait }
+import server/scenarios {
+  Checkpoint, TestClient, anonymous, as_user, becomes_true, checkpoint, last_as_reply, wait,
+}
 import ../share/credits { Votes }
 import ../share/money { Budget, Price }
-import ./account { joined }
+import ./account
 import ./ballots
 import ./decisions
 import ./ideas { Suggestion }
-import ./people { invited }
+import ./people
 import ./polls { Outline }
+import ./reset
+import ./roles { Role }
 import ./rows { Ruling, Terms, Wording }
 import ./voting { Proposal }
 
+// ## People
+// Someone whose login is "ann" has the address ann@example.com, and the password "a-password".
+
+// Returns someone whom the admin has invited, once they've accepted and signed in. Their name is
+// their login, unless it's given.
+pub fn joined(login: Str, role: Role = :employee, name: Str? = none) -> TestClient {
+  (address, since) = (Text("{login}@example.com"), checkpoint())
+  signed_in("admin").send(Server.people.invite(name else login, address, role))
+  accept_invitation(address, since)
+  signed_in(login)
+}
+
 // Mo is a manager, but not an admin.
-pub fn manager() -> TestClient { invited("mo", :manager).0 }
+pub fn manager() -> TestClient { joined("mo", :manager) }
+
+// The settings in `play` add an admin, who is `signed_in("admin")`.
+pub fn signed_in(login: Str) -> TestClient {
+  signing_in = Server.account.sign_in("{login}@example.com", "a-password")
+  as_user(login).with_login(anonymous().post_call(signing_in))
+}
+
+pub fn sign_in_by_form(tab: BrowserTab, address: Str, password: Str = "a-password") {
+  tab.type("Email", address)
+  tab.type("Password", password)
+  tab.click("Sign in")
+}
+
+pub fn accept_invitation(address: Str, since: Checkpoint) {
+  anonymous().send(Server.reset.set_password(mailed_code(address, since), "a-password"))
+}
+
+// Returns the code at the end of the link in the newest mail to this address.
+pub fn mailed_code(address: Str, since: Checkpoint) -> Text {
+  to_them: Text = "MAIL {address}"
+  expect becomes_true(20s, () => not since.outgoing_calls(to_them).is_empty())
+  link = copy last_as_reply(since.outgoing_calls(to_them)).body.lines()[0]
+  Text(link.cut('#').1 else panic("the mail starts with a link"))
+}
+
+pub fn id_of(mo: TestClient, login: Str) -> Text {
+  everyone = mo.send(Server.people.list())
+  copy (everyone.first_where(it => it.email == "{login}@example.com") else panic("not listed")).id
+}
+
+// ## Polls
 
 pub fn new_poll(
   mo: TestClient,
@@ -128,6 +177,8 @@ pub fn budgeted_poll(mo: TestClient, ann: TestClient) -> OpenPoll {
 
 // This ends every open poll, even one that has too few ballots to close early.
 pub fn wait_for_deadline() { wait(3h) }
+
+// ## Screens and typed text
 
 // Waits a little, since someone else's change may be on its way.
 pub fn shows(tab: BrowserTab, text: Str) -> Bool {

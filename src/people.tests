@@ -2,26 +2,15 @@ import test_tabs { BrowserTab, css }
 import server/scenarios {
   Checkpoint, TestClient, anonymous, becomes_true, checkpoint, last_as_reply, wait,
 }
-import ./account { mailed_code, signed_in }
 import ./main { play }
-import ./office { each_invisible_text, open_poll }
+import ./office {
+  accept_invitation, each_invisible_text, id_of, joined, mailed_code, manager, open_poll,
+  sign_in_by_form, signed_in,
+}
 import ./people
 import ./polls
 import ./reset
 import ./roles { Role }
-
-// Returns someone whom the admin has invited, and their account's id.
-pub fn invited(name: Str, role: Role = :employee) -> (TestClient, Text) {
-  (admin, since) = (signed_in("admin"), checkpoint())
-  admin.send(Server.people.invite(name, "{name}@example.com", role))
-  anonymous().send(Server.reset.set_password(mailed_code(name, since), "a-password"))
-  (signed_in(name), id_of(admin, name))
-}
-
-pub fn id_of(staff: TestClient, name: Str) -> Text {
-  everyone = staff.send(Server.people.list())
-  copy (everyone.first_where(it => it.email == "{name}@example.com") else panic("not listed")).id
-}
 
 test "an admin invites someone as a manager, demotes them, and disables them"
     with scenarios, test_tabs {
@@ -32,7 +21,7 @@ test "an admin invites someone as a manager, demotes them, and disables them"
     office.type("Their email", "ann@example.com")
     office.type("Their role", "manager")
     office.click("Invite")
-    anonymous().send(Server.reset.set_password(mailed_code("ann", since), "a-password"))
+    accept_invitation("ann@example.com", since)
 
     ann = signed_in("ann")
     expect ann.send(Server.people.list()).size == 2
@@ -49,7 +38,7 @@ test "an admin invites someone as a manager, demotes them, and disables them"
 
 test "managers can't give a role, or change their equals or an admin" with scenarios {
   play(() => {
-    ((ann, _), _) = (invited("ann", :manager), invited("bo", :manager))
+    (ann, _) = (joined("ann", :manager), joined("bo", :manager))
     inviting = Server.people.invite("cy", "cy@example.com", :manager)
     expect ann.send(inviting) fails e and e.kind is :forbidden
     for person in ann.send(Server.people.list()) {
@@ -60,10 +49,11 @@ test "managers can't give a role, or change their equals or an admin" with scena
 
 test "an admin can disable another, even the first, but not themselves" with scenarios {
   play(() => {
-    ((ann, ann_id), first) = (invited("ann", :admin), signed_in("admin"))
+    (ann, first) = (joined("ann", :admin), signed_in("admin"))
     ann.send(Server.people.set_disabled(id_of(ann, "admin"), true))
     expect first.send(Server.people.list()) fails e and e.kind is :signed_out
-    expect ann.send(Server.people.set_disabled(ann_id, true)) fails e and e.kind is :forbidden
+    expect ann.send(Server.people.set_disabled(id_of(ann, "ann"), true)) fails e
+      and e.kind is :forbidden
   })
 }
 
@@ -74,14 +64,14 @@ test "a second invitation takes nothing away, whatever the roles" with scenarios
     (admin, first, second) = (signed_in("admin"), each_role(), each_role())
     var since = checkpoint()
     admin.send(Server.people.invite("Ann", "ann@example.com", first))
-    var code = mailed_code("ann", since)
+    var code = mailed_code("ann@example.com", since)
 
     since = checkpoint()
     is_refused = admin.send(Server.people.invite("Ann", "Ann@example.com", second)) fails _
     expect admin.send(Server.people.list())[1].role.rank() == max(first.rank(), second.rank())
     expect is_refused == (second.rank() < first.rank())
 
-    if not is_refused { code = mailed_code("ann", since) }
+    if not is_refused { code = mailed_code("ann@example.com", since) }
     anonymous().send(Server.reset.set_password(code, "a-password"))
   })
 }
@@ -91,7 +81,7 @@ const list_field = "A name and an address on each line"
 test "a manager invites a pasted list, and is left with the lines that failed"
     with scenarios, test_tabs {
   play(() => {
-    office = invited("mo", :manager).0.open_tab("/people")
+    office = manager().open_tab("/people")
     office.click("Invite a list")
     office.type(
       list_field,
@@ -164,7 +154,7 @@ fn names_seen_by(person: TestClient) -> List<Text> {
 
 test "a pasted row with more than a name and an address invites nobody" with scenarios, test_tabs {
   play(() => {
-    ((mo, _), (ann, _)) = (invited("mo", :manager), invited("ann"))
+    (mo, ann) = (manager(), joined("ann"))
     since = checkpoint()
     lines: [Str] = [
       "Eve Lee\teve@example.com\t07700 900123\t52,000",
@@ -181,7 +171,7 @@ test "a pasted row with more than a name and an address invites nobody" with sce
 test "a pasted name may be on either side, in quotes or beside empty columns"
     with scenarios, test_tabs {
   play(() => {
-    (mo, _) = invited("mo", :manager)
+    mo = manager()
     tab = pasted_by(mo, [
       "Zoë Müller, zoe@example.com",
       "bo@example.com\tBo Chu\t\t",
@@ -196,25 +186,10 @@ test "a pasted name may be on either side, in quotes or beside empty columns"
 const not_ascii =
   "An address can't have accents or other characters outside ASCII, since signing in wouldn't work."
 
-// Uses the link in the newest mail, whoever it went to.
-fn accept_invitation(since: Checkpoint) {
-  expect becomes_true(20s, () => not since.outgoing_calls("MAIL").is_empty())
-  link = copy last_as_reply(since.outgoing_calls("MAIL")).body.lines()[0]
-  anonymous().send(Server.reset.set_password(link.cut('#').1 else "", "a-password"))
-}
-
-fn sign_in_as(address: Str, path: Str) -> BrowserTab {
-  tab = anonymous().open_tab(path)
-  tab.type("Email", address)
-  tab.type("Password", "a-password")
-  tab.click("Sign in")
-  tab
-}
-
 test "an address outside ASCII is refused, but the form's spelling of one can sign in and vote"
     with scenarios, test_tabs {
   play(() => {
-    (mo, _) = invited("mo", :manager)
+    mo = manager()
     poll = open_poll(mo)
     lines: [Str] = ["Jo, jo@müller.example", "José, josé@example.com", "Kit, kit@example.com"]
     office = pasted_by(mo, lines)
@@ -235,8 +210,9 @@ test "an address outside ASCII is refused, but the form's spelling of one can si
     expect mo.send(Server.people.list())[2..].map(it => it.email)
       == ["kit@example.com", "jo@xn--mller-kva.example"]
 
-    accept_invitation(since)
-    tab = sign_in_as("jo@müller.example", "/polls/{poll.id}")
+    accept_invitation("jo@xn--mller-kva.example", since)
+    tab = anonymous().open_tab("/polls/{poll.id}")
+    sign_in_by_form(tab, "jo@müller.example")
     tab.click("Vote for Plants")
     tab.click("Save ballot")
     expect mo.send(Server.polls.one(poll.id)).ballot_count == 1
@@ -273,8 +249,12 @@ test "whoever is invited gets a link, and can sign in by typing that address"
       return
     }
 
-    accept_invitation(since)
-    expect sign_in_as(address, "/account").is_visible("You're signed in as Jo.")
+    // The mail may spell the address another way, as in ".jo"@office.example.
+    [recipient] = mailed_since(since) else panic("one link is mailed")
+    accept_invitation(recipient, since)
+    tab = anonymous().open_tab("/account")
+    sign_in_by_form(tab, address)
+    expect tab.is_visible("You're signed in as Jo.")
   })
 }
 
@@ -286,7 +266,7 @@ fn mailed_since(since: Checkpoint) -> List<Text> {
 test "lines that share an address invite nobody, until they're told apart"
     with scenarios, test_tabs {
   play(() => {
-    ((mo, _), since) = (invited("mo", :manager), checkpoint())
+    (mo, since) = (manager(), checkpoint())
     (dan, eli, dana) =
       ("Dan Fox, dan@example.com", "Eli Wu, eli@example.com", "Dana Fox, Dan@example.com")
     tab = pasted_by(mo, [dan, eli, dana])
@@ -302,9 +282,9 @@ test "lines that share an address invite nobody, until they're told apart"
     expect names_seen_by(mo)[2..] == ["Eli Wu", "Dan Fox", "Dana Fox"]
 
     expect mailed_since(since).size == 3
-    (old_code, later) = (mailed_code("eli", since), checkpoint())
+    (old_code, later) = (mailed_code("eli@example.com", since), checkpoint())
     expect pasted_by(mo, [eli]).is_visible("Invited 1 person.")
-    expect mailed_code("eli", later) != old_code and names_seen_by(mo).size == 5
+    expect mailed_code("eli@example.com", later) != old_code and names_seen_by(mo).size == 5
   })
 }
 
@@ -346,7 +326,7 @@ test "each pasted line invites one person, or stays in the box with a reason" (d
   }
 
   play(() => {
-    ((mo, _), since) = (invited("mo", :manager), checkpoint())
+    (mo, since) = (manager(), checkpoint())
     tab = pasted_by(mo, lines.map(line => line[..]))
     expect mo.send(Server.people.list())[2..].map(it => "{it.name} {it.email}") == accounts
     expect tab.is_visible("Invited {accounts.size.with_noun("person", "people")}.")
@@ -366,7 +346,7 @@ fn roster_on(tab: BrowserTab) -> List<Text> {
 test "an employee sees a manager's second account, but not that it has voted"
     with scenarios, test_tabs {
   play(() => {
-    ((mo, _), (ann, _)) = (invited("mo", :manager), invited("ann"))
+    (mo, ann) = (manager(), joined("ann"))
     (poll, since) = (open_poll(mo), checkpoint())
     mo.send(Server.people.invite("Sam", "mo+2@example.com", :employee))
     tab = ann.open_tab("/")
@@ -374,7 +354,7 @@ test "an employee sees a manager's second account, but not that it has voted"
     others: List<Text> = ["Admin", "Active", "ann", "Active", "mo", "Active"]
     expect roster_on(tab) == others + ["Sam", "Invited"]
 
-    anonymous().send(Server.reset.set_password(mailed_code("mo+2", since), "a-password"))
+    accept_invitation("mo+2@example.com", since)
     expect roster_on(tab) == others + ["Sam", "Active"]
     signed_in("mo+2").send(poll.ballot([5]))
     expect roster_on(tab) == others + ["Sam", "Active"]
@@ -392,7 +372,7 @@ test "an employee sees a manager's second account, but not that it has voted"
 
 test "an employee is sent no address, role or id, and a visitor is refused" with scenarios {
   play(() => {
-    (ann, _) = invited("ann")
+    ann = joined("ann")
     signed_in("admin")
       .send(Server.people.invite("Sam", each("a@example.com", "z@example.com"), each_role()))
     expect ann.post_call(Server.people.roster()).json_at("2")
@@ -404,10 +384,9 @@ test "an employee is sent no address, role or id, and a visitor is refused" with
 test "a manager who is demoted with People open is left with an employee's list"
     with scenarios, test_tabs {
   play(() => {
-    (mo, mo_id) = invited("mo", :manager)
-    tab = mo.open_tab("/people")
+    (admin, tab) = (signed_in("admin"), manager().open_tab("/people"))
     expect tab.is_visible("admin@example.com")
-    signed_in("admin").send(Server.people.set_role(mo_id, :employee))
+    admin.send(Server.people.set_role(id_of(admin, "mo"), :employee))
     expect roster_on(tab) == ["Admin", "Active", "mo", "Active"]
     expect not tab.screen().contains("example.com") and not tab.screen().contains("permission")
   })
@@ -421,14 +400,15 @@ test "an employee sees an account as it is, whatever has been done to it" (histo
     with scenarios, test_tabs {
   set_time_limit(5m)
   play(() => {
-    (admin, (mo, _)) = (signed_in("admin"), invited("mo", :manager))
-    (tab, since) = (invited("ann").0.open_tab("/people"), checkpoint())
+    (admin, mo) = (signed_in("admin"), manager())
+    (tab, since) = (joined("ann").open_tab("/people"), checkpoint())
     var id = "", is_withdrawn = false, is_invited = true, is_disabled = false
     for step in [Step.invite] + history {
       reply = match step {
         :invite => mo.post_call(Server.people.invite("mo", "mo+2@example.com", :employee))
-        :accept =>
-          anonymous().post_call(Server.reset.set_password(mailed_code("mo+2", since), "a-password"))
+        :accept => anonymous().post_call(
+          Server.reset.set_password(mailed_code("mo+2@example.com", since), "a-password")
+        )
         :disable | :enable => mo.post_call(Server.people.set_disabled(id, step is :disable))
         :withdraw => mo.post_call(Server.people.withdraw(id))
         :promote => admin.post_call(Server.people.set_role(id, :manager))

@@ -1,8 +1,7 @@
 import test_tabs { css }
 import server/scenarios { anonymous }
-import ./account { joined }
 import ./main { play }
-import ./office { each_invisible_text, manager, new_poll, open_poll, outline, shows }
+import ./office { each_invisible_text, joined, manager, new_poll, open_poll, outline, shows }
 
 with scenarios
 

@@ -3,12 +3,14 @@ import tasks
 import test_tabs { BrowserTab, css }
 import unicode
 import server/scenarios { TestClient, anonymous, kill, start, wait }
-import ./account { joined, sign_in_by_form, signed_in }
 import ./main { play }
-import ./office { OpenPoll, budgeted_poll, manager, open_poll, shows, wait_for_deadline }
-import ./people { invited }
+import ./office {
+  OpenPoll, budgeted_poll, id_of, joined, manager, open_poll, shows, sign_in_by_form, signed_in,
+  wait_for_deadline,
+}
 import ./rows { Ruling }
 import ./ideas
+import ./people
 
 with scenarios
 
@@ -80,10 +82,10 @@ test "a ballot that races the close is either counted or refused" {
 
 test "a ballot still counts if its owner has left" {
   play(() => {
-    (mo, (ann, ann_id)) = (manager(), invited("ann"))
+    (mo, ann) = (manager(), joined("ann"))
     poll = open_poll(mo)
     ann.send(poll.ballot([0, 2]))
-    mo.send(Server.people.set_disabled(ann_id, true))
+    mo.send(Server.people.set_disabled(id_of(mo, "ann"), true))
     expect ann.send(poll.ballot([5], replacing: 1)) fails e and e.kind is :signed_out
     wait_for_deadline()
     expect ranking_lines(mo, poll)[0] == "1. Dog day +2 -0 wanted"
@@ -245,7 +247,7 @@ type Moves = List<Move> where it.size <= 6
 test "my votes show just when I've asked since I last arrived" (moves: Moves) with test_tabs {
   set_time_limit(5m)
   play(() => {
-    (mo, (ann, ann_id)) = (manager(), invited("ann"))
+    (mo, ann) = (manager(), joined("ann"))
     address: Text = "/polls/{poll_for_showing(mo, ann).id}"
     tab = ann.open_tab(address)
     var has_asked = false
@@ -281,11 +283,11 @@ test "my votes show just when I've asked since I last arrived" (moves: Moves) wi
         }
         :sign_in_again => {
           for is_disabled in [true, false] {
-            mo.send(Server.people.set_disabled(ann_id, is_disabled))
+            mo.send(Server.people.set_disabled(id_of(mo, "ann"), is_disabled))
           }
 
           expect shows(tab, "Your session has ended.")
-          sign_in_by_form(tab, "ann", "a-password")
+          sign_in_by_form(tab, "ann@example.com")
         }
       }
 

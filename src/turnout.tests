@@ -2,12 +2,14 @@
 import tasks
 import test_tabs { BrowserTab, css }
 import server/scenarios { TestClient, anonymous, checkpoint, kill, start, wait }
-import ./account { joined, mailed_code, signed_in }
 import ./main { play }
-import ./office { OpenPoll, manager, new_poll, open_poll, proposal, shows, suggest, today_at }
-import ./people { id_of, invited }
+import ./office {
+  OpenPoll, id_of, joined, mailed_code, manager, new_poll, open_poll, proposal, shows, signed_in,
+  suggest, today_at,
+}
 import ./reset
 import ./voting
+import ./people
 
 with scenarios, test_tabs
 
@@ -16,9 +18,10 @@ data Office { mo: TestClient, ann: TestClient, bo: TestClient, cy: TestClient, c
 
 fn Office.new() -> Office {
   (mo, since) = (manager(), checkpoint())
-  mo.send(Server.people.set_disabled(invited("ed").1, true))
+  _ = joined("ed")
+  mo.send(Server.people.set_disabled(id_of(mo, "ed"), true))
   invite(mo, "di")
-  code_for_di = mailed_code("di", since)
+  code_for_di = mailed_code("di@example.com", since)
   Office { mo, ann: joined("ann"), bo: joined("bo"), cy: joined("cy"), code_for_di }
 }
 
@@ -190,9 +193,8 @@ test "with more ballots than accounts that can vote, it shows zero, and every ba
     mo = manager()
     poll = open_poll(mo)
     for name in ["ann", "bo", "cy"] {
-      (leaver, id) = invited(name)
-      leaver.send(poll.ballot([2]))
-      mo.send(Server.people.set_disabled(id, true))
+      joined(name).send(poll.ballot([2]))
+      mo.send(Server.people.set_disabled(id_of(mo, name), true))
     }
 
     tab = mo.open_tab("/polls/{poll.id}")

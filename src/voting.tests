@@ -1,11 +1,10 @@
 import tasks
 import test_tabs { BrowserTab, css, open_blank_tab }
 import server/scenarios { TestClient, kill, move_clock, start, wait }
-import ./account { joined, sign_in_by_form, signed_in }
 import ./main { play }
 import ./office {
-  OpenPoll, manager, new_poll, open_poll, outline, price_at, proposal, set_budget, shows, suggest,
-  suggestion, suggestions, today_at, wait_for_deadline,
+  OpenPoll, joined, manager, new_poll, open_poll, outline, price_at, proposal, set_budget, shows,
+  sign_in_by_form, signed_in, suggest, suggestion, suggestions, today_at, wait_for_deadline,
 }
 import ./results
 import ./rows { Terms, Wording }
@@ -132,7 +131,7 @@ fn open_in_berlin(name: Str, poll_id: Str) -> BrowserTab {
   tab = open_blank_tab()
   tab.set_time_zone("Europe/Berlin")
   tab.visit("/polls/{poll_id}")
-  sign_in_by_form(tab, name, "a-password")
+  sign_in_by_form(tab, "{name}@example.com")
   tab
 }
 
