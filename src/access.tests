@@ -4,8 +4,8 @@ import server/scenarios { TestClient, anonymous }
 import server/two_worlds
 import ./main { play }
 import ./office {
-  OpenPoll, id_of, joined, manager, new_poll, open_poll, price_at, signed_in, suggest, suggestions,
-  today_at,
+  OpenPoll, id_of, joined, manager, new_poll, open_poll, price_at, priced_poll, signed_in, suggest,
+  suggestions, today_at,
 }
 import ./rows { Ruling, Wording }
 import ./ideas
@@ -143,10 +143,7 @@ fn price_something(person: TestClient) {
 }
 
 fn decide_something(person: TestClient) {
-  id = new_poll(person, budget: 5_000)
-  poll = OpenPoll { id, idea_ids: ["Gym", "Plants"].map(title => suggest(person, id, title)) }
-  for idea_id in poll.idea_ids { price_at(person, id, idea_id, 200) }
-  person.send(Server.voting.open(office.proposal(person, id), today_at(12)))
+  poll = priced_poll(person, person, 5_000, [("Gym", 200), ("Plants", 200)])
   poll.close(person)
   poll.decide(person, 0, Ruling { progress: :done, amount: 200, note: "It was cheap" })
 }

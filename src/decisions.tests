@@ -5,11 +5,10 @@ import ../share/money { Amount }
 import ../share/plan { Progress }
 import ./main { play }
 import ./office {
-  OpenPoll, budgeted_poll, joined, manager, new_poll, open_poll, price_at, proposal, shows,
-  signed_in, suggest, today_at,
+  OpenPoll, budgeted_poll, joined, manager, new_poll, open_poll, priced_poll, shows, signed_in,
+  suggest,
 }
 import ./results
-import ./voting
 
 with scenarios
 
@@ -321,17 +320,13 @@ test "each card has its idea's price and pick, as well as what's committed, even
     with test_tabs {
   play(() => {
     (mo, ann) = (manager(), joined("ann"))
-    id = new_poll(mo, allowance: 100, budget: 1_000)
-    titles: List<Text> = ["Bike rack", "Plants", "Hot desks"]
-    poll = OpenPoll { id, idea_ids: titles.map(title => suggest(ann, id, title)) }
-    for i, price in [800, 300, 0] { price_at(mo, id, poll.idea_ids[i], price) }
-    mo.send(Server.voting.open(proposal(mo, id), today_at(12)))
+    poll = priced_poll(mo, ann, 1_000, [("Bike rack", 800), ("Plants", 300), ("Hot desks", 0)])
     for voter in [ann, joined("bo"), joined("cy")] { voter.send(poll.ballot([2, 1, -1])) }
     poll.close(mo)
 
-    tabs = [ann.open_tab("/polls/{id}"), mo.open_tab("/polls/{id}")]
+    tabs = [ann, mo].map(person => person.open_tab("/polls/{poll.id}"))
     for tab in tabs {
-      expect tab.texts(css(".decided h3")) == titles
+      expect tab.texts(css(".decided h3")) == ["Bike rack", "Plants", "Hot desks"]
       expect tab.texts(css(".decided .price-and-pick"))
         == ["Price 800 Picked", "Price 300 Doesn't fit", "Price 0 Not backed"]
     }

@@ -7,8 +7,8 @@ import ../share/direction
 import ./ideas
 import ./main { disguised_data, play, play_on }
 import ./office {
-  OpenPoll, joined, manager, new_poll, outline, price_at, proposal, shows, signed_in, suggest,
-  suggestions, today_at,
+  OpenPoll, joined, list_field, manager, new_poll, outline, pasted_by, price_at, proposal, shows,
+  signed_in, suggest, suggestions, today_at,
 }
 import ./polls
 import ./rows { Ruling, Terms, Wording }
@@ -114,11 +114,9 @@ test "whatever is typed, the app's words read forwards on every screen" with sce
       expect_forwards(tab, typed)
     }
 
-    tab.click("Invite a list")
-    tab.paste(css("dialog textarea"), "{text}, 52000, dana@example.com")
-    tab.click("Invite them")
-    expect_forwards(tab, typed + [tab.value(css("dialog textarea"))])
-    tab.click("Close")
+    pasted = pasted_by(dana, ["{text}, 52000, dana@example.com"])
+    expect_forwards(pasted, typed + [pasted.value(list_field)])
+    pasted.close()
 
     tab.visit("/polls/{id}")
     for button in ["Set price", "Remove"] {

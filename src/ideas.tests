@@ -32,63 +32,51 @@ test "only its author or a manager can edit or remove an idea, and the list says
   })
 }
 
+const taken = "That idea has already been suggested."
+const blank = "Enter from 1 to 80 characters."
+
+const retype =
+  "This title has a hidden character that can change its direction. Retype it, without pasting."
+
+// Expects that a poll with an idea called `beside` won't take this title, as a suggestion or by an
+// edit.
+fn expect_refused(title: Str, reason: Str, beside: Str = "Dog day") {
+  mo = manager()
+  poll_id = new_poll(mo)
+  (_, id) = (suggest(mo, poll_id, beside), suggest(mo, poll_id, "Gym"))
+  expect suggest(mo, poll_id, title) fails e and e.message == reason
+  change = Edit.of(Wording { title: "Gym" }, Wording { title })
+  expect mo.send(Server.ideas.update(poll_id, id, change)) fails e and e.message == reason
+}
+
 test "an idea can't be on the list twice, even by an edit" {
+  play(() => expect_refused(each(" CAFÉ ", "café"), taken, beside: "Café"))
+}
+
+test "an idea can be in two polls" {
   play(() => {
     mo = manager()
-    poll_id = new_poll(mo)
-    (_, plants) = (suggest(mo, poll_id, "Café"), suggest(mo, poll_id, "Plants"))
-    expect suggest(mo, poll_id, " CAFÉ ") fails e and e.message.contains("already been suggested")
-    change = Edit.of(Wording { title: "Plants" }, Wording { title: "café" })
-    expect mo.send(Server.ideas.update(poll_id, plants, change)) fails e
-      and e.message.contains("already been suggested")
-    _ = suggest(mo, new_poll(mo), "Café")
+    for poll_id in [new_poll(mo), new_poll(mo)] { expect suggest(mo, poll_id, "Café") succeeds }
   })
 }
 
 test "an extra space or an invisible character doesn't make a title new" {
-  play(() => {
-    mo = manager()
-    poll_id = new_poll(mo)
-    _ = suggest(mo, poll_id, "Dog day")
-    expect suggest(mo, poll_id, each("Dog  day", "Dog\u{a0}day", "Dog day\u{200b}")) fails e
-      and e.message.contains("already been suggested")
-  })
+  play(() => expect_refused(each("Dog  day", "Dog\u{a0}day", "Dog day\u{200b}"), taken))
 }
 
-test "an invisible title is refused as blank" {
-  play(() => {
-    (mo, title) = (manager(), each_invisible_text())
-    poll_id = new_poll(mo)
-    expect suggest(mo, poll_id, title) fails e and e.message == "Enter from 1 to 80 characters."
-    id = suggest(mo, poll_id, "Dog day\u{200e}")
-    change = Edit.of(Wording { title: "Dog day\u{200e}" }, Wording { title })
-    expect mo.send(Server.ideas.update(poll_id, id, change)) fails e
-      and e.message == "Enter from 1 to 80 characters."
-  })
-}
-
-// Expects that a poll with "Dog day" won't take this title, as a suggestion or by an edit.
-fn expect_refused(title: Str, reason: Str) {
-  mo = manager()
-  poll_id = new_poll(mo)
-  (_, id) = (suggest(mo, poll_id, "Dog day"), suggest(mo, poll_id, "Gym"))
-  expect suggest(mo, poll_id, title) fails e and e.message.contains(reason)
-  change = Edit.of(Wording { title: "Gym" }, Wording { title })
-  expect mo.send(Server.ideas.update(poll_id, id, change)) fails e and e.message.contains(reason)
+test "an invisible title is refused as blank, though one that's partly invisible isn't" {
+  play(() => expect_refused(each_invisible_text(), blank, beside: "Dog day\u{200e}"))
 }
 
 test "the placeholder for a picture, and an annotation's marks, are invisible too" {
-  (title, reason) = each(
-    ("Dog day\u{fffc}", "already been suggested"),
-    ("Dog\u{fff9} day", "already been suggested"),
-    ("\u{fffc}", "Enter from 1 to 80 characters."),
-  )
+  (title, reason) =
+    each(("Dog day\u{fffc}", taken), ("Dog\u{fff9} day", taken), ("\u{fffc}", blank))
   play(() => expect_refused(title, reason))
 }
 
 test "a title that sets its own direction has to be retyped" {
   title = each("\u{202e}yad goD", "\u{2067}Plants", "Dog day\u{202c}", "\u{202e}")
-  play(() => expect_refused(title, "Retype it"))
+  play(() => expect_refused(title, retype))
 }
 
 test "a title may be in Hebrew, or have joined emoji" {
@@ -240,8 +228,7 @@ test "a poll lists its own ideas, oldest first, as people suggest them" with tes
 
     tab.type("Idea", "dog day")
     tab.click("Add idea")
-    expect tab.is_visible("That idea has already been suggested.")
-      and tab.value("Idea") == "dog day"
+    expect tab.is_visible(taken) and tab.value("Idea") == "dog day"
   })
 }
 

@@ -64,6 +64,17 @@ pub fn id_of(mo: TestClient, login: Str) -> Text {
   copy (everyone.first_where(it => it.email == "{login}@example.com") else panic("not listed")).id
 }
 
+pub const list_field = "A name and an address on each line"
+
+// Returns a manager's tab, once they've pasted these lines and pressed "Invite them".
+pub fn pasted_by(mo: TestClient, lines: [Str]) -> BrowserTab {
+  tab = mo.open_tab("/people")
+  tab.click("Invite a list")
+  tab.paste(list_field, lines.join("\n"))
+  tab.click("Invite them")
+  tab
+}
+
 // ## Polls
 
 pub fn new_poll(
@@ -124,6 +135,20 @@ pub fn open_poll(
   OpenPoll { id, idea_ids }
 }
 
+// Starts one that has a budget too. `author` suggests the ideas, and Mo prices them.
+pub fn priced_poll(
+  mo: TestClient,
+  author: TestClient,
+  budget: Budget,
+  priced: [(Text, Price)],
+) -> OpenPoll {
+  id = new_poll(mo, allowance: 100, budget: budget)
+  idea_ids = priced.map(((title, _)) => suggest(author, id, title))
+  for i, (_, price) in priced { price_at(mo, id, idea_ids[i], price) }
+  mo.send(Server.voting.open(proposal(mo, id), today_at(12)))
+  OpenPoll { id, idea_ids }
+}
+
 // `counts` has the votes on each idea, in the poll's order.
 pub fn OpenPoll.ballot(self, counts: [Int], replacing: Int = 0) -> ExportCall<()> {
   var votes = Votes()
@@ -165,10 +190,7 @@ const priced_ideas: List<(Text, Price)> = [
 
 // An open poll with a budget of 5,000. Its three ballots pick Quiet room, Bike rack and Dog day.
 pub fn budgeted_poll(mo: TestClient, ann: TestClient) -> OpenPoll {
-  id = new_poll(mo, allowance: 100, budget: 5_000)
-  poll = OpenPoll { id, idea_ids: priced_ideas.map(((title, _)) => suggest(ann, id, title)) }
-  for i, (_, price) in priced_ideas { price_at(mo, id, poll.idea_ids[i], price) }
-  mo.send(Server.voting.open(proposal(mo, id), today_at(12)))
+  poll = priced_poll(mo, ann, 5_000, priced_ideas)
   ann.send(poll.ballot([5, 3, 2, 2, 4, 0, -2]))
   joined("bo").send(poll.ballot([4, 3, 2, 2, -3, 1, -2]))
   joined("cy").send(poll.ballot([3, 3, 2, 2, 1, -1, -1]))

@@ -4,8 +4,8 @@ import server/scenarios {
 }
 import ./main { play }
 import ./office {
-  accept_invitation, each_invisible_text, id_of, joined, mailed_code, manager, open_poll,
-  sign_in_by_form, signed_in,
+  accept_invitation, each_invisible_text, id_of, joined, list_field, mailed_code, manager,
+  open_poll, pasted_by, sign_in_by_form, signed_in,
 }
 import ./people
 import ./polls
@@ -76,18 +76,17 @@ test "a second invitation takes nothing away, whatever the roles" with scenarios
   })
 }
 
-const list_field = "A name and an address on each line"
-
 test "a manager invites a pasted list, and is left with the lines that failed"
     with scenarios, test_tabs {
   play(() => {
-    office = manager().open_tab("/people")
-    office.click("Invite a list")
-    office.type(
-      list_field,
-      "Ann Lee, ann@example.com\nBo\n\nMo mo@example.com\nCy <cy@example.com>",
-    )
-    office.click("Invite them")
+    lines: [Str] = [
+      "Ann Lee, ann@example.com",
+      "Bo",
+      "",
+      "Mo mo@example.com",
+      "Cy <cy@example.com>",
+    ]
+    office = pasted_by(manager(), lines)
     expect office.is_visible("Invited 2 people.")
     expect office.value(list_field) == "Bo\nMo mo@example.com"
     expect office.texts(css("dialog .alert")) == [
@@ -106,10 +105,7 @@ test "pasting the whole office doesn't demote a manager who has yet to accept"
   play(() => {
     admin = signed_in("admin")
     admin.send(Server.people.invite("Mo", "mo@example.com", :manager))
-    office = admin.open_tab("/people")
-    office.click("Invite a list")
-    office.type(list_field, "Ann ann@example.com\nMo mo@example.com")
-    office.click("Invite them")
+    office = pasted_by(admin, ["Ann ann@example.com", "Mo mo@example.com"])
     expect admin.send(Server.people.list()).map(it => it.role) == [:admin, :manager, :employee]
     expect office.has_text(css("dialog .alert"), "already been invited as manager")
   })
@@ -121,26 +117,12 @@ test "an invisible name is refused as blank, even in a pasted list" with scenari
     expect admin.send(Server.people.invite(name, "ann@example.com", :employee)) fails e
       and e.message == "Enter a name of up to 100 characters."
 
-    tab = admin.open_tab("/people")
-    tab.click("Invite a list")
-    tab.type(
-      list_field,
-      "{name} ann@example.com\n\u{200b} bo@example.com\nCy\u{200e} cy@example.com",
-    )
-    tab.click("Invite them")
+    unnamed = "{name} ann@example.com"
+    tab = pasted_by(admin, [unnamed, "\u{200b} bo@example.com", "Cy\u{200e} cy@example.com"])
     expect tab.is_visible("Invited 1 person.")
     expect tab.texts(css("dialog .alert")).count(it => it.ends_with("Give a name and one address."))
       == 2
   })
-}
-
-// Returns a manager's tab, once they've pasted these lines and pressed "Invite them".
-fn pasted_by(mo: TestClient, lines: [Str]) -> BrowserTab {
-  tab = mo.open_tab("/people")
-  tab.click("Invite a list")
-  tab.paste(list_field, lines.join("\n"))
-  tab.click("Invite them")
-  tab
 }
 
 fn expect_left(tab: BrowserTab, lines: [Str], reason: Str) {
