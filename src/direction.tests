@@ -5,7 +5,7 @@ import unicode
 import server/scenarios { TestClient, anonymous, checkpoint, wait }
 import ../share/direction
 import ./ideas
-import ./main { disguised_data, play, play_on }
+import ./main { fourth_release, play, play_on }
 import ./office {
   OpenPoll, joined, list_field, manager, new_poll, outline, pasted_by, price_at, proposal, shows,
   signed_in, suggest, suggestions, today_at,
@@ -93,7 +93,7 @@ fn expect_forwards(tab: BrowserTab, typed: [Text]) {
 test "whatever is typed, the app's words read forwards on every screen" with scenarios, test_tabs {
   set_time_limit(5m)
   text: Text = each("דנה", "ليلى 7", "\u{202e}anaD", "\u{2069}\u{202e}anaD", "\u{2067}Dana")
-  play_on(disguised_data, () => {
+  play_on(fourth_release, () => {
     dana = joined("dana", :manager, name: text)
     id = copy dana.send(Server.polls.list())[0].poll.id
     terms = outline(dana, id).terms

@@ -10,10 +10,13 @@ import ./polls
 import ./results
 import ./rows { Wording }
 
-// Starts the server and runs a scene. Put any settings that the server needs here, as in "LIMIT=5".
+// Starts a new server, and runs a scene.
 pub fn play(scene: fn()) { play_on([], scene) }
 
-pub fn play_on(files: [(Str, [u8])], scene: fn()) {
+// Starts the server with these files in its data folder.
+pub fn play_on(saved: [(Str, [u8])], scene: fn()) {
+  paths = saved.map(((name, _)) => Text("data/{name}"))
+  files = List.filled_by(saved.size, i => (paths[i][..], saved[i].1))
   settings: [Str] = [
     "ADMIN_EMAIL=admin@example.com",
     "ADMIN_PASSWORD=a-password",
@@ -29,18 +32,10 @@ pub fn play_on(files: [(Str, [u8])], scene: fn()) {
 // A scene saved these files with the types in saved/0001. Ann's name is just U+200E. She and the
 // admin have voted in a poll that's open until noon. A newer one is collecting ideas, and the admin
 // has reworded hers. Its question is U+200E, and so is the first title in each.
-const old_header: [u8] = embed "../test/first_release/state.0"
-const old_journal: [u8] = embed "../test/first_release/state.1"
-const old_end: [u8] = embed "../test/first_release/state.end"
-
-const old_data: [(Str, [u8])] = [
-  ("data/state.0", old_header),
-  ("data/state.1", old_journal),
-  ("data/state.end", old_end),
-]
+const first_release = embed "../test/first_release/"
 
 test "old data opens with an invisible title, and all of its poll's ballots" with scenarios {
-  play_on(old_data, () => {
+  play_on(first_release, () => {
     ann = signed_in("ann")
     expect ann.send(Server.people.roster()).map(it => it.name) == ["Admin", "\u{200e}"]
     voted = copy ann.send(Server.polls.list())[1]
@@ -54,7 +49,7 @@ test "old data opens with an invisible title, and all of its poll's ballots" wit
 
 test "old ideas count as unedited, and an invisible one can be renamed or put to the vote"
     with scenarios, test_tabs {
-  play_on(old_data, () => {
+  play_on(first_release, () => {
     admin = signed_in("admin")
     poll = copy admin.send(Server.polls.list())[0].poll
     expect poll.terms.question == "\u{200e}"
@@ -73,18 +68,10 @@ test "old ideas count as unedited, and an invisible one can be renamed or put to
 
 // A scene saved these with the types in saved/0002, before there were budgets. It has a poll at
 // each stage, with three ballots in the closed one and Ann's in the open one.
-const unbudgeted_header: [u8] = embed "../test/second_release/state.0"
-const unbudgeted_journal: [u8] = embed "../test/second_release/state.1"
-const unbudgeted_end: [u8] = embed "../test/second_release/state.end"
-
-const unbudgeted_data: [(Str, [u8])] = [
-  ("data/state.0", unbudgeted_header),
-  ("data/state.1", unbudgeted_journal),
-  ("data/state.end", unbudgeted_end),
-]
+const second_release = embed "../test/second_release/"
 
 test "data from before there were budgets opens with its ideas, ballots and totals" with scenarios {
-  play_on(unbudgeted_data, () => {
+  play_on(second_release, () => {
     ann = signed_in("ann")
     listed = ann.send(Server.polls.list())
     expect listed.map(it => "{it.poll.terms.question} {it.ballot_count}")
@@ -100,7 +87,7 @@ test "data from before there were budgets opens with its ideas, ballots and tota
 
 test "an old closed poll has no money or picks, but has the new feeling and takes decisions"
     with scenarios, test_tabs {
-  play_on(unbudgeted_data, () => {
+  play_on(second_release, () => {
     mo = signed_in("mo")
     tab = mo.open_tab("/polls/{mo.send(Server.polls.list())[2].poll.id}")
     expect tab.texts(css("td .mood")) == ["Wanted", "A few care a lot", "Nobody cares", "Unwanted"]
@@ -120,19 +107,11 @@ test "an old closed poll has no money or picks, but has the new feeling and take
 
 // A scene saved these with the types in saved/0003, before anyone was shown as still to vote. It
 // has five accounts, and an open poll in which Ann, Bo and Mo have voted.
-const uncounted_header: [u8] = embed "../test/third_release/state.0"
-const uncounted_journal: [u8] = embed "../test/third_release/state.1"
-const uncounted_end: [u8] = embed "../test/third_release/state.end"
-
-const uncounted_data: [(Str, [u8])] = [
-  ("data/state.0", uncounted_header),
-  ("data/state.1", uncounted_journal),
-  ("data/state.end", uncounted_end),
-]
+const third_release = embed "../test/third_release/"
 
 test "a poll that was already open keeps its ballots, and shows how many are still to vote"
     with scenarios, test_tabs {
-  play_on(uncounted_data, () => {
+  play_on(third_release, () => {
     ann = signed_in("ann")
     id = copy ann.send(Server.polls.list())[0].poll.id
     expect ann.send(Server.ballots.mine(id)).votes.values() == [6, -5]
@@ -144,19 +123,11 @@ test "a poll that was already open keeps its ballots, and shows how many are sti
 // A scene saved these before addresses had to be ASCII, or titles free of direction controls. Mo,
 // Ann, Bo, Cy and jo@müller.example have accounts. An open poll has "Dog day" three times over, and
 // no ballots. A newer one has a budget, and is collecting Ann's ideas.
-const disguised_header: [u8] = embed "../test/fourth_release/state.0"
-const disguised_journal: [u8] = embed "../test/fourth_release/state.1"
-const disguised_end: [u8] = embed "../test/fourth_release/state.end"
-
-pub const disguised_data: [(Str, [u8])] = [
-  ("data/state.0", disguised_header),
-  ("data/state.1", disguised_journal),
-  ("data/state.end", disguised_end),
-]
+pub const fourth_release = embed "../test/fourth_release/"
 
 test "old data opens with an accented address and disguised titles, and its heading reads forwards"
     with scenarios, test_tabs {
-  play_on(disguised_data, () => {
+  play_on(fourth_release, () => {
     mo = signed_in("mo")
     tab = mo.open_tab("/people")
     tab.click("Change jo@müller.example")
@@ -178,7 +149,7 @@ test "old data opens with an accented address and disguised titles, and its head
 
 test "an old title with a direction control stays through an edit, but can't be changed to another"
     with scenarios {
-  play_on(disguised_data, () => {
+  play_on(fourth_release, () => {
     ann = signed_in("ann")
     poll_id = copy ann.send(Server.polls.list())[0].poll.id
     idea = copy suggestions(ann, poll_id)[1]
