@@ -178,6 +178,34 @@ pub fn OpenPoll.decide(self, person: TestClient, idea: Int, ruling: Ruling) {
   person.send(@decision(person, idea, ruling))
 }
 
+// This ends every open poll, even one that has too few ballots to close early.
+pub fn wait_for_deadline() { wait(3h) }
+
+// ## Polls that have been voted in
+
+// Desks has the most votes against, and Dog day the most in all. Dog day and Lanyards both come to
+// 0. Ann's first ballot is replaced, and her ballot in another poll mustn't be counted.
+pub fn voted_poll(mo: TestClient, ann: TestClient) -> OpenPoll {
+  titles: [Str] = ["Hot desks", "Lanyards", "Dog day", "Quiet room", "Plants"]
+  poll = open_poll(mo, allowance: 100, titles: titles)
+  ann.send(open_poll(mo).ballot([3, 3, 3]))
+  ann.send(poll.ballot([0, 10]))
+  ann.send(poll.ballot([-4, 0, 8, 3, 0], replacing: 1))
+  joined("bo").send(poll.ballot([-6, 0, -5, 2, 1]))
+  mo.send(poll.ballot([1, 0, -3, 2, 0]))
+  poll
+}
+
+// Ten people back the first two ideas, and five of them also vote on one of the others.
+pub fn lopsided_poll(mo: TestClient) -> OpenPoll {
+  titles: [Str] = ["Quiet room", "Coffee machine", "Nursing room", "Plants", "Music"]
+  poll = open_poll(mo, allowance: 100, titles: titles)
+  others: List<List<Int>> = [[6], [4], [0, 5], [0, 4], [0, 0, -7], [], [], [], [], []]
+  for i, rest in others { joined("voter{i}").send(poll.ballot([5, 5] + rest)) }
+  poll.close(mo)
+  poll
+}
+
 const priced_ideas: List<(Text, Price)> = [
   ("Quiet room", 3_000),
   ("Standing desks", 2_500),
@@ -196,9 +224,6 @@ pub fn budgeted_poll(mo: TestClient, ann: TestClient) -> OpenPoll {
   joined("cy").send(poll.ballot([3, 3, 2, 2, 1, -1, -1]))
   poll
 }
-
-// This ends every open poll, even one that has too few ballots to close early.
-pub fn wait_for_deadline() { wait(3h) }
 
 // ## Screens and typed text
 
