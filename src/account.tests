@@ -1,8 +1,9 @@
 import test_tabs { css, open_tab }
-import server/scenarios { Reply, anonymous, checkpoint }
+import server/scenarios { Reply, anonymous, checkpoint, start }
 import ./main { play }
-import ./office { joined, mailed_code, manager, sign_in_by_form }
+import ./office { joined, mailed_code, mailed_since, manager, sign_in_by_form, signed_in }
 import ./people
+import ./reset
 
 fn post_join(name: Str, code: Text?) -> Reply {
   anonymous().post_call(Server.account.join(name, "{name}@example.com", "a-password", code))
@@ -46,5 +47,40 @@ test "nobody gets a second allowance by joining, or by respelling their address"
     mo = manager()
     expect mo.send(Server.people.invite("Mo", "MO@Example.com", :employee)) fails e
       and e.message.contains("already has an account")
+  })
+}
+
+test "a visitor is told to ask for an invitation, and a call to join is refused with no mail"
+    with scenarios, test_tabs {
+  play(() => {
+    (tab, since) = (open_tab("/"), checkpoint())
+    expect tab.is_visible("New here? Ask your office manager for an invitation.")
+    expect not tab.screen().contains("Create an account")
+    for code in [none, some(Text("123456"))] {
+      joining = Server.account.join("Eve", "eve@example.com", "a-password", code)
+      expect anonymous().send(joining) fails e
+        and e.kind is :forbidden
+        and e.message == "You need an invitation to join."
+    }
+
+    expect mailed_since(since).is_empty()
+    expect anonymous().send(Server.account.sign_in("eve@example.com", "a-password")) fails _
+  })
+}
+
+test "with no sender for its mail, the server lets people sign in, but sends no links"
+    with scenarios {
+  play(() => {
+    (mo, _) = (manager(), joined("ann"))
+    start(["MAIL_FROM="])
+    expect signed_in("ann").send(Server.account.my_name()) == "ann"
+    for (person, call) in [
+      (mo, Server.people.invite("Bo", "bo@example.com", :employee)),
+      (anonymous(), Server.reset.send_link("ann@example.com")),
+    ] {
+      expect person.send(call) fails e
+        and e.kind is :forbidden
+        and e.message == "This site can't send email yet."
+    }
   })
 }

@@ -259,6 +259,27 @@ test "everyone sees each decision, the earlier ones, and the money that's left" 
   })
 }
 
+test "the form starts with the last note, and the amount that's committed or else the price"
+    with test_tabs {
+  play(() => {
+    mo = manager()
+    poll = picked_poll(mo, joined("ann"))
+    poll.decide(mo, quiet_room, going_ahead(2_800))
+    poll.decide(mo, bike_rack, going_ahead(800))
+    tab = mo.open_tab("/polls/{poll.id}")
+    tab.click("Decide on Quiet room")
+    expect tab.value("Amount") == "2800" and tab.is_visible("The budget has 4,200 for this idea.")
+
+    tab.type("Decision", "Declined")
+    tab.type("Note (say why)", "No room")
+    tab.click("Save")
+    expect tab.texts(css(".stats div"))[2..] == ["Committed 800", "Left 4,200"]
+
+    begin_deciding(tab, "Quiet room", "Going ahead")
+    expect tab.value("Amount") == "3000" and tab.value("Note (optional)") == "No room"
+  })
+}
+
 test "a manager is told of a decision that's made meanwhile, which stands until they save again"
     with test_tabs {
   play(() => {

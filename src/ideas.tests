@@ -4,7 +4,7 @@ import server/scenarios { Call }
 import ./main { play }
 import ./office {
   each_invisible_text, joined, manager, new_poll, open_poll, price_at, proposal, set_budget, shows,
-  suggest, suggestion, suggestions, today_at,
+  signed_in, suggest, suggestion, suggestions, today_at,
 }
 import ./polls
 import ./rows { Terms }
@@ -117,6 +117,22 @@ test "of three people who race for a poll's last place, one gets it" {
   })
 }
 
+test "a full poll says so whatever is wrong with a title, and its ideas can still be edited" {
+  play(() => {
+    (ann, poll_id) = (joined("ann"), new_poll(manager()))
+    _ = suggest(ann, poll_id, "Dog day")
+    ids = List.filled_by(39, i => suggest(ann, poll_id, "Idea {i}"))
+    for title in ["Dog day", "\u{200e}", "\u{202e}X"] {
+      expect suggest(ann, poll_id, title) fails e
+        and e.message == "This poll is full, with 40 ideas. A manager can remove some."
+    }
+
+    change = Edit.of(Wording { title: "Idea 37" }, Wording { title: "IDEA 37" })
+    _ = ann.send(Server.ideas.update(poll_id, ids[37], change))
+    expect suggestion(ann, poll_id, ids[37]).wording.title == "IDEA 37"
+  })
+}
+
 test "once voting opens, the server no longer sends an idea's author" {
   play(() => {
     author = joined("zebedee", :manager)
@@ -208,6 +224,12 @@ test "removing a budget removes that poll's prices, and lowering it removes none
 
 // ## Through the page
 
+fn suggest_by_form(tab: BrowserTab, title: Str, description: Str) {
+  tab.type("Idea", title)
+  tab.type("Details (optional)", description)
+  tab.click("Add idea")
+}
+
 test "a poll lists its own ideas, oldest first, as people suggest them" with test_tabs {
   play(() => {
     mo = manager()
@@ -215,9 +237,7 @@ test "a poll lists its own ideas, oldest first, as people suggest them" with tes
     _ = suggest(mo, new_poll(mo), "Another poll's")
     tab = joined("ann").open_tab("/polls/{poll_id}")
     expect tab.is_visible("0 ideas so far")
-    tab.type("Idea", "Quiet room")
-    tab.type("Details (optional)", "No calls.")
-    tab.click("Add idea")
+    suggest_by_form(tab, "Quiet room", "No calls.")
     expect tab.value("Idea") == ""
 
     _ = suggest(mo, poll_id, "Dog day")
@@ -229,6 +249,23 @@ test "a poll lists its own ideas, oldest first, as people suggest them" with tes
     tab.type("Idea", "dog day")
     tab.click("Add idea")
     expect tab.is_visible(taken) and tab.value("Idea") == "dog day"
+  })
+}
+
+test "a title takes 80 characters and its details 500, however many bytes those are"
+    with test_tabs {
+  play(() => {
+    (ann, poll_id) = (joined("ann"), new_poll(manager()))
+    _ = suggest(ann, poll_id, "Dog day")
+    tab = ann.open_tab("/polls/{poll_id}")
+    longest = Wording { title: "🪴".repeat(80), description: "é".repeat(500) }
+    suggest_by_form(tab, longest.title, longest.description)
+    suggest_by_form(tab, "🪴".repeat(81), "")
+    expect tab.is_visible("Enter from 1 to 80 characters.")
+    suggest_by_form(tab, "Plants", "é".repeat(501))
+    expect tab.is_visible("Keep this to 500 characters.")
+    expect suggestions(ann, poll_id).map(it => it.wording)
+      == [Wording { title: "Dog day" }, longest]
   })
 }
 
@@ -297,6 +334,30 @@ test "an idea says who else last changed it, until voting opens" with test_tabs 
         and not reply.contains(`"ann"`)
         and not reply.contains(`"mo"`)
     }
+  })
+}
+
+test "a manager who takes another's change leaves the idea with that editor, and its price"
+    with test_tabs {
+  play(() => {
+    mo = joined("mo", :manager, name: "Mo")
+    poll_id = new_poll(mo, budget: 5_000)
+    price_at(mo, poll_id, suggest(mo, poll_id, "Plants"), 200)
+    (mos, admins) =
+      (mo.open_tab("/polls/{poll_id}"), signed_in("admin").open_tab("/polls/{poll_id}"))
+    for (tab, details) in [(mos, "Ferns"), (admins, "Cacti")] {
+      tab.click("Edit Plants")
+      tab.type(css("dialog textarea"), details)
+    }
+
+    admins.click("Save")
+    mos.click("Save")
+    expect shows(mos, "This changed to “Cacti” while you were editing.")
+    mos.click("Use theirs")
+    mos.click("Save")
+    expect not mos.is_visible("Edit the idea") and mos.texts(css(".idea .description")) == ["Cacti"]
+    expect byline(mos) == "Suggested by Mo, edited by Admin"
+    expect mos.texts(css(".price-tag")) == ["Price 200"]
   })
 }
 

@@ -59,6 +59,12 @@ pub fn mailed_code(address: Str, since: Checkpoint) -> Text {
   Text(link.cut('#').1 else panic("the mail starts with a link"))
 }
 
+// Gives the address of each mail that has been sent, in alphabetical order.
+pub fn mailed_since(since: Checkpoint) -> List<Text> {
+  wait(20s)  // Mail is sent in the background.
+  since.outgoing_calls("MAIL").map(mail => Text(mail.text.words().list()[1])).sorted()
+}
+
 pub fn id_of(mo: TestClient, login: Str) -> Text {
   everyone = mo.send(Server.people.list())
   copy (everyone.first_where(it => it.email == "{login}@example.com") else panic("not listed")).id

@@ -4,8 +4,8 @@ import server/scenarios {
 }
 import ./main { play }
 import ./office {
-  accept_invitation, each_invisible_text, id_of, joined, list_field, mailed_code, manager,
-  open_poll, pasted_by, sign_in_by_form, signed_in,
+  accept_invitation, each_invisible_text, id_of, joined, list_field, mailed_code, mailed_since,
+  manager, open_poll, pasted_by, sign_in_by_form, signed_in,
 }
 import ./people
 import ./polls
@@ -125,6 +125,12 @@ test "an invisible name is refused as blank, even in a pasted list" with scenari
   })
 }
 
+const name_in_pieces = "Give just the name, in one piece, before or after the address."
+const address_is_shared = "Another line has the same address. Correct or remove one."
+
+const not_ascii =
+  "An address can't have accents or other characters outside ASCII, since signing in wouldn't work."
+
 fn expect_left(tab: BrowserTab, lines: [Str], reason: Str) {
   expect tab.value(list_field) == lines.join("\n")
   expect tab.texts(css("dialog .alert")) == lines.map(line => "{line.replace("\t", " ")}: {reason}")
@@ -146,7 +152,7 @@ test "a pasted row with more than a name and an address invites nobody" with sce
     ]
     tab = pasted_by(mo, lines)
     expect names_seen_by(ann) == ["Admin", "mo", "ann"] and mailed_since(since).is_empty()
-    expect_left(tab, lines, "Give just the name, in one piece, before or after the address.")
+    expect_left(tab, lines, name_in_pieces)
   })
 }
 
@@ -164,9 +170,6 @@ test "a pasted name may be on either side, in quotes or beside empty columns"
     expect names_seen_by(mo)[2..] == ["Zoë Müller", "Bo Chu", "Fox Cy", "Di O'Neil"]
   })
 }
-
-const not_ascii =
-  "An address can't have accents or other characters outside ASCII, since signing in wouldn't work."
 
 test "an address outside ASCII is refused, but the form's spelling of one can sign in and vote"
     with scenarios, test_tabs {
@@ -209,6 +212,45 @@ test "an address that its link can't be mailed to is refused" with scenarios {
   })
 }
 
+test "an invitation is refused for its role, then its name, and then its address" with scenarios {
+  play(() => {
+    (mo, since) = (manager(), checkpoint())
+    invitations: [(Str, Str, Role, Str)] = [
+      ("\u{200e}", "josé@example.com", :manager, "You aren't allowed to do that."),
+      ("\u{200e}", "josé@example.com", :employee, "Enter a name of up to 100 characters."),
+      ("Jo", "josé@-example.com", :employee, not_ascii),
+      ("Jo", "jo@-example.com", :employee, "Mail can't be sent to that address."),
+      ("Jo", "jo@@example.com", :employee, "That isn't a valid name or email address."),
+    ]
+
+    for (name, address, role, reason) in invitations {
+      expect mo.send(Server.people.invite(name, address, role)) fails e and e.message == reason
+    }
+
+    expect names_seen_by(mo) == ["Admin", "mo"] and mailed_since(since).is_empty()
+  })
+}
+
+test "a pasted line is refused for its shape, its name's length, ASCII, and then a shared address"
+    with scenarios, test_tabs {
+  play(() => {
+    (mo, longest_name) = (manager(), "a".repeat(100))
+    refused: List<(Text, Text)> = [
+      ("{"b".repeat(101)}, bé@example.com", "That name is too long."),
+      ("Jo, josé@example.com", not_ascii),
+      ("Joe, josé@example.com", not_ascii),
+      ("Dan, Sales, dan@example.com", name_in_pieces),
+      ("Dana, dan@example.com", address_is_shared),
+    ]
+
+    left = refused.map(it => it.0).join("\n")
+    tab = pasted_by(mo, ["{longest_name}, al@example.com", left])
+    expect tab.is_visible("Invited 1 person.") and names_seen_by(mo)[2..] == [longest_name]
+    expect not tab.screen().contains("may not have been saved") and tab.value(list_field) == left
+    expect tab.texts(css("dialog .alert")) == refused.map(((line, reason)) => "{line}: {reason}")
+  })
+}
+
 // Each goes into an ordinary address, at any of several places.
 fn oddities() -> List<Text> {
   typed = "é ß \u{212a} \u{ff41} я X 0 - . _ + ' / % ! =? # \\ ( : xn-- {"a".repeat(60)}"
@@ -240,11 +282,6 @@ test "whoever is invited gets a link, and can sign in by typing that address"
   })
 }
 
-fn mailed_since(since: Checkpoint) -> List<Text> {
-  wait(20s)  // Mail is sent in the background.
-  since.outgoing_calls("MAIL").map(mail => Text(mail.text.words().list()[1])).sorted()
-}
-
 test "lines that share an address invite nobody, until they're told apart"
     with scenarios, test_tabs {
   play(() => {
@@ -254,7 +291,7 @@ test "lines that share an address invite nobody, until they're told apart"
     tab = pasted_by(mo, [dan, eli, dana])
     for outcome in ["Invited 1 person.", "Invited 0 people."] {
       expect tab.is_visible(outcome) and mailed_since(since) == ["eli@example.com"]
-      expect_left(tab, [dan, dana], "Another line has the same address. Correct or remove one.")
+      expect_left(tab, [dan, dana], address_is_shared)
       tab.click("Invite them")
     }
 

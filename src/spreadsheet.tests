@@ -1,6 +1,6 @@
 // The spreadsheet of a closed poll's results.
 import csv
-import test_tabs
+import test_tabs { css }
 import unicode
 import server/scenarios { TestClient }
 import ./main { play }
@@ -54,6 +54,28 @@ test "the spreadsheet ends with each idea's price, pick and latest decision" {
       "Plants|200|Not backed|Undecided||",
       "Hot desks|0|Not backed|Declined||'=1+1",
     ]
+  })
+}
+
+test "the spreadsheet is the same, however the ranking on the screen is shown and sorted" {
+  play(() => {
+    mo = manager()
+    poll = open_poll(mo, allowance: 100, titles: ["Quiet room", "Dog day", "Plants", "Hot desks"])
+    mo.send(poll.ballot([3, 3, 3, -5]))
+    wait_for_deadline()
+    tab = mo.open_tab("/polls/{poll.id}")
+    expect tab.is_visible("“Quiet room”, “Dog day”, and “Plants” tie for first, at +3")
+
+    tab.click("Download CSV")
+    tab.click("Show my votes")
+    tab.click(css("th button", text: "Idea"))
+    expect tab.texts(css(".placing b")) == ["Dog day", "Hot desks", "Plants", "Quiet room"]
+    tab.click("Download CSV")
+
+    files = tab.downloads()
+    expect files.size == 2 and files[0] == files[1] and files[0].name == "results.csv"
+    expect csv.rows(files[0].text(), ',')[1..].map(cells => "{cells[0]} {cells[1]}")
+      == ["1 Quiet room", "1 Dog day", "1 Plants", "4 Hot desks"]
   })
 }
 

@@ -79,6 +79,18 @@ test "a blank ballot leaves one fewer to vote, but a changed or a refused one do
   })
 }
 
+test "someone who saves a blank ballot is shown as having voted, with all their credits left" {
+  play(() => {
+    (poll, ann) = (open_poll(manager(), allowance: 100), joined("ann"))
+    tab = ann.open_tab("/polls/{poll.id}")
+    tab.click("Save a blank ballot")
+    expect turnout_on(tab) == ["1 ballot", "2 still to vote"] and shows(tab, "Saved Mar 1, 2027")
+    expect tab.is_visible("100 of 100 credits left") and tab.is_disabled("Save a blank ballot")
+    tab.click("Polls")
+    expect tab.is_visible("Review your ballot") and tab.is_visible("You voted")
+  })
+}
+
 test "the number still to vote follows invitations, and not roles or who has accepted" {
   play(() => {
     Office { mo, ann, bo, code_for_di, .. } = Office()
