@@ -11,7 +11,7 @@ An invitation's address has to be ASCII, so `josé@example.com` can't be invited
 ## What's proved
 "A manager" includes an admin. Several rules speak of blank text, or of two titles being the same. Those rules are proved, but telling what's blank or the same is only tested, apart from ignoring case. "What it can't prevent" lists the titles that get past.
 
-**For every change that the server can make** (src/state.stet). Each of these is also checked as a change is saved.
+**For every change that the server can make** (src/rules.stet). Each of these is also checked as a change is saved.
 - A saved ballot never costs more than its poll's allowance, at each idea's votes squared, and only has votes on that poll's ideas.
 - Only I can save my ballot, and only between the opening and the deadline or an early close. It's only removed with its poll, and a deleted poll leaves no ideas or ballots.
 - No idea is added beyond a poll's 40th, and voting doesn't open with fewer than two.
@@ -96,7 +96,7 @@ So are these:
 - Any admin can demote or disable the others.
 
 ## Reading the code
-Start with share/credits.stet, and then src/rows.stet, src/state.stet and src/access.stet. The other files in src/ export what the screens in site/src/ call. The .tests files open the page for several people at once, with the helpers in src/office.tests.
+Start with share/credits.stet, and then src/rows.stet, src/state.stet, src/rules.stet and src/access.stet. The other files in src/ export what the screens in site/src/ call. The .tests files open the page for several people at once, with the helpers in src/office.tests.
 
 The page uses Stet's look, data table, dialogs, menus, toasts, tooltips and icons. The chart is drawn by hand, since there's no part for one. The decisions are cards and not a data table, since each has a note and a history that folds. Two parts that might fit were left: tabs, since the chart and the ranking are read and printed together, and MultiSelect, since a pasted invitation is a whole line with a name and an address, and not a chip.
 

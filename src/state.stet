@@ -1,15 +1,12 @@
-// What the server saves, and the rules that it follows. Rows are held in memory, and each change is
-// synced to a log on disk before the reply is sent.
+// What the server saves. Rows are held in memory, and each change is synced to a log on disk before
+// the reply is sent. rules.stet says how they may change.
 import server/members
 import server/private_rows { Private }
 import server/saved_state
 import server/store
-import ../share/blanks { looks_blank }
-import ../share/credits
-import ../share/direction
-import ./recount
 import ./roles { Role }
 import ./rows { Ballot, Decision, Idea, Poll, Ruling, title_key }
+import ./rules
 
 // A form shows the message that follows each `where`.
 pub type UserName = Text
@@ -122,267 +119,25 @@ pub State is saved_state.Stored {
   // This runs after every change, whichever mutation, job or sign-up made it. If a rule is broken,
   // nothing is saved.
   fn rules(before: State, after: State, edit tx: saved_state.Tx) {
-    // A new table won't compile until it's listed here. Give it a rule, or write `name: _`.
-    State { names, polls, ideas, ballots, decisions } = after
+    // A new table won't compile until it's listed here, so that its rules aren't forgotten.
+    State { names: _, polls: _, ideas: _, ballots: _, decisions: _ } = after
 
-    only_own_name = names.all_changes(before.names, (member_id, _, _) => member_id == tx.user_id)
-    kept_names = tx.keeps_rule(
-      "only a manager can set someone else's name",
-      only_own_name or tx.role >= Role.manager.rank(),
-    )
-    proved require kept_names
+    rules.for_names(before, after, edit tx)
+    rules.for_polls(before, after, edit tx)
+    rules.for_ideas(before, after, edit tx)
+    rules.for_ballots(before, after, edit tx)
+    rules.for_decisions(before, after, edit tx)
 
-    // This isn't in their types, since some that are already saved break it.
-    can_be_seen = names.all_new_values(before.names, name => name, name => not looks_blank(name))
-      and polls.all_new_values(before.polls, it => it.terms.question, it => not looks_blank(it))
-      and ideas.all_new_values(before.ideas, it => it.wording.title, it => not looks_blank(it))
-
-    kept_seen = tx.keeps_rule("a new name, question or title can be seen", can_be_seen)
-    proved require kept_seen
-
-    // Titles are compared as they're saved, so one mustn't be drawn in another order.
-    reads_as_saved = ideas.all_new_values(
-      before.ideas,
-      idea => idea.wording.title,
-      title => not direction.has_controls(title),
-    )
-
-    kept_order = tx.keeps_rule("a new title doesn't set its own direction", reads_as_saved)
-    proved require kept_order
-
-    is_manager = tx.role >= Role.manager.rank()
-    only_managers = polls.all_changes(before.polls, (_, old_poll, new_poll) => {
-      is_due = old_poll?.stage is some(:voting(deadline)) and deadline <= tx.now
-      is_manager or (is_due and new_poll?.stage is some(:closed(_)))
-    })
-
-    kept_only_managers = tx.keeps_rule("only a manager runs a poll", only_managers)
-    proved require kept_only_managers
-
-    terms_are_fixed = polls.all_changes(before.polls, (_, old_poll, new_poll) => {
-      was = old_poll else return true
-      poll = new_poll else return true
-      was.stage is :collecting or (poll.terms == was.terms and poll.stage is not :collecting)
-    })
-
-    kept_terms = tx.keeps_rule("once voting opens, a poll's terms are fixed", terms_are_fixed)
-    proved require kept_terms
-
-    close_is_final = polls.all_old_rows(before.polls, poll => poll.stage is not :closed(_))
-    kept_close = tx.keeps_rule("a closed poll is final", close_is_final)
-    proved require kept_close
-
-    // The close may be late, as after an outage, and until then the poll is still saved as voting.
-    deadline_is_final = polls.all_changes(before.polls, (_, old_poll, new_poll) => {
-      some(:voting(deadline)) = old_poll?.stage else return true
-      tx.now < deadline or new_poll?.stage is some(:closed(_))
-    })
-
-    kept_deadline = tx.keeps_rule("after its deadline, a poll can only close", deadline_is_final)
-    proved require kept_deadline
-
-    deadline_is_near = polls.all_new_values(
-      before.polls,
-      poll => poll.stage,
-      stage => {
-        :voting(deadline) = stage else return true
-        tx.now < deadline and deadline - tx.now <= 24h * 366
-      },
-    )
-
-    kept_near = tx.keeps_rule("a new deadline is ahead, and within a year", deadline_is_near)
-    proved require kept_near
-
-    not_hurried = polls.all_changes(before.polls, (id, old_poll, new_poll) => {
-      some(:voting(deadline)) = old_poll?.stage else return true
-      results_at = match new_poll?.stage {
-        some(:voting(new_deadline)) => new_deadline
-        some(:closed(_)) => tx.now
-        else => return true
-      }
-
-      results_at >= deadline or ballots.count_under(id) is not 1..=2
-    })
-
-    kept_not_hurried = tx.keeps_rule("results of one or two ballots come no sooner", not_hurried)
-    proved require kept_not_hurried
-
-    voted_first = polls.all_changes(before.polls, (_, old_poll, new_poll) => {
-      new_poll?.stage is not some(:closed(_)) or old_poll?.stage is some(:voting(_))
-    })
-
-    kept_voted_first = tx.keeps_rule("a poll takes votes before it closes", voted_first)
-    proved require kept_voted_first
-
-    nothing_is_left = polls.all_changes(before.polls, (id, _, new_poll) => {
-      new_poll is not none or (ideas.count_under(id) == 0 and ballots.count_under(id) == 0)
-    })
-
-    kept_nothing = tx.keeps_rule("a deleted poll leaves no ideas or ballots", nothing_is_left)
-    proved require kept_nothing
-
-    ideas_are_fixed = ideas.all_changes(before.ideas, (key, _, new_idea) => {
-      if polls.get(key.0) is some(poll) { poll.stage is :collecting } else { new_idea is none }
-    })
-
-    kept_ideas = tx.keeps_rule("once voting opens, a poll's ideas are fixed", ideas_are_fixed)
-    proved require kept_ideas
-
-    only_authors =
-      ideas.all_old_rows(before.ideas, idea => is_manager or idea.author_id == tx.user_id)
-    kept_only_authors =
-      tx.keeps_rule("only its author or a manager can change an idea", only_authors)
-    proved require kept_only_authors
-
-    in_own_name = ideas.all_new_values(before.ideas, idea => idea.author_id, id => id == tx.user_id)
-    kept_in_own_name = tx.keeps_rule("nobody suggests an idea in someone else's name", in_own_name)
-    proved require kept_in_own_name
-
-    names_editor = ideas.all_changes(before.ideas, (_, old_idea, new_idea) => {
-      idea = new_idea else return true
-      if old_idea is some(was) and was.wording == idea.wording {
-        return idea == Idea { ..was, price: idea.price }
-      }
-
-      (idea.editor_id else idea.author_id) == tx.user_id and idea.editor_id != idea.author_id
-    })
-
-    kept_editor = tx.keeps_rule("an idea names whoever last changed its words", names_editor)
-    proved require kept_editor
-
-    managers_price = ideas.all_changes(before.ideas, (_, old_idea, new_idea) => {
-      idea = new_idea else return true
-      if is_manager { return true }
-      if old_idea is some(was) and was.wording == idea.wording { return idea.price == was.price }
-      idea.price is none
-    })
-
-    kept_pricing = tx.keeps_rule("only a manager puts a price on an idea's words", managers_price)
-    proved require kept_pricing
-
-    has_budget = ideas.all_changes(before.ideas, (key, old_idea, new_idea) => {
-      price = new_idea?.price else return true
-      old_idea?.price == price or polls.get(key.0)?.terms.budget is not none
-    })
-
-    prices_go_too = polls.all_changes(before.polls, (id, old_poll, new_poll) => {
-      is_removed = old_poll?.terms.budget is not none and new_poll?.terms.budget is none
-      not is_removed or ideas.keys_in(:under(id)).all(key => ideas.get(key)?.price is none)
-    })
-
-    kept_budget =
-      tx.keeps_rule("only a poll with a budget has prices", has_budget and prices_go_too)
-    proved require kept_budget
-
-    has_room = ideas.all_changes(before.ideas, (key, old_idea, _) => {
-      old_idea is not none or ideas.count_under(key.0) <= max_ideas
-    })
-
-    kept_room = tx.keeps_rule("a poll has at most 40 ideas", has_room)
-    proved require kept_room
-
-    titles_differ = ideas.all_changes(before.ideas, (key, old_idea, new_idea) => {
-      idea = new_idea else return true
-      old_idea?.wording == idea.wording or after.namesake(key.0, key.1, idea.wording.title) is none
-    })
-
-    kept_titles = tx.keeps_rule("a poll's ideas have different titles", titles_differ)
-    proved require kept_titles
-
-    has_a_choice = polls.all_changes(before.polls, (id, old_poll, new_poll) => {
-      is_opening = new_poll?.stage is some(:voting(_)) and old_poll?.stage is not some(:voting(_))
-      not is_opening or ideas.count_under(id) >= 2
-    })
-
-    kept_choice = tx.keeps_rule("voting needs two ideas", has_a_choice)
-    proved require kept_choice
-
-    all_are_priced = polls.all_changes(before.polls, (id, old_poll, new_poll) => {
-      budget = new_poll?.terms.budget else return true
-      is_opening = new_poll?.stage is some(:voting(_)) and old_poll?.stage is not some(:voting(_))
-      not is_opening
-        or after.ideas_in(id).all(((_, idea)) => idea.price is some(price) and price <= budget)
-    })
-
-    kept_priced = tx.keeps_rule("voting needs every price to be within the budget", all_are_priced)
-    proved require kept_priced
-
-    only_voters = ballots.all_changes(before.ballots, (key, _, new_ballot) => {
-      ballot = new_ballot else return not polls.has(key.0)
-      is_open = before.polls.get(key.0)?.stage is some(:voting(deadline)) and tx.now < deadline
-      is_open and key.1 == tx.user_id and ballot.owner == tx.user_id
-    })
-
-    kept_only_voters = tx.keeps_rule("only I can save my ballot, while voting is open", only_voters)
-    proved require kept_only_voters
-
-    record_stays = decisions.all_old_rows(before.decisions, _ => false)
-    kept_record = tx.keeps_rule("a decision is never altered or removed", record_stays)
-    proved require kept_record
-
-    managers_decide = decisions.all_changes(before.decisions, (key, _, _) => {
-      is_closed = before.polls.get(key.0)?.stage is some(:closed(_))
-      is_manager and is_closed and ideas.has((key.0, key.1))
-    })
-
-    kept_deciders =
-      tx.keeps_rule("only a manager decides, on a closed poll's idea", managers_decide)
-    proved require kept_deciders
-
-    is_signed = decisions.all_changes(before.decisions, (_, _, new_decision) => {
-      decision = new_decision else return true
-      decision.manager_id == tx.user_id and decision.made_at == tx.now
-    })
-
-    kept_signed = tx.keeps_rule("a decision says who made it, and when", is_signed)
-    proved require kept_signed
-
-    is_next = decisions.all_changes(before.decisions, (key, _, new_decision) => {
-      decision = new_decision else return true
-      key.2 == before.decision_count(key.0, key.1) + 1
-        and decision.ruling != before.ruling_on(key.0, key.1)
-    })
-
-    kept_next = tx.keeps_rule("a decision follows its idea's last, and differs from it", is_next)
-    proved require kept_next
+    // Without a line of its own, this function would have to prove those for any change at all.
+    // With one, it leaves them to each mutation and job (`stet doc SPEC.18.2`).
+    proved require true
   }
 
-  // These run after every change too, and a new release tests them on the rows that it starts with.
-  // Each only looks at one table's changes, since the rules above fix what it compares them with.
+  // These run after every change too, and on the rows that a new release starts with.
   fn invariants(before: State, after: State, edit checks: saved_state.Checks) {
-    State { polls, ideas, ballots, decisions, .. } = after
-
-    within_allowance = ballots.all_changes(before.ballots, (key, _, new_ballot) => {
-      stored = new_ballot else return true
-      ballot = stored.read(private_rows.read_as(key.1)) else return false
-      polls.get(key.0) is some(poll) and credits.cost(ballot.votes) <= poll.terms.allowance
-    })
-
-    kept_allowance = checks.keeps_rule("a ballot never exceeds its allowance", within_allowance)
-    proved require kept_allowance
-
-    only_own_ideas = ballots.all_changes(before.ballots, (key, _, new_ballot) => {
-      stored = new_ballot else return true
-      ballot = stored.read(private_rows.read_as(key.1)) else return false
-      ballot.votes.all((idea_id, _) => ideas.has((key.0, idea_id)))
-    })
-
-    kept_own_ideas = checks.keeps_rule("a ballot only has its own poll's ideas", only_own_ideas)
-    proved require kept_own_ideas
-
-    counted_truly = polls.all_changes(before.polls, (id, _, new_poll) => {
-      some(:closed(outcome)) = new_poll?.stage else return true
-      recount.agrees(after, id, outcome.tallies)
-    })
-
-    kept_count = checks.keeps_rule("a closed poll's totals count each ballot once", counted_truly)
-    proved require kept_count
-
-    within_budget = decisions.all_changes(before.decisions, (key, _, _) => {
-      after.committed(key.0) <= (polls.get(key.0)?.terms.budget else 0)
-    })
-
-    kept_within = checks.keeps_rule("a poll never commits more than its budget", within_budget)
-    proved require kept_within
+    rules.poll_invariants(before, after, edit checks)
+    rules.ballot_invariants(before, after, edit checks)
+    rules.decision_invariants(before, after, edit checks)
+    proved require true  // as above
   }
 }

@@ -1,8 +1,9 @@
 // These tests break each rule on purpose. The mutations never do, so nothing else would notice if
 // a rule were weakened or removed. Each names its rule, since another may refuse the same change.
+import server/private_rows { Private }
 import ../share/money { Amount, Budget, Price }
 import ../share/plan { Progress }
-import ./rows { Outcome, Stage, Tally, Terms, Wording }
+import ./rows { Ballot, Decision, Outcome, Ruling, Stage, Tally, Terms, Wording, title_key }
 
 const start = Moment.epoch()
 const deadline = start + 1h
@@ -235,10 +236,11 @@ test "only a manager puts a price on an idea's words" {
 }
 
 test "only a poll with a budget has prices" {
-  rule = "only a poll with a budget has prices"
-  expect refusal("mo", db => db.ideas.put(("new", "dogs"), priced("dogs", 0))) == rule
+  expect refusal("mo", db => db.ideas.put(("new", "dogs"), priced("dogs", 0)))
+    == "a new price needs a poll with a budget"
   unbudgeted = poll_at(:collecting)
-  expect refusal_in(priced_state(none, 0), "mo", db => db.polls.put("new", unbudgeted)) == rule
+  expect refusal_in(priced_state(none, 0), "mo", db => db.polls.put("new", unbudgeted))
+    == "removing a budget removes its prices"
   expect refusal_in(priced_state(none, none), "mo", db => db.polls.put("new", unbudgeted)) is none
 }
 
@@ -309,11 +311,14 @@ test "a new name, question or title can be seen" (paddings: Paddings, has_letter
   text = paddings.map(it => unseen[Int(it.1) % unseen.size]).join("")
     + if has_letter { "a\u{200f}" } else { "\u{200f}" }
 
-  rule: Text? = if has_letter { none } else { "a new name, question or title can be seen" }
   poll = Poll { terms: Terms { question: text } }
-  expect refusal("mo", db => db.names.put("ann", text)) == rule
-  expect refusal("mo", db => db.polls.put("new", poll)) == rule
-  expect refusal("ann", db => db.ideas.put(("new", "dogs"), idea_by("ann", text))) == rule
+  for (found, kind) in [
+    (refusal("mo", db => db.names.put("ann", text)), "name"),
+    (refusal("mo", db => db.polls.put("new", poll)), "question"),
+    (refusal("ann", db => db.ideas.put(("new", "dogs"), idea_by("ann", text))), "title"),
+  ] {
+    expect found == if has_letter { none } else { some("a new {kind} can be seen") }
+  }
 }
 
 test "a character looks blank just when titles are compared without it" {
