@@ -3,19 +3,11 @@ import calls
 import server/backend { Password, Session, User }
 import ../share/blanks { looks_blank }
 import ../share/joining { anyone_may_join }
+import ../share/typed_text { UserName, check_shows }
 import ./access
 import ./account_mail
 import ./roles { Role }
 import ./state { database, State }
-
-pub type UserName = state.UserName
-
-// The type can't refuse an invisible name, since one may already be saved.
-pub fn check_name_shows(name: UserName) {
-  if looks_blank(name) {
-    fail calls.invalid("Enter a name of up to 100 characters.", field: "name")
-  }
-}
 
 pub fn name_of(db: State, user_id: Str) -> Text {
   // The claim about an idea's names calls this, so only this one would notice a mistake in it.
@@ -43,7 +35,7 @@ export mutation join(
   safe to repeat
 
   if not anyone_may_join { fail calls.forbidden("You need an invitation to join.") }
-  check_name_shows(name)
+  check_shows(name, :name)
   account_mail.check_can_send()
   backend.sign_up_with_code(edit session, email, password, code, database, (draft, user) => {
     if looks_blank(name) { panic("that was refused above") }  // The rules' proof starts here.

@@ -4,9 +4,10 @@ import server/backend { Staff, Tx, User }
 import ../share/blanks { looks_blank }
 import ../share/direction
 import ../share/money { Price }
+import ../share/typed_text { check_shows, check_title_direction }
 import ./access
 import ./account
-import ./rows { check_title_shows, Idea, Wording }
+import ./rows { Idea, Wording }
 import ./state { max_ideas, State }
 
 pub data Suggestion { key id: Text, wording: Wording, price: Price? }
@@ -70,9 +71,7 @@ export mutation add(
   }
 
   id = tx.new_id()
-  check_title_direction(wording.title)
-  check_title_shows(wording.title, "title")
-  check_title_is_free(db, poll_id, id, wording.title)
+  check_title(db, poll_id, id, wording.title, saved_title: none)
   db.ideas.insert((poll_id, id), Idea { wording, author_id: user.id })
   id
 }
@@ -86,9 +85,7 @@ export mutation update(
 ) -> Wording {
   idea = access.idea_to_change(db, user, poll_id, id)
   wording = change.over(idea.wording)
-  if wording.title != idea.wording.title { check_title_direction(wording.title) }
-  check_title_shows(wording.title, "title")
-  check_title_is_free(db, poll_id, id, wording.title)
+  check_title(db, poll_id, id, wording.title, saved_title: idea.wording.title)
   if wording != idea.wording {
     editor_id: Text? = if user.id == idea.author_id { none } else { user.id }
     price = access.price_once_reworded(user, idea)
@@ -120,19 +117,16 @@ export mutation remove(user: User, edit db: State, poll_id: Text, seen: Seen<Sug
   db.ideas.remove((poll_id, id))
 }
 
-// An idea that was on the ballot twice would have its votes split.
-fn check_title_is_free(db: State, poll_id: Str, id: Str, title: Str) {
+// A title can have several faults, and its writer is only told of the first. A direction control
+// comes first, since it's invisible: its title may also look blank or the same as another, but the
+// cure is to retype it. Blank comes next, or it could be called a copy of an old blank title.
+fn check_title(db: State, poll_id: Str, id: Str, title: Str, saved_title: Str?) {
+  // An old title keeps its direction control through an edit of its description.
+  if title != saved_title { check_title_direction(title) }
+  check_shows(title, :title)
+
+  // An idea that was on the ballot twice would have its votes split.
   if db.namesake(poll_id, id, title) is not none {
     fail calls.invalid("That idea has already been suggested.", field: "title")
-  }
-}
-
-// Written backwards after an override, one title would read the same as another.
-fn check_title_direction(title: Str) {
-  if direction.has_controls(title) {
-    fail calls.invalid(
-      "This title has a hidden character that can change its direction. Retype it, without pasting.",
-      field: "title",
-    )
   }
 }

@@ -10,9 +10,8 @@ import smtp
 import server/backend { After, Staff, Tx, User }
 import server/members
 import server/password_reset
-import ../share/joining { check_address_is_ascii }
+import ../share/typed_text { check_address_is_ascii, check_shows, UserName }
 import ./account
-import ./account { UserName }
 import ./account_mail
 import ./roles
 import ./roles { Role }
@@ -91,11 +90,13 @@ data Invitation { name: UserName, email: Text, role: Role }
 Invitation is backend.Change {
   fn save(self, staff: Staff, edit db: State, edit tx: Tx) {
     if @role is not :employee { roles.check_at_least(staff.role, :admin) }
-    account.check_name_shows(@name)
+    check_shows(@name, :name)
     check_address_is_ascii(@email)
     member = password_reset.invite(edit tx, @email, members.as_staff(staff), database)
 
-    // An account may have an address that its link can't be sent to, such as jo@-example.com.
+    // An account may have an address that its link can't be sent to, such as jo@-example.com. This
+    // is tested after `invite`, so that one which is malformed or taken gets that reason instead.
+    // Failing undoes the whole change, so it leaves no account and sends no mail.
     if smtp.Address.parse(@email) is none {
       fail calls.invalid("Mail can't be sent to that address.", field: "email")
     }

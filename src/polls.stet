@@ -1,8 +1,9 @@
 // Starting, listing, editing and deleting polls.
 import calls { Edit, Seen }
 import server/backend { Now, Staff, Tx, User }
+import ../share/typed_text { check_shows }
 import ./access
-import ./rows { check_title_shows, Poll, Terms }
+import ./rows { Poll, Terms }
 import ./state { State }
 
 // A poll's stage, without a closed one's totals.
@@ -60,7 +61,7 @@ export query one(user: User, db: State, id: Text) -> Summary {
 }
 
 export mutation create(_: Staff, edit db: State, edit tx: Tx, terms: Terms) -> Text {
-  check_title_shows(terms.question, "question")
+  check_shows(terms.question, :question)
   id = tx.new_id()
   db.polls.insert(id, Poll { terms })
   id
@@ -70,7 +71,7 @@ export mutation update(manager: Staff, edit db: State, id: Text, change: Edit<Te
   var poll = access.poll_to_manage(db, manager, id)
   access.check_collecting(poll)
   poll.terms = change.over(poll.terms)
-  check_title_shows(poll.terms.question, "question")
+  check_shows(poll.terms.question, :question)
   db.polls.put(id, poll)
   if poll.terms.budget is none { remove_prices(edit db, id) }
   poll.terms

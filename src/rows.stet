@@ -1,39 +1,8 @@
-// The rows that the server saves. A form shows the message that follows each `where`.
-import calls
-import unicode
-import ../share/blanks { is_invisible, looks_blank }
+// The rows that the server saves.
 import ../share/credits { Allowance, Votes }
 import ../share/money { Amount, Budget, Price }
 import ../share/plan { Progress }
-
-pub type Title = Text
-  where not it.is_blank() and it.char_count() <= 80, "Enter from 1 to 80 characters."
-
-// The type can't refuse an invisible title, since one may already be saved.
-pub fn check_title_shows(title: Title, field: Str) {
-  if looks_blank(title) {
-    fail calls.invalid("Enter from 1 to 80 characters.", field: field)
-  }
-}
-
-// Titles have the same key if they differ only in case, in the kind or amount of space around their
-// words, or in invisible characters.
-pub fn title_key(title: Str) -> Text {
-  var visible = ""
-  for char in unicode.name_key(title).chars {
-    if not is_invisible(char) { visible.push_char(char) }
-  }
-
-  // An invisible character may have kept an accent apart from its letter.
-  unicode.nfc(unicode.words(visible).join(" "))
-}
-
-pub proof fn case_never_makes_a_title_new(one: Str, other: Str) {
-  require unicode.name_key(one) == unicode.name_key(other)
-  claim title_key(one) == title_key(other)
-}
-
-pub type Description = Text where it.char_count() <= 500, "Keep this to 500 characters."
+import ../share/typed_text { Description, Title }
 
 // What a manager chooses for a poll. It has one allowance, so that's the same for everyone.
 pub data Terms {

@@ -3,7 +3,8 @@
 import server/private_rows { Private }
 import ../share/money { Amount, Budget, Price }
 import ../share/plan { Progress }
-import ./rows { Ballot, Decision, Outcome, Ruling, Stage, Tally, Terms, Wording, title_key }
+import ../share/typed_text { title_key }
+import ./rows { Ballot, Decision, Outcome, Ruling, Stage, Tally, Terms, Wording }
 
 const start = Moment.epoch()
 const deadline = start + 1h

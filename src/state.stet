@@ -4,13 +4,10 @@ import server/members
 import server/private_rows { Private }
 import server/saved_state
 import server/store
+import ../share/typed_text { UserName, title_key }
 import ./roles { Role }
-import ./rows { Ballot, Decision, Idea, Poll, Ruling, title_key }
+import ./rows { Ballot, Decision, Idea, Poll, Ruling }
 import ./rules
-
-// A form shows the message that follows each `where`.
-pub type UserName = Text
-  where not it.is_blank() and it.char_count() <= 100, "Enter a name of up to 100 characters."
 
 // Everyone has to read the whole ballot, and find each idea on the chart.
 pub const max_ideas = 40

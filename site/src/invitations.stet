@@ -4,8 +4,7 @@ import unicode
 import widgets/dialog
 import widgets/toasts
 import ../../share/direction { isolated }
-import ../../share/joining { check_address_is_ascii }
-import ../../src/account { UserName }
+import ../../share/typed_text { check_address_is_ascii, UserName }
 import ../../src/people
 import ../../src/roles { Role }
 import ./invitees
@@ -81,6 +80,9 @@ pub view InviteListDialog(on.close) {
 fn invite_line(line: Text, shared_addresses: Set<Text>) {
   invitee = invitees.parse(line)
   name = UserName.of(invitee.name) else fail calls.invalid("That name is too long.")
+
+  // The server checks this too, but a refusal from there also makes the page warn that the text may
+  // not have been saved. It comes before the next check, since no edit of another line would help.
   check_address_is_ascii(invitee.email)
 
   // The server would take the second line for a fresh invitation, and rename the first's account.
