@@ -1,13 +1,9 @@
 import test_tabs { css, open_tab }
-import server/scenarios { Reply, anonymous, checkpoint, start }
+import server/scenarios { anonymous, checkpoint, start }
 import ./main { play }
-import ./office { joined, mailed_code, mailed_since, manager, sign_in_by_form, signed_in }
+import ./office { joined, mailed_since, manager, sign_in_by_form, signed_in }
 import ./people
 import ./reset
-
-fn post_join(name: Str, code: Text?) -> Reply {
-  anonymous().post_call(Server.account.join(name, "{name}@example.com", "a-password", code))
-}
 
 test "signing in takes the right password, which its owner can change" with scenarios, test_tabs {
   play(() => {
@@ -29,23 +25,9 @@ test "someone with no mouse can find out who is signed in" with scenarios, test_
   })
 }
 
-test "nobody joins without the code that was mailed to their address" with scenarios {
+test "nobody gets a second allowance by respelling their address" with scenarios {
   play(() => {
-    since = checkpoint()
-    _ = post_join("ann", none)
-    code = if anyone_may_join { mailed_code("ann@example.com", since) } else { "" }
-    refusal = if anyone_may_join { "That code is wrong" } else { "You need an invitation" }
-    expect post_join("bo", code).contains(refusal)
-    expect anonymous().send(Server.account.sign_in("bo@example.com", "a-password")) fails _
-  })
-}
-
-// The test above follows `anyone_may_join`, so it would pass if that were turned on.
-test "nobody gets a second allowance by joining, or by respelling their address" with scenarios {
-  play(() => {
-    expect post_join("ann", none).contains("You need an invitation")
-    mo = manager()
-    expect mo.send(Server.people.invite("Mo", "MO@Example.com", :employee)) fails e
+    expect manager().send(Server.people.invite("Mo", "MO@Example.com", :employee)) fails e
       and e.message.contains("already has an account")
   })
 }
