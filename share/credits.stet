@@ -1,4 +1,5 @@
-// What votes cost. The page and the server both use this, so they can't disagree.
+// What votes cost, in credits. The page and the server both use this, so they can't disagree. A
+// "price" is always money, as in money.stet.
 
 pub type Allowance = Int where 1 <= it <= 1_000, "Choose from 1 to 1,000 credits."
 
@@ -10,36 +11,37 @@ pub type VoteCount = Int where -31 <= it <= 31, "No allowance buys that many vot
 // votes as three single ones.
 pub type Votes = Map<Text, VoteCount>
 
-pub fn price(count: VoteCount) -> Int {
+// What this many votes on one idea cost.
+pub fn vote_cost(count: VoteCount) -> Int {
   // Voting against an idea never earns credits, and no vote is free.
   claim result >= count.abs()
 
   count * count
 }
 
-pub fn cost(votes: Votes) -> Int {
+pub fn ballot_cost(votes: Votes) -> Int {
   claim result == votes.values().sum(count => count * count)
 
-  votes.values().sum(price)
+  votes.values().sum(vote_cost)
 }
 
 pub proof fn louder_costs_more(count: VoteCount) {
   require 0 < count < 31
-  claim price(-count) == price(count)
-  claim price(count + 1) - price(count) > price(count) - price(count - 1)
+  claim vote_cost(-count) == vote_cost(count)
+  claim vote_cost(count + 1) - vote_cost(count) > vote_cost(count) - vote_cost(count - 1)
 }
 
 test "one vote costs one credit, two cost four and three cost nine, whichever way they point" {
-  expect price(0) == 0
-  expect price(each(1, -1)) == 1
-  expect price(each(2, -2)) == 4
-  expect price(each(3, -3)) == 9
+  expect vote_cost(0) == 0
+  expect vote_cost(each(1, -1)) == 1
+  expect vote_cost(each(2, -2)) == 4
+  expect vote_cost(each(3, -3)) == 9
 }
 
-test "a ballot costs the sum of its ideas' prices" {
+test "a ballot costs the sum of what its votes on each idea cost" {
   var votes = Votes()
-  expect cost(votes) == 0
+  expect ballot_cost(votes) == 0
   votes["dogs"] = 3
   votes["desks"] = -4
-  expect cost(votes) == 25
+  expect ballot_cost(votes) == 25
 }

@@ -78,7 +78,7 @@ spec fn is_valid(db: State, now: Moment, poll_id: Str, votes: Votes) -> Bool {
 fn check_affordable(votes: Votes, allowance: Allowance) {
   claim succeeds == (votes.values().sum(count => count * count) <= allowance)
 
-  cost = credits.cost(votes)
+  cost = credits.ballot_cost(votes)
   if cost > allowance {
     fail calls.invalid("That ballot costs {cost} credits, and you only have {allowance}.")
   }

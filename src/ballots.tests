@@ -136,7 +136,7 @@ test "the ballot shows what each idea's votes cost, and what's left" with test_t
     press(tab, "Vote against Dog day", 2)
 
     expect tab.texts(css("output")) == ["3 for", "2 against", "No votes"]
-    expect tab.texts(css(".price")) == ["9 credits", "4 credits", "0 credits"]
+    expect tab.texts(css(".cost")) == ["9 credits", "4 credits", "0 credits"]
     expect tab.texts(css(".step small"))
       == ["frees 5", "costs 7", "costs 5", "frees 3", "costs 1", "costs 1"]
     expect tab.count(css("li:first-child .credit-square rect")) == 9
@@ -192,7 +192,7 @@ fn button_for(row: Int, by: Int) -> Text {
 
 fn check_screen(tab: BrowserTab, counts: [Int], allowance: Int) {
   expect tab.texts(css(".balance strong")) == ["{allowance - squares(counts)}"]
-  expect tab.texts(css(".price")) == counts.map(it => (it * it).with_noun("credit", "credits"))
+  expect tab.texts(css(".cost")) == counts.map(it => (it * it).with_noun("credit", "credits"))
   expect tab.texts(css(".spending span")) == [
     "{squares(counts.filter(it => it > 0))} spent for",
     "{squares(counts.filter(it => it < 0))} spent against",

@@ -41,9 +41,8 @@ test "old data opens with an invisible title, and all of its poll's ballots" wit
     voted = copy ann.send(Server.polls.list())[1]
     expect voted.ballot_count == 2 and voted.has_voted
     wait_for_deadline()
-    outcome = ann.send(Server.results.of_poll(voted.poll.id)) else panic("it has closed")
-    expect outcome.standings.map(it => "{it.wording.title} {it.net}")
-      == ["\u{200e} 5", "Dog day -5"]
+    sent = ann.send(Server.results.of_poll(voted.poll.id)) else panic("it has closed")
+    expect sent.standings.map(it => "{it.wording.title} {it.net}") == ["\u{200e} 5", "Dog day -5"]
   })
 }
 
@@ -79,8 +78,8 @@ test "data from before there were budgets opens with its ideas, ballots and tota
     expect ann.send(Server.ideas.list(listed[0].poll.id))[0].editor == "mo"
     expect ann.send(Server.ballots.mine(listed[1].poll.id)).votes.values() == [3, -2]
     expect ann.send(Server.ballots.mine(listed[2].poll.id)).votes.values() == [6, 5, -6]
-    outcome = ann.send(Server.results.of_poll(listed[2].poll.id)) else panic("it has closed")
-    expect outcome.standings.map(it => "{it.wording.title} {it.net}")
+    sent = ann.send(Server.results.of_poll(listed[2].poll.id)) else panic("it has closed")
+    expect sent.standings.map(it => "{it.wording.title} {it.net}")
       == ["Quiet room 20", "Nursing room 5", "Plants 1", "Hot desks -20"]
   })
 }

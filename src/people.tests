@@ -289,8 +289,8 @@ test "lines that share an address invite nobody, until they're told apart"
     (dan, eli, dana) =
       ("Dan Fox, dan@example.com", "Eli Wu, eli@example.com", "Dana Fox, Dan@example.com")
     tab = pasted_by(mo, [dan, eli, dana])
-    for outcome in ["Invited 1 person.", "Invited 0 people."] {
-      expect tab.is_visible(outcome) and mailed_since(since) == ["eli@example.com"]
+    for toast in ["Invited 1 person.", "Invited 0 people."] {
+      expect tab.is_visible(toast) and mailed_since(since) == ["eli@example.com"]
       expect_left(tab, [dan, dana], address_is_shared)
       tab.click("Invite them")
     }

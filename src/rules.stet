@@ -288,7 +288,7 @@ pub fn ballot_invariants(before: State, after: State, edit checks: Checks) {
   within_allowance = ballots.all_changes(before.ballots, (key, _, new_ballot) => {
     stored = new_ballot else return true
     ballot = stored.read(private_rows.read_as(key.1)) else return false
-    polls.get(key.0) is some(poll) and credits.cost(ballot.votes) <= poll.terms.allowance
+    polls.get(key.0) is some(poll) and credits.ballot_cost(ballot.votes) <= poll.terms.allowance
   })
 
   kept_within_allowance =

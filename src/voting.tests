@@ -242,7 +242,7 @@ test "the ballot shows the budget and the prices, which don't change what votes 
       for _ in 0..3 { tab.click("Vote for {title}") }
     }
 
-    expect tab.texts(css(".price small")) == ["9 credits", "9 credits"]
+    expect tab.texts(css(".cost small")) == ["9 credits", "9 credits"]
   })
 }
 
@@ -339,8 +339,8 @@ test "at its deadline, a poll with one ballot closes and shows its full results"
     poll = open_poll(mo, allowance: 100, titles: ["Quiet room", "Dog day"])
     joined("ann").send(poll.ballot([6, -8]))
     wait_for_deadline()
-    outcome = mo.send(Server.results.of_poll(poll.id)) else panic("it has closed")
-    expect outcome.standings.map(it => "{it.rank}. {it.wording.title} {it.net}")
+    sent = mo.send(Server.results.of_poll(poll.id)) else panic("it has closed")
+    expect sent.standings.map(it => "{it.rank}. {it.wording.title} {it.net}")
       == ["1. Quiet room 6", "2. Dog day -8"]
   })
 }

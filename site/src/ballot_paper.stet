@@ -9,7 +9,7 @@ import ../../share/turnout
 import ../../src/ballots { MyBallot }
 import ../../src/ideas { Suggestion }
 import ./ballot_row { BallotRow }
-import ./spending { Direction }
+import ./spending { Step }
 import ./wallet { Wallet }
 
 // `began_from` is the revision of the saved ballot that these are changes to.
@@ -42,7 +42,7 @@ pub view BallotPaper(
     @unsaved = none
   }
 
-  fn step(idea_id: Str, by: Direction) {
+  fn step(idea_id: Str, by: Step) {
     next = spending.press(@votes, allowance, idea_id, by) else return
     @unsaved = Unsaved { votes: next, began_from: @unsaved?.began_from else saved.revision }
   }

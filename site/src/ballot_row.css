@@ -3,7 +3,7 @@
 .text { flex: 100 1 14rem; min-width: 0; display: grid; gap: 0.25rem }
 
 .stepper { flex: 1 0 auto; display: flex; align-items: start }
-.step, .price { display: grid; justify-items: center; gap: 0.25rem; white-space: nowrap }
+.step, .cost { display: grid; justify-items: center; gap: 0.25rem; white-space: nowrap }
 .step { width: 3.5rem }
 .step button { width: 2.75rem; height: 2.75rem; border-radius: 50%; touch-action: manipulation }
 small { color: var(--muted-foreground); font-variant-numeric: tabular-nums }
@@ -11,8 +11,8 @@ small { color: var(--muted-foreground); font-variant-numeric: tabular-nums }
 output { width: 5.5rem; line-height: 2.75rem; text-align: center; color: var(--tone, var(--muted-foreground)) }
 :is(.for, .against) output { font-weight: 700 }
 
-.price { width: 4.5rem }
-.price :global(svg) { width: 3.75rem; background: var(--secondary); border-radius: 4px; padding: 2px }
+.cost { width: 4.5rem }
+.cost :global(svg) { width: 3.75rem; background: var(--secondary); border-radius: 4px; padding: 2px }
 
 @media (width < 24rem) {
   .ballot-row { gap: 0.5rem 0; padding-inline: 0.6rem }

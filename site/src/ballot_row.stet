@@ -6,7 +6,7 @@ import ../../src/ideas { Suggestion }
 import ./credit_square { CreditSquare }
 import ./idea_board { IdeaText }
 import ./pricing { PriceTag }
-import ./spending { Direction, Offer }
+import ./spending { Offer, Step }
 import ./vote_text { describe_votes }
 
 pub view BallotRow(
@@ -14,7 +14,7 @@ pub view BallotRow(
   votes: Votes,
   allowance: Allowance,
   budget: Budget?,
-  on.step: Direction,
+  on.step: Step,
 ) {
   live count = votes.get(idea.id) else 0
 
@@ -24,30 +24,30 @@ pub view BallotRow(
       if budget is some(limit) { <PriceTag price={idea.price} budget={limit}/> }
     </div>
     <div class="stepper">
-      <Step
+      <StepButton
         label="Vote against {idea.wording.title}"
         by={-1}
         offer={spending.offer(votes, allowance, idea.id, -1)}
         on.step={on.step(value)}
       />
       <output aria-label="Your votes on {idea.wording.title}">{describe_votes(@count)}</output>
-      <Step
+      <StepButton
         label="Vote for {idea.wording.title}"
         by={1}
         offer={spending.offer(votes, allowance, idea.id, 1)}
         on.step={on.step(value)}
       />
     </div>
-    <div class="price">
+    <div class="cost">
       <CreditSquare side={@count.abs()} room={allowance.isqrt()}/>
-      <small>{credits.price(@count).with_noun("credit", "credits")}</small>
+      <small>{credits.vote_cost(@count).with_noun("credit", "credits")}</small>
     </div>
   </li>
 }
 
 // A button that moves by one vote, and says what that would cost. One that can't be afforded isn't
 // `disabled`, since it would then drop the keyboard's focus.
-view Step(label: Str, by: Direction, offer: Offer, on.step: Direction) {
+view StepButton(label: Str, by: Step, offer: Offer, on.step: Step) {
   live extra = offer.extra
 
   <div class="step">

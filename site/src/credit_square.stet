@@ -1,4 +1,4 @@
-// Draws a price as a square of credits, in a box that has `room` for that many along each side.
+// Draws a cost as a square of credits, in a box that has `room` for that many along each side.
 pub view CreditSquare(side: Int, room: Int) {
   <svg class="credit-square" viewBox="0 0 {room * 10} {room * 10}" aria-hidden="true">
     for row in 0..side {

@@ -17,7 +17,7 @@ pub view DecisionDialog(
   left: Int?,
   on.close,
 ) {
-  live decision = calls.deciding_on(Int(history.size))
+  live on_screen = calls.deciding_on(Int(history.size))
 
   // The fields don't follow someone else's decision, or their note could end up in this one.
   var start = latest_ruling(history)
@@ -27,7 +27,7 @@ pub view DecisionDialog(
   <dialog.AlertDialog aria-label="Decide on the idea" on.close={on.close()}>
     <form
       on.submit={
-        await Server.decisions.record(poll_id, standing.id, @decision.seen, form)
+        await Server.decisions.record(poll_id, standing.id, @on_screen.seen, form)
         on.close()
       }
     >

@@ -11,7 +11,7 @@ pub view HowItWorks() {
           <CreditSquare side={count} room={4}/>
           <b>{count.with_noun("vote", "votes")}</b>
           " "
-          <small>{credits.price(count).with_noun("credit", "credits")}</small>
+          <small>{credits.vote_cost(count).with_noun("credit", "credits")}</small>
         </li>
       }
     </ol>

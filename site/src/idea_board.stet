@@ -47,7 +47,7 @@ view SuggestionForm(poll_id: Str) {
 
 view IdeaCard(poll_id: Str, listed: ListedIdea, budget: Budget?, may_manage: Bool) {
   live title = listed.idea.wording.title
-  live decision = calls.deciding_on(listed.idea)
+  live on_screen = calls.deciding_on(listed.idea)
   var is_editing = false
   var is_pricing = false
 
@@ -56,7 +56,7 @@ view IdeaCard(poll_id: Str, listed: ListedIdea, budget: Budget?, may_manage: Boo
 
     question = "Remove “{isolated(@title)}”?"
     if await dialog.confirm(question, accept: "Remove", is_destructive: true) {
-      await Server.ideas.remove(poll_id, @decision.seen)
+      await Server.ideas.remove(poll_id, @on_screen.seen)
     }
   }
 

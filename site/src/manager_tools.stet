@@ -28,7 +28,7 @@ pub view ManagerTools(proposal: Proposal, ballot_count: Int, voter_count: Int) {
 }
 
 view CollectingTools(proposal: Proposal) {
-  live decision = calls.deciding_on(proposal)
+  live on_screen = calls.deciding_on(proposal)
   var is_editing = false
   var is_opening = false
 
@@ -44,14 +44,14 @@ view CollectingTools(proposal: Proposal) {
   if @is_opening {
     <OpenVotingDialog
       proposal={proposal}
-      on.open={await Server.voting.open(@decision.seen, value)}
+      on.open={await Server.voting.open(@on_screen.seen, value)}
       on.close={@is_opening = false}
     />
   }
 }
 
 view VotingTools(poll: Outline, deadline: Moment, ballot_count: Int, voter_count: Int) {
-  live decision = calls.deciding_on(poll)
+  live on_screen = calls.deciding_on(poll)
   var is_moving = false
 
   action close() {
@@ -59,7 +59,7 @@ view VotingTools(poll: Outline, deadline: Moment, ballot_count: Int, voter_count
 
     detail = yet_to_vote(voter_count, ballot_count) + closing_warning(ballot_count)
     if await dialog.confirm("Close voting now?", detail: detail, accept: "Close voting") {
-      await Server.voting.close_early(@decision.seen)
+      await Server.voting.close_early(@on_screen.seen)
     }
   }
 
@@ -87,7 +87,7 @@ fn closing_warning(ballot_count: Int) -> Text {
 expect closing_warning(2).contains("give away") and not closing_warning(3).contains("give away")
 
 view ManageMenu(poll: Outline, children: view()) {
-  live decision = calls.deciding_on(poll)
+  live on_screen = calls.deciding_on(poll)
 
   action delete() {
     skip if running
@@ -95,7 +95,7 @@ view ManageMenu(poll: Outline, children: view()) {
     detail = "Its ideas and any ballots go too, and can't be brought back."
     question = "Delete this poll?"
     if await dialog.confirm(question, detail: detail, accept: "Delete", is_destructive: true) {
-      await Server.polls.delete(@decision.seen)
+      await Server.polls.delete(@on_screen.seen)
       router.push("/")
     }
   }

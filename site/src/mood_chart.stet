@@ -5,15 +5,15 @@ import ../../src/results { Results, Standing }
 import ./chart_layout { Area, Entry, Label, Mark, Plot, Point, dot_radius }
 import ./vote_text { signed }
 
-pub view MoodChart(outcome: Results) {
-  live entries = outcome.standings.map(entry_for)
+pub view MoodChart(results: Results) {
+  live entries = results.standings.map(entry_for)
 
   <div class="mood-chart">
     // A phone gets a drawing of its own, since the wide one's text would shrink out of sight.
     <div class="wide-only">
       <Megaphone
         entries={@entries}
-        quiet_below={outcome.quiet_below}
+        quiet_below={results.quiet_below}
         width={760}
         height={480}
         has_labels={true}
@@ -22,7 +22,7 @@ pub view MoodChart(outcome: Results) {
     <div class="narrow-only">
       <Megaphone
         entries={@entries}
-        quiet_below={outcome.quiet_below}
+        quiet_below={results.quiet_below}
         width={380}
         height={400}
         has_labels={false}

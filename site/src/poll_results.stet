@@ -15,7 +15,7 @@ import ./ranking_table { RankingTable }
 
 pub view PollResults(
   poll_id: Str,
-  outcome: Results,
+  results: Results,
   plan: Plan,
   my_votes: Votes,
   may_manage: Bool,
@@ -25,12 +25,12 @@ pub view PollResults(
 
   <div class="card verdict">
     <Icon name={icons.trophy}/>
-    <h2>{verdict(outcome.standings)}</h2>
+    <h2>{verdict(results.standings)}</h2>
   </div>
-  if outcome.budget is some(budget) and plan.left is some(left) {
+  if results.budget is some(budget) and plan.left is some(left) {
     <dl class="stats">
       <div><dt>"Budget"</dt><dd>{budget.with_commas()}</dd></div>
-      <div><dt>"The vote's picks"</dt><dd>{outcome.picked_total.with_commas()}</dd></div>
+      <div><dt>"The vote's picks"</dt><dd>{results.picked_total.with_commas()}</dd></div>
       <div><dt>"Committed"</dt><dd>{plan.committed.with_commas()}</dd></div>
       <div><dt>"Left"</dt><dd>{left.with_commas()}</dd></div>
     </dl>
@@ -42,7 +42,7 @@ pub view PollResults(
         "Both come to a net of about zero. The further right an idea is, the stronger the feeling. Each dot shows its rank."
       </p>
     </hgroup>
-    <MoodChart outcome={outcome}/>
+    <MoodChart results={results}/>
   </section>
   <section>
     <header>
@@ -50,18 +50,18 @@ pub view PollResults(
       <MyVotesSwitch is_on={edit @shows_mine}/>
       <button
         class="ghost"
-        on.click={Files.download(File([spreadsheet(outcome.standings, plan)], "results.csv"))}
+        on.click={Files.download(File([spreadsheet(results.standings, plan)], "results.csv"))}
       >
         <Icon name={icons.download}/>"Download CSV"
       </button>
     </header>
-    if outcome.budget is not none {
+    if results.budget is not none {
       <p class="muted">
         "From the top, an idea is picked if its net is above zero and its price fits what's left of the budget. In a tie, the cheaper goes first."
       </p>
     }
     <RankingTable
-      standings={outcome.standings}
+      standings={results.standings}
       my_votes={if @shows_mine { copy my_votes } else { none }}
     />
   </section>
@@ -69,7 +69,7 @@ pub view PollResults(
     <h2>"Decisions"</h2>
     <DecisionList
       poll_id={poll_id}
-      standings={outcome.standings}
+      standings={results.standings}
       plan={plan}
       may_manage={may_manage}
     />

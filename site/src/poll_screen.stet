@@ -17,7 +17,7 @@ view PollScreen(id: Text) at "/polls/{id}" in Shell {
   live summary = await Server.polls.one(id)
   live listed_ideas = await Server.ideas.list(id)
   live ballot = await Server.ballots.mine(id)
-  live outcome = await Server.results.of_poll(id)
+  live results = await Server.results.of_poll(id)
   live plan = await Server.decisions.of_poll(id)
   live voter_count = await Server.people.voter_count()
   live poll = @summary.poll
@@ -66,10 +66,10 @@ view PollScreen(id: Text) at "/polls/{id}" in Shell {
           "Voting closed before you saved your last changes, so they weren't counted."
         </p>
       }
-      if @outcome is some(outcome) {
+      if @results is some(results) {
         <PollResults
           poll_id={id}
-          outcome={outcome}
+          results={results}
           plan={@plan}
           my_votes={@ballot.votes}
           may_manage={@summary.may_manage}

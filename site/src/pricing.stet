@@ -25,12 +25,12 @@ pub view PickBadge(pick: Pick) {
 }
 
 pub view PriceDialog(poll_id: Str, idea: Suggestion, budget: Budget, on.close) {
-  live decision = calls.deciding_on(idea)
+  live on_screen = calls.deciding_on(idea)
 
   <dialog.AlertDialog aria-label="Price the idea" on.close={on.close()}>
     <form
       on.submit={
-        await Server.ideas.set_price(poll_id, @decision.seen, form)
+        await Server.ideas.set_price(poll_id, @on_screen.seen, form)
         on.close()
       }
     >

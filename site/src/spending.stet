@@ -10,31 +10,31 @@ pub fn balance(votes: Votes, allowance: Allowance) -> Balance {
   // No credit goes missing, or is shown twice.
   claim result.spent_for + result.spent_against + result.left == allowance
 
-  spent = credits.cost(votes)
-  spent_for = votes.values().sum(count => credits.price(max(0, count)))
+  spent = credits.ballot_cost(votes)
+  spent_for = votes.values().sum(count => credits.vote_cost(max(0, count)))
   Balance { spent_for, spent_against: spent - spent_for, left: allowance - spent }
 }
 
 // What a button adds to an idea's votes.
-pub type Direction = Int where it == 1 or it == -1
+pub type Step = Int where it == 1 or it == -1
 
 // `extra` is what a press costs, and is negative if it frees credits. `count` is the votes that the
 // idea would then have, or none if that can't be afforded.
 pub data Offer { extra: Int, count: VoteCount? }
 
-pub fn offer(votes: Votes, allowance: Allowance, idea_id: Str, by: Direction) -> Offer {
+pub fn offer(votes: Votes, allowance: Allowance, idea_id: Str, by: Step) -> Offer {
   spec had = votes_on(votes, idea_id)
   spec new_cost = squares(votes) - had * had + (had + by) * (had + by)
   claim (result.count is not none) == (new_cost <= allowance)
 
   from = votes.get(idea_id) else 0
   to = VoteCount.of(from + by)
-  extra = credits.price(to else from) - credits.price(from)
-  Offer { extra, count: if extra <= allowance - credits.cost(votes) { to } else { none } }
+  extra = credits.vote_cost(to else from) - credits.vote_cost(from)
+  Offer { extra, count: if extra <= allowance - credits.ballot_cost(votes) { to } else { none } }
 }
 
 // Gives the ballot after a button is pressed, or none if that vote isn't on offer.
-pub fn press(votes: Votes, allowance: Allowance, idea_id: Str, by: Direction) -> Votes? {
+pub fn press(votes: Votes, allowance: Allowance, idea_id: Str, by: Step) -> Votes? {
   spec shown = offer(votes, allowance, idea_id, by)
   claim (result is none) == (shown.count is none)
   claim if result is some(next) {
