@@ -2,6 +2,7 @@
 // test the user themselves. An export that takes `Staff` is only for managers and admins.
 import calls
 import server/backend { Staff, User }
+import server/members
 import server/private_rows { Private }
 import ../share/money { Price }
 import ../share/turnout
@@ -10,6 +11,27 @@ import ./rows { Ballot, Decision, Idea, Poll, Tally }
 import ./state { State }
 
 pub fn is_manager(user: User) -> Bool { user.role >= Role.manager.rank() }
+pub fn is_admin(user: User) -> Bool { user.role >= Role.admin.rank() }
+
+// ## Accounts
+// A manager may change the accounts of a lower rank, and an admin may also change another admin's.
+// Nobody may change their own, so an admin is always left. Only an admin gives roles.
+
+// This tells the page what to offer. Stet's server/members refuses the rest, by the same rule.
+pub fn may_change_account(manager: Staff, member: members.Member) -> Bool {
+  member.role < manager.role
+    or (member.role == manager.role
+      and manager.role >= Role.admin.rank()
+      and member.id != manager.id)
+}
+
+pub fn check_may_invite_as(manager: Staff, role: Role) {
+  if role is not :employee { check_may_give_roles(manager) }
+}
+
+pub fn check_may_give_roles(manager: Staff) {
+  if manager.role < Role.admin.rank() { fail calls.forbidden("You aren't allowed to do that.") }
+}
 
 // ## Polls
 // Everyone who is signed in may see every poll.

@@ -152,7 +152,7 @@ fn keep_deadline(person: TestClient, poll: OpenPoll) {
   _ = person.send(Server.voting.move_deadline(poll.id, Edit.of(today_at(12), today_at(12))))
 }
 
-// List what a lower role may use after `except`, so that a route that's added later is refused too.
+// What a manager may use comes after `except`, so that a route that's added later is refused too.
 const only_for_admins = """
   /_calls/people/* except /_calls/people/list /_calls/people/invite /_calls/people/withdraw
   /_calls/people/set_disabled /_calls/people/roster /_calls/people/voter_count

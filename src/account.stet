@@ -3,7 +3,6 @@ import calls
 import server/backend { Password, Session, User }
 import ../share/typed_text { UserName }
 import ./access
-import ./roles { Role }
 import ./state { database, State }
 
 pub fn name_of(db: State, user_id: Str) -> Text {
@@ -16,7 +15,7 @@ pub fn name_of(db: State, user_id: Str) -> Text {
 export query my_name(user: User, db: State) -> Text { name_of(db, user.id) }
 
 export query is_manager(user: User) -> Bool { access.is_manager(user) }
-export query is_admin(user: User) -> Bool { user.role >= Role.admin.rank() }
+export query is_admin(user: User) -> Bool { access.is_admin(user) }
 
 // Nobody can join without an invitation, since a second account would be a second allowance. The
 // page never calls this. It's here to tell a direct caller so.

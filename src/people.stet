@@ -1,6 +1,4 @@
-// Who has an account, and what staff and admins do to other people's. Each can change those of a
-// lower rank, and admins can also demote or disable each other. Nobody can change their own, so an
-// admin is always left.
+// Who has an account, and what managers and admins do to other people's.
 //
 // Nothing here sets a password or an address, since whoever can do that can sign in as anyone, and
 // read what's private to them. People choose their own passwords, by a link that's mailed to them.
@@ -11,6 +9,7 @@ import server/backend { After, Staff, Tx, User }
 import server/members
 import server/password_reset
 import ../share/typed_text { check_address_is_ascii, check_shows, UserName }
+import ./access
 import ./account
 import ./account_mail
 import ./roles
@@ -49,8 +48,7 @@ export query list(staff: Staff) -> List<Person> {
     role: roles.with_rank(member.role),
     is_invited: member.invited,
     is_disabled: member.disabled,
-    may_change: member.role < staff.role
-      or (member.role == staff.role and staff.role >= Role.admin.rank() and member.id != staff.id),
+    may_change: access.may_change_account(staff, member),
   })
 }
 
@@ -89,7 +87,7 @@ data Invitation { name: UserName, email: Text, role: Role }
 
 Invitation is backend.Change {
   fn save(self, staff: Staff, edit db: State, edit tx: Tx) {
-    if @role is not :employee { roles.check_at_least(staff.role, :admin) }
+    access.check_may_invite_as(staff, @role)
     check_shows(@name, :name)
     check_address_is_ascii(@email)
     member = password_reset.invite(edit tx, @email, members.as_staff(staff), database)
@@ -119,7 +117,7 @@ export mutation withdraw(staff: Staff, edit db: State, edit tx: Tx, id: Text) {
 }
 
 export mutation set_role(staff: Staff, edit _db: State, edit tx: Tx, id: Text, role: Role) {
-  roles.check_at_least(staff.role, :admin)
+  access.check_may_give_roles(staff)
   members.set_role(edit tx, id, role.rank(), members.as_staff(staff), database)
 }
 
