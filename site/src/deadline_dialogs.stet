@@ -5,7 +5,7 @@ import locale
 import time
 import widgets/dialog
 import ../../src/voting { Proposal }
-import ./layout { Field }
+import ./field { Field }
 
 pub view OpenVotingDialog(proposal: Proposal, on.open: Moment, on.close) {
   var usual_deadline = end_of_day_in_a_week()

@@ -5,8 +5,8 @@ import ../../share/direction { isolated }
 import ../../share/plan { needs_note, Progress }
 import ../../src/decisions { ListedDecision }
 import ../../src/results { Standing }
-import ./decision_list { latest_ruling, LatestDecision }
-import ./layout { Field }
+import ./decision_history { latest_ruling, LatestDecision }
+import ./field { Field }
 import ./pricing { PickBadge }
 
 // `left` is none if the poll has no budget.

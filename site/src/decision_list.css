@@ -3,8 +3,3 @@
 .heading { display: flex; align-items: center; gap: 0.6rem }
 .heading h3 { flex: 1 }
 .heading button { flex: none }
-
-.decision { display: grid; gap: 0.25rem }
-.decision p { margin: 0 }
-.note { white-space: pre-line }
-details .decision { margin-top: 0.75rem }

@@ -1,10 +1,8 @@
 // What has been decided about each of a closed poll's ideas.
-import locale
-import ../../share/direction { isolated }
 import ../../src/decisions { ListedDecision, Plan }
 import ../../src/results { Standing }
-import ../../src/rows { Ruling }
 import ./decision_dialog { DecisionDialog }
+import ./decision_history { EarlierDecisions, history_of, LatestDecision }
 import ./pricing { PickBadge }
 
 pub view DecisionList(poll_id: Str, standings: [Standing], plan: Plan, may_manage: Bool) {
@@ -20,13 +18,6 @@ pub view DecisionList(poll_id: Str, standings: [Standing], plan: Plan, may_manag
     }
   </ul>
 }
-
-// Gives the oldest first.
-pub fn history_of(plan: Plan, idea_id: Str) -> List<ListedDecision> {
-  plan.histories.first_where(it => it.idea_id == idea_id)?.decisions else []
-}
-
-pub fn latest_ruling(history: [ListedDecision]) -> Ruling { history.last()?.ruling else Ruling {} }
 
 view DecisionCard(
   poll_id: Str,
@@ -52,13 +43,7 @@ view DecisionCard(
       <p class="price-and-pick muted">"Price {price.with_commas()} " <PickBadge pick={pick}/></p>
     }
     <LatestDecision history={history}/>
-    if history.size > 1 {
-      earlier = history[..history.size - 1]
-      <details>
-        <summary>{earlier.size.with_noun("earlier decision", "earlier decisions")}</summary>
-        for i, decision in earlier.reversed() key i { <DecisionText decision={decision}/> }
-      </details>
-    }
+    <EarlierDecisions history={history}/>
     if @is_deciding {
       <DecisionDialog
         poll_id={poll_id}
@@ -69,36 +54,4 @@ view DecisionCard(
       />
     }
   </li>
-}
-
-pub view LatestDecision(history: [ListedDecision]) {
-  <div class="latest">
-    if history.last() is some(decision) {
-      <DecisionText decision={decision}/>
-    } else {
-      <span class="badge">"Undecided"</span>
-    }
-  </div>
-}
-
-view DecisionText(decision: ListedDecision) {
-  live ruling = decision.ruling
-
-  <div class="decision">
-    <p>
-      <span
-        class="badge"
-        class.primary={@ruling.progress is :going_ahead}
-        class.success={@ruling.progress is :done}
-        class.danger={@ruling.progress is :declined}
-      >
-        {@ruling.progress.label}
-      </span>
-      if @ruling.amount is some(amount) { " {amount.with_commas()} committed" }
-    </p>
-    if not @ruling.note.is_blank() { <p class="note">{@ruling.note}</p> }
-    <small class="muted">
-      "{isolated(decision.manager)}, {locale.date_time(decision.made_at)}"
-    </small>
-  </div>
 }

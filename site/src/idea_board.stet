@@ -7,7 +7,8 @@ import ../../share/direction { isolated }
 import ../../share/money { Budget }
 import ../../src/ideas { ListedIdea, Suggestion }
 import ../../src/rows { Wording }
-import ./layout { Field, IsolatedChanges }
+import ./field { Field }
+import ./isolated_changes { IsolatedChanges }
 import ./pricing { PriceDialog, PriceTag }
 
 pub view IdeaBoard(poll_id: Str, listed_ideas: [ListedIdea], budget: Budget?, may_manage: Bool) {

@@ -7,8 +7,8 @@ import ../../share/direction { isolated }
 import ../../share/typed_text { check_address_is_ascii, UserName }
 import ../../src/people
 import ../../src/roles { Role }
+import ./field { Field }
 import ./invitees
-import ./layout { Field }
 
 pub view InvitationForm(is_admin: Bool) {
   <form

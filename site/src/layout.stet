@@ -1,12 +1,10 @@
-// What the screens share.
+// What goes around the screens.
 import avatar { Avatar }
 import icons { Icon }
-import notices
 import router
 import widgets/dialog
 import widgets/toasts
 import widgets/tooltips
-import ../../share/direction { isolated }
 import ../../src/account
 import ./sign_in { SignInAgain }
 
@@ -56,30 +54,4 @@ pub view Shell(children: view()) in Layout {
     <toasts.ToastList/>
     <tooltips.Tooltips/>
   </div>
-}
-
-// An input and its label. If what's typed is refused, Stet puts the reason after the label, inside
-// the div.
-pub view Field(label: Str, ...input) {<div><label>{label} <input .../></label></div>}
-
-// Goes in a form that edits saved text. Stet quotes someone else's change as it is, so this takes
-// over that message if the quote needs isolating, and leaves all others to Stet.
-pub view IsolatedChanges() {
-  <notices.Notices>
-    view show(notice) {
-      text = with_quote_isolated(notice.text)
-      if notice.kind is :changed_elsewhere and text != notice.text {
-        <small class="field-error">
-          <span>{text}</span> " " <notices.Buttons notice={notice}/>
-        </small>
-      }
-    }
-  </notices.Notices>
-}
-
-// A notice's own `quote` is empty for these.
-fn with_quote_isolated(message: Str) -> Text {
-  (opening, some(rest)) = message.cut_text("“") else return message
-  (quote, some(closing)) = rest.cut_last_text("”") else return message
-  "{opening}“{isolated(quote)}”{closing}"
 }

@@ -9,7 +9,7 @@ import ../../share/turnout
 import ../../src/polls { Outline }
 import ../../src/voting { Proposal }
 import ./deadline_dialogs { MoveDeadlineDialog, OpenVotingDialog }
-import ./layout { IsolatedChanges }
+import ./isolated_changes { IsolatedChanges }
 import ./new_poll_screen { TermsFields }
 
 pub view ManagerTools(proposal: Proposal, ballot_count: Int, voter_count: Int) {

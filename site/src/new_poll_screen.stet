@@ -4,7 +4,8 @@ import router
 import ../../src/account
 import ../../src/polls
 import ../../src/rows { Terms }
-import ./layout { Field, Shell }
+import ./field { Field }
+import ./layout { Shell }
 
 view NewPollScreen() at "/new-poll" in Shell {
   live is_manager = await Server.account.is_manager()

@@ -6,7 +6,7 @@ import ../../share/direction { isolated }
 import ../../share/money { Budget, Price }
 import ../../share/plan { Pick }
 import ../../src/ideas { Suggestion }
-import ./layout { Field }
+import ./field { Field }
 
 pub view PriceTag(price: Price?, budget: Budget) {
   live is_over = price is some(amount) and amount > budget

@@ -3,7 +3,7 @@ import csv
 import unicode
 import ../../src/decisions { Plan }
 import ../../src/results { Standing }
-import ./decision_list { history_of, latest_ruling }
+import ./decision_history { history_of, latest_ruling }
 
 const headings: List<Text> = [
   "Rank", "Idea", "Net votes", "Votes for", "Votes against", "People for", "People against",
