@@ -44,7 +44,7 @@ Plants and Dog day have nearly the same net, but one drew a shrug and the other 
 A proof covers every input, and a test only those that it tries. `stet prove --thorough` checks the proofs, and `stet test --thorough --scripts` runs the tests, which include the example above.
 
 ### The brief's rules
-- **Votes cost their number squared, whichever way they point, and no saved ballot exceeds its allowance.** That's proved, and so is that a valid ballot is accepted while voting is open, unless you've saved another since your screen last heard. The sums behind the ballot's screen are proved too, but drawing them is only tested.
+- **Votes cost their number squared, whichever way they point, and no saved ballot exceeds its allowance.** That's proved, and so is that a valid ballot is accepted while voting is open, unless you've saved another since your screen last heard. The sums behind the ballot's screen are proved too. Drawing them, and sending that screen the right allowance and every idea, are only tested.
 - **Saving a ballot replaces the whole of your earlier one.** It's proved that your ballot then has just the votes that you sent, and that nobody else's has changed.
 - **Nobody sees totals before the close, not even an admin.** It's proved that the six queries about polls give away nothing of anyone else's ballot, or of who has voted, apart from the number of ballots and a closed poll's totals. The replies to changes and the queries about accounts are only tested, by playing a scene twice with different secrets and comparing the replies.
 - **Ideas are ranked by net votes.** It's proved that the totals count each ballot once, and that the results are sent in order of net votes, with ties sharing a rank.
